@@ -1,0 +1,65 @@
+// The story is a fixed run of phases. Everything on the poster is a function of the time, so it can
+// be paused, scrubbed and saved, and a claim about every Time covers all that it can ever show.
+
+// The story's length, in milliseconds.
+pub const length = 50_000
+
+pub type Time = Int where 0 <= it <= length
+
+// A Share is a part of a whole, in ten thousandths.
+pub const whole = 10_000
+pub type Share = Int where 0 <= it <= whole
+
+pub table Phase | start: Time | end: Time {
+  fraying       | 0           | 1_500
+  crossing      | 1_500       | 12_500
+  handing_up    | 12_500      | 14_000
+  drawing       | 14_000      | 17_000
+  hauling       | 17_000      | 22_000
+  weaving       | 22_000      | 33_000
+  cutting       | 33_000      | 35_500
+  falling       | 35_500      | 40_000
+  leaving       | 40_000      | 44_000
+  holding       | 44_000      | 50_000
+}
+
+pub fn phase_at(time: Time) -> Phase {
+  claim result.start <= time and (time < result.end or result == :holding)
+
+  Phase.all.first_where(phase => time < phase.end) else :holding
+}
+
+// How much of this phase has passed.
+pub fn Phase.progress(self, time: Time) -> Share {
+  claim if time <= @start { result == 0 }
+  claim (result == whole) == (time >= @end)
+
+  if time <= @start { return 0 }
+  if time >= @end { return whole }
+  (time - @start) * whole / (@end - @start)
+}
+
+// The part of `amount` that a share stands for.
+pub fn part(amount: Int, share: Share) -> Int {
+  require 0 <= amount <= 1_000_000
+  claim 0 <= result <= amount
+  claim if share == 0 { result == 0 }
+  claim if share == whole { result == amount }
+
+  amount * share / whole
+}
+
+// After the story's end, either its last phase repeats or all of it does.
+pub table Ending | resumes_at: Time {
+  hold           | Phase.holding.start
+  repeat         | 0
+}
+
+pub fn advance(time: Time, milliseconds: u16, ending: Ending) -> Time {
+  claim if time + milliseconds <= length { result == time + milliseconds }
+  claim if time + milliseconds > length { result >= ending.resumes_at }
+
+  later = time + milliseconds
+  if later <= length { return later }
+  ending.resumes_at + (later - length) % (length - ending.resumes_at)
+}
