@@ -1,0 +1,113 @@
+// The state of the two bridges at each moment of the story.
+import math { pi }
+import ./gorge { Along, Curve, Level, rail_height, span }
+import ./story { Phase, Share, Time, part, whole }
+
+pub type Percent = Int where 0 <= it <= 100
+pub data Conditions { wind: Percent, slack: Percent }
+
+pub const cut_time = Phase.falling.start
+
+pub fn old_bridge_stands(time: Time) -> Bool { time < cut_time }
+
+// The teams take in the slack with this many heaves, and rest after each.
+pub const heaves = 4
+
+pub fn hauled(time: Time) -> Share {
+  heave = whole / heaves
+  progress = Phase.hauling.progress(time)
+  progress / heave * heave + min(progress % heave * 2, heave)
+}
+
+pub fn cables_are_tight(time: Time) -> Bool { hauled(time) == whole }
+
+// How far the weaving has come from each bank.
+pub fn reach(time: Time) -> Int { part(span / 2, Phase.weaving.progress(time)) }
+
+pub fn is_woven(x: Along, time: Time) -> Bool {
+  time > Phase.weaving.start and min(x, span - x) <= reach(time)
+}
+
+// The old bridge falls only once the new one is tight, and woven from end to end.
+pub proof fn banks_are_always_joined(time: Time, x: Along) {
+  claim old_bridge_stands(time) or (cables_are_tight(time) and is_woven(x, time))
+}
+
+pub proof fn the_new_bridge_replaces_the_old(x: Along) {
+  claim old_bridge_stands(0) and not is_woven(x, 0)
+  claim not old_bridge_stands(story.length) and is_woven(x, story.length)
+}
+
+pub proof fn weaving_needs_tight_cables(time: Time, x: Along) {
+  claim if is_woven(x, time) { cables_are_tight(time) }
+}
+
+// The courier starts and ends this far back from the edge.
+pub const courier_margin = 330
+
+pub fn courier_x(time: Time) -> Int {
+  part(span + 2 * courier_margin, Phase.crossing.progress(time)) - courier_margin
+}
+
+// A year has stretched the old cables, so they hang lower than the new ones will.
+pub fn old_curve(conditions: Conditions, time: Time) -> Curve {
+  rest = 450 + 6 * conditions.slack
+  (left_gust, right_gust) = gusts(conditions, time)
+  (left_load, right_load) = courier_load(time)
+  Curve(rest + left_gust + left_load, rest + right_gust + right_load)
+}
+
+pub fn new_curve(conditions: Conditions, time: Time) -> Curve {
+  tight = 250 + 3 * conditions.slack
+  rest = tight + part(850, whole - hauled(time))
+  (left_gust, right_gust) = gusts(conditions, time)
+  (left_jolt, right_jolt) = if old_bridge_stands(time) { (0, 0) } else { jolt(conditions, time) }
+  Curve(rest + left_gust + left_jolt, rest + right_gust + right_jolt)
+}
+
+// From the first knot until the cut, the new footway hangs clear above the old handrail.
+pub proof fn phrases_never_overlap(conditions: Conditions, time: Time, x: Along) {
+  require cables_are_tight(time) and old_bridge_stands(time)
+  claim Level.terrace.y + new_curve(conditions, time).sag(x) + 500
+    <= Level.landing.y + old_curve(conditions, time).sag(x) - rail_height
+
+  gorge.more_pull_hangs_lower(new_curve(conditions, time), old_curve(conditions, time), x)
+}
+
+type Swing = Int where -1_000 <= it <= 1_000
+type Load = Int where 0 <= it <= 1_000
+
+fn swing(amount: F64) -> Swing { amount.to_int_clamped(-1_000, 1_000) }
+
+// A wave that rises and falls `cycles` times during the last phase, so that phase loops seamlessly.
+pub fn wave(time: Time, cycles: Int, offset: F64) -> F64 {
+  period = F64(Phase.holding.end - Phase.holding.start)
+  (2.0 * pi * F64(cycles) * F64(time) / period + offset).sin()
+}
+
+// The wind blows from the left, so each gust reaches the right half of a bridge later.
+fn gusts(conditions: Conditions, time: Time) -> (Swing, Swing) {
+  strength = F64(conditions.wind) * (1.8 + F64(conditions.slack) / 80.0)
+  (swing(strength * gust(time, 0.0)), swing(strength * gust(time, -1.3)))
+}
+
+// The wind's strength at this moment, from -1 to 1.
+pub fn gust(time: Time, offset: F64) -> F64 {
+  0.72 * wave(time, 2, offset) + 0.28 * wave(time, 5, 2.0 * offset)
+}
+
+fn courier_load(time: Time) -> (Load, Load) {
+  across = (F64(courier_x(time)) / F64(span)).clamp(0.0, 1.0)
+  weight = 420.0 * (pi * across).sin()
+  ((weight * (1.0 - across)).to_int_clamped(0, 1_000), (weight * across).to_int_clamped(0, 1_000))
+}
+
+// After the cut, the new bridge dips past its final sag, shudders and comes to rest.
+fn jolt(conditions: Conditions, time: Time) -> (Swing, Swing) {
+  seconds = F64(time - cut_time) / 1_000.0
+  energy = (1.0 - F64(Phase.falling.progress(time)) / F64(whole)).powi(2)
+  settled = F64(60 + 5 * conditions.slack) * (1.0 - energy.powi(4))
+  dip = 480.0 * energy * min(seconds * 2.0, 1.0) * (seconds * 3.2).sin()
+  shudder = 170.0 * energy * min(seconds, 1.5) * (seconds * 19.0).sin()
+  (swing(settled + dip + shudder), swing(settled + dip - shudder))
+}

@@ -1,0 +1,66 @@
+// The gorge's measurements, and the curve in which a bridge hangs across it. Lengths are in the
+// poster's own units, with y pointing down.
+
+pub const poster_size = 12_000
+
+// Each bank is this wide, and the span lies between them.
+pub const bank_width = 2_200
+pub const span = 7_600
+
+// Each bank has two levels, so that both phrases can be read while both bridges hang. The new
+// bridge is tied at the terraces, and the old one at the landings below them.
+pub table Level | y: Int {
+  terrace       | 3_700
+  landing       | 5_050
+}
+
+pub const rail_height = 800
+
+// A distance from the left bank's edge, toward the right bank's.
+pub type Along = Int where 0 <= it <= span
+
+// A deeper curve would be too steep at its ends for the letters there to be read.
+pub const max_pull = 1_520
+pub type Pull = Int where 0 <= it <= max_pull
+
+// A cubic Bézier curve between two level anchors. Its control points are a third of the way in from
+// each bank, pulled down by these amounts. Equal pulls give the parabola of an evenly loaded cable.
+pub data Curve { left: Pull, right: Pull }
+
+// However slack, wind and weight add up, the cables stretch no further than `max_pull`.
+pub fn Curve.new(left: Int, right: Int) -> Curve {
+  Curve { left: left.clamp(0, max_pull), right: right.clamp(0, max_pull) }
+}
+
+// How far below its anchors the curve hangs at `x`.
+pub fn Curve.sag(self, x: Along) -> Int {
+  claim 0 <= result <= max_pull
+  claim if x == 0 or x == span { result == 0 }
+
+  rest = span - x
+  3 * x * rest * (@left * rest + @right * x) / (span * span * span)
+}
+
+pub proof fn more_pull_hangs_lower(upper: Curve, lower: Curve, x: Along) {
+  require upper.left <= lower.left and upper.right <= lower.right
+  claim upper.sag(x) <= lower.sag(x)
+
+  rest = span - x
+  mul_monotonic(upper.left, lower.left, rest)
+  mul_monotonic(upper.right, lower.right, x)
+  mul_monotonic(
+    upper.left * rest + upper.right * x,
+    lower.left * rest + lower.right * x,
+    3 * x * rest,
+  )
+}
+
+// How far the curve drops for each thousand units to the right.
+pub fn Curve.slope(self, x: Along) -> Int {
+  // A letter is sheared by this slope, and 600 is about 31 degrees.
+  claim -600 <= result <= 600
+
+  rest = span - x
+  drop = @left * (rest * (rest - 2 * x)) + @right * (x * (2 * rest - x))
+  3_000 * drop / (span * span * span)
+}
