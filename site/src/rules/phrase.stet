@@ -1,0 +1,95 @@
+// Turns typed text into letters, and gives each its own stretch of the span.
+import unicode
+import ./font { Glyph }
+import ./gorge { span }
+
+// A longer phrase would need tiles narrower than `min_tile_width`.
+pub const max_letters = 24
+const min_tile_width = 50
+const max_tile_width = 90
+
+// This much of each end of a bridge is kept clear of letters.
+const end_margin = 200
+
+pub type Problem = blank | too_long(count: Int) | no_tiles(character: Text)
+
+pub data Letter { glyph: Glyph, left: Int, right: Int }
+
+pub type Phrase {
+  pub readonly text: Text,
+  pub readonly tile_width: Int,
+  pub readonly letters: List<Letter>,
+}
+  // The letters are large enough to read, lie between the banks, and run in order with gaps.
+  claim @tile_width >= min_tile_width
+  claim every letter in @letters {
+    letter.right - letter.left == letter.glyph.columns * @tile_width
+      and end_margin <= letter.left
+      and letter.right <= span - end_margin
+  }
+  claim every i in 1..@letters.size { @letters[i].left == @letters[i - 1].right + @tile_width }
+
+pub fn Phrase.new(typed: Str) -> Phrase {
+  text = tidy(typed)
+  var glyphs = List<Glyph>()
+  for character in unicode.graphemes(text) {
+    glyphs.push(glyph_for(character) else fail Problem.no_tiles(character))
+  }
+
+  if glyphs.is_empty() { fail Problem.blank }
+  if glyphs.size > max_letters { fail Problem.too_long(glyphs.size) }
+  lay_out(text, glyphs)
+}
+
+// Phones type curly quotes, dashes and an emoji heart in place of the alphabet's plain ones.
+const lookalikes = [
+  ("‘", "'"),
+  ("’", "'"),
+  ("ʼ", "'"),
+  ("“", "\""),
+  ("”", "\""),
+  ("–", "-"),
+  ("—", "-"),
+  ("…", "..."),
+  ("❤", "♥"),
+  ("\u{fe0f}", ""),
+]
+
+fn tidy(typed: Str) -> Text {
+  var text = unicode.upper(typed)
+  for (fancy, plain) in lookalikes { text = text.replace(fancy, plain) }
+  unicode.words(text).join(" ")
+}
+
+fn glyph_for(character: Str) -> Glyph? {
+  var found: Glyph? = none
+  for piece in unicode.nfd(character).chars {
+    found = try (if found is some(base) { base.with_mark(piece) } else { font.glyph(piece) })
+  }
+
+  found
+}
+
+// A glyph's columns, and the empty one that follows it.
+fn pitch(glyph: Glyph) -> Int { glyph.columns + 1 }
+
+fn lay_out(text: Str, glyphs: [Glyph]) -> Phrase {
+  proved require 1 <= glyphs.size <= max_letters
+  claim result.letters.map(letter => letter.glyph) == glyphs
+
+  columns = glyphs.sum(pitch)
+  tile_width = min((span - 2 * end_margin) / columns, max_tile_width)
+  start = (span - (columns - 1) * tile_width) / 2
+  var letters = List<Letter>(), left = start
+  for i, glyph in glyphs {
+    invariant left == start + glyphs[..i].sum(pitch) * tile_width
+    invariant every letter in letters { letter.right <= span - end_margin }
+
+    proof mul_monotonic(glyphs[..i + 1].sum(pitch), columns, tile_width)
+    right = left + glyph.columns * tile_width
+    letters.push(Letter { glyph, left, right })
+    left = right + tile_width
+  }
+
+  Phrase { text, tile_width, letters }
+}

@@ -1,0 +1,26 @@
+expect Phrase("  don’t   stop… ").text == "DON'T STOP..."
+expect Phrase("¿mañana? Apurímac ❤️").letters.size == 19
+expect Phrase(" \t") fails Problem.blank
+expect Phrase("a 橋") fails Problem.no_tiles("橋")
+expect Phrase("w".repeat(25)) fails Problem.too_long(25)
+
+test "a short phrase is centered, in the widest tiles" {
+  expect Phrase("hi").letters.map(letter => (letter.left, letter.right))
+    == [(3_395, 3_845), (3_935, 4_205)]
+}
+
+test "the widest phrase just fits" {
+  phrase = Phrase("w".repeat(24))
+  expect (phrase.tile_width, phrase.letters[0].left, phrase.letters[23].right) == (50, 225, 7_375)
+}
+
+test "an accent may be typed as one character or as two" {
+  expect Phrase("ñ").letters == Phrase("n\u{303}").letters
+  expect Phrase("ñ").letters != Phrase("n").letters
+}
+
+test "any text is either refused, or woven with a letter for each character" (typed: Text) {
+  phrase = Phrase(typed) catch _ { return }
+  expect phrase.letters.size == unicode.grapheme_count(phrase.text)
+  expect Phrase(phrase.text) == phrase
+}
