@@ -1,0 +1,87 @@
+// Who is at work, and where each person stands.
+import ./bridges { Conditions }
+import ./gorge { Along, Level, bank_width, span }
+import ./story { Phase, Time, part, whole }
+
+pub table Side | toward_gorge: F64 {
+  left         | 1.0
+  right        | -1.0
+}
+
+// A person's station is `setback` behind the edge. Twisters make the cord that the others use.
+pub table Role   | level: Level | setback: Int {
+  weaver         | :terrace     | 330
+  first_hauler   | :terrace     | 830
+  second_hauler  | :terrace     | 1_280
+  third_hauler   | :terrace     | 1_730
+  cutter         | :landing     | bridges.courier_margin
+  first_twister  | :landing     | 1_020
+  second_twister | :landing     | 1_680
+}
+
+pub data Person { role: Role, side: Side }
+
+pub const everyone = Side.all.flat_map(side => Role.all.map(role => Person { role, side }))
+
+// The one who carries the cord over stays to cut the old bridge's far end.
+pub const courier = Person { role: :cutter, side: :right }
+
+// Where someone's feet are. `x` is measured from the left bank's edge, so it's negative on that
+// bank.
+pub data Place { x: Int, y: Int }
+
+pub fn Person.place(self, conditions: Conditions, time: Time) -> Place {
+  // Nobody ever falls.
+  claim is_on_a_bank(result) or is_on_a_sound_bridge(result, conditions, time)
+
+  x = @x(time)
+  along = Along.of(x) else return Place { x, y: @role.level.y }
+  curve = match @role.level {
+    :terrace => bridges.new_curve(conditions, time)
+    :landing => bridges.old_curve(conditions, time)
+  }
+
+  Place { x, y: @role.level.y + curve.sag(along) }
+}
+
+fn Person.x(self, time: Time) -> Int {
+  if self == courier { return bridges.courier_x(time) }
+  walked = if @role == :weaver {
+    part(bridges.reach(time), whole - Phase.leaving.progress(time))
+  } else {
+    0
+  }
+
+  match @side {
+    :left => walked - @role.setback
+    :right => span - walked + @role.setback
+  }
+}
+
+spec fn is_on_a_bank(place: Place) -> Bool {
+  (-bank_width < place.x <= 0 or span <= place.x < span + bank_width)
+    and (place.y == Level.terrace.y or place.y == Level.landing.y)
+}
+
+spec fn is_on_a_sound_bridge(place: Place, conditions: Conditions, time: Time) -> Bool {
+  x = Along.of(place.x) else return false
+  old_footway = Level.landing.y + bridges.old_curve(conditions, time).sag(x)
+  new_footway = Level.terrace.y + bridges.new_curve(conditions, time).sag(x)
+  (place.y == old_footway and bridges.old_bridge_stands(time))
+    or (place.y == new_footway and bridges.cables_are_tight(time) and bridges.is_woven(x, time))
+}
+
+// From the moment that the cutters start, nobody from the old bridge's level is over the gorge.
+pub proof fn nobody_goes_down_with_it(person: Person, conditions: Conditions, time: Time) {
+  require time >= Phase.cutting.start
+
+  spec place = person.place(conditions, time)
+  claim if 0 < place.x < span { person.role.level == :terrace }
+}
+
+pub proof fn the_weavers_meet_and_never_pass(time: Time) {
+  spec gap =
+    Person { role: :weaver, side: :right }.x(time) - Person { role: :weaver, side: :left }.x(time)
+  claim gap >= 660
+  claim if time == Phase.weaving.end { gap == 660 }
+}
