@@ -41,6 +41,11 @@ pub fn Phrase.new(typed: Str) -> Phrase {
   lay_out(text, glyphs)
 }
 
+// For a phrase that's written in the source.
+pub fn known(text: Str) -> Phrase {
+  Phrase(text) catch _ { panic("a built-in phrase can't be woven") }
+}
+
 // Phones type curly quotes, dashes and an emoji heart in place of the alphabet's plain ones.
 const lookalikes = [
   ("‘", "'"),

@@ -3,7 +3,7 @@ import ../drawing/geometry { Point, noise, rectangle }
 import ../drawing/mosaic { Region, Tile, cut_tile }
 import ../drawing/paint { Ramp, hex }
 import ../rules/gorge { bank_width, poster_size }
-import ../rules/phrase { Phrase }
+import ../rules/phrase
 
 pub const credit = [
   "After the grass bridge over the Apurímac River in Peru, renewed each year by the",
@@ -37,7 +37,7 @@ fn zigzag() -> List<Tile> {
 }
 
 fn bridge_name() -> List<Tile> {
-  name = Phrase("Q'eswachaka") catch _ { panic("the alphabet has these letters") }
+  name = phrase.known("Q'eswachaka")
   gold = Ramp("#e9b23c #ffe9a8")
   size = F64(name.tile_width) / 2.0
   name.letters.flat_map(letter => {

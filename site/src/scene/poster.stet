@@ -1,15 +1,37 @@
 // Puts the poster together from its parts.
 import ../drawing/mosaic
 import ../drawing/paint { Patch }
+import ../drawing/piece { Piece }
+import ../rules/bridges { Conditions }
 import ../rules/crew { Side }
+import ../rules/phrase { Phrase }
+import ../rules/story { Time }
 import ./banks
 import ./caption
 import ./landscape
 import ./light { Light }
+import ./old_bridge
+import ./panels { Panel }
+import ./rope
 
 // Everything that never moves.
 pub fn backdrop(light: Light) -> List<Patch> {
   palette = light.palette()
   near = Side.all.flat_map(side => banks.regions(side, palette))
   mosaic.stack(landscape.regions(palette) + near + [caption.region()])
+}
+
+// The artwork for both phrases, which is made once and then moved from frame to frame.
+pub type Lettering { old_side: List<Panel>, new_side: List<Panel> }
+
+pub fn Lettering.new(old_phrase: Phrase, new_phrase: Phrase) -> Lettering {
+  Lettering {
+    old_side: panels.weave(old_phrase, "old-letter", rope.old_grass),
+    new_side: panels.weave(new_phrase, "new-letter", rope.fresh_grass),
+  }
+}
+
+// Everything that moves, from back to front.
+pub fn frame(lettering: Lettering, conditions: Conditions, time: Time) -> List<Piece> {
+  old_bridge.pieces(lettering.old_side, conditions, time)
 }

@@ -1,0 +1,42 @@
+// Helpers that read the poster back from the page's SVG.
+import test_tabs { BrowserTab, css }
+
+pub fn seek(tab: BrowserTab, time: Int) { tab.type("Moment in the story", "{time}") }
+
+// The numbers in path data or a transform.
+pub fn numbers(text: Str) -> List<F64> {
+  spaced = text.bytes.map(byte => if byte is '0'..='9' | '.' | '-' { byte } else { ' ' })
+  spaced.utf8_lossy().words().list().filter_map(word => word.to_float())
+}
+
+// The numbers in an attribute of the first element in the `index`th piece with this name.
+pub fn read(tab: BrowserTab, name: Str, attribute: Str, index: Int = 0) -> List<F64> {
+  target = css(".poster svg > :nth-child({index + 1} of .{name}) > :first-child")
+  numbers(tab.attribute(target, attribute) else panic("the attribute is missing"))
+}
+
+// The height at `x` of a cable that's drawn with these Bézier points.
+pub fn height_at(cable: [F64], x: F64) -> F64 {
+  t = (x - cable[0]) / (cable[6] - cable[0])
+  s = 1.0 - t
+  s * s * s * cable[1]
+    + 3.0 * s * s * t * cable[3]
+    + 3.0 * s * t * t * cable[5]
+    + t * t * t * cable[7]
+}
+
+// Checks that a bridge joins the banks, with this many letters upright and in order on its footway.
+pub fn expect_bridge(tab: BrowserTab, age: Str, letters: Int) {
+  (footway, rail) = (read(tab, "{age}-footway", "d"), read(tab, "{age}-rail", "d"))
+  expect (footway[0], footway[6]) == (2_200.0, 9_800.0)
+  expect tab.count(css(".{age}-letter")) == letters
+  var last_x = 2_200.0
+  for index in 0..letters {
+    [x, y, turn, shear, width, height] =
+      read(tab, "{age}-letter", "transform", index: index) else panic("not a pose")
+    expect x > last_x and y.is_near(height_at(footway, x), 2.0)
+    expect (y - height_at(rail, x)).is_near(800.0, 2.0)
+    expect turn == 0.0 and shear.abs() <= 31.0 and width == 1.0 and height == 1.0
+    last_x = x
+  }
+}
