@@ -42,12 +42,10 @@ pub proof fn weaving_needs_tight_cables(time: Time, x: Along) {
   claim if is_woven(x, time) { cables_are_tight(time) }
 }
 
-// The courier starts and ends this far back from the edge.
+// The courier starts at the left bank's edge, and stops this far beyond the right bank's.
 pub const courier_margin = 330
 
-pub fn courier_x(time: Time) -> Int {
-  part(span + 2 * courier_margin, Phase.crossing.progress(time)) - courier_margin
-}
+pub fn courier_x(time: Time) -> Int { part(span + courier_margin, Phase.crossing.progress(time)) }
 
 // A year has stretched the old cables, so they hang lower than the new ones will.
 pub fn old_curve(conditions: Conditions, time: Time) -> Curve {
@@ -105,7 +103,7 @@ fn courier_load(time: Time) -> (Load, Load) {
 // After the cut, the new bridge dips past its final sag, shudders and comes to rest.
 fn jolt(conditions: Conditions, time: Time) -> (Swing, Swing) {
   seconds = F64(time - cut_time) / 1_000.0
-  energy = (1.0 - F64(Phase.falling.progress(time)) / F64(whole)).powi(2)
+  energy = (1.0 - Phase.falling.fraction(time)).powi(2)
   settled = F64(60 + 5 * conditions.slack) * (1.0 - energy.powi(4))
   dip = 480.0 * energy * min(seconds * 2.0, 1.0) * (seconds * 3.2).sin()
   shudder = 170.0 * energy * min(seconds, 1.5) * (seconds * 19.0).sin()

@@ -35,13 +35,18 @@ pub fn Person.place(self, conditions: Conditions, time: Time) -> Place {
   claim is_on_a_bank(result) or is_on_a_sound_bridge(result, conditions, time)
 
   x = @x(time)
-  along = Along.of(x) else return Place { x, y: @role.level.y }
-  curve = match @role.level {
+  Place { x, y: ground(@role.level, x, conditions, time) }
+}
+
+// The height of what's underfoot at `x`, which is stone on a bank and the footway between them.
+pub fn ground(level: Level, x: Int, conditions: Conditions, time: Time) -> Int {
+  along = Along.of(x) else return level.y
+  curve = match level {
     :terrace => bridges.new_curve(conditions, time)
     :landing => bridges.old_curve(conditions, time)
   }
 
-  Place { x, y: @role.level.y + curve.sag(along) }
+  level.y + curve.sag(along)
 }
 
 fn Person.x(self, time: Time) -> Int {

@@ -39,6 +39,9 @@ pub fn Phase.progress(self, time: Time) -> Share {
   (time - @start) * whole / (@end - @start)
 }
 
+// The same as a number from 0 to 1, for drawing.
+pub fn Phase.fraction(self, time: Time) -> F64 { F64(@progress(time)) / F64(whole) }
+
 // The part of `amount` that a share stands for.
 pub fn part(amount: Int, share: Share) -> Int {
   require 0 <= amount <= 1_000_000

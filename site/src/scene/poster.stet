@@ -12,6 +12,7 @@ import ./landscape
 import ./light { Light }
 import ./old_bridge
 import ./panels { Panel }
+import ./people
 import ./rope
 
 // Everything that never moves.
@@ -33,5 +34,6 @@ pub fn Lettering.new(old_phrase: Phrase, new_phrase: Phrase) -> Lettering {
 
 // Everything that moves, from back to front.
 pub fn frame(lettering: Lettering, conditions: Conditions, time: Time) -> List<Piece> {
-  old_bridge.pieces(lettering.old_side, conditions, time)
+  crew.everyone.flat_map(person => people.pieces(person, conditions, time))
+    + old_bridge.pieces(lettering.old_side, conditions, time)
 }

@@ -1,0 +1,174 @@
+// What each person is doing, and how they hold themselves to do it.
+import math { pi }
+import ../drawing/geometry { Point, between, ease, mix }
+import ../rules/bridges { heaves, wave }
+import ../rules/crew { Person, Role, Side }
+import ../rules/story { Phase, Time, phase_at }
+
+type Job =
+  | wait
+  | twist
+  | carry
+  | hand_up
+  | reach_down
+  | pass_rope
+  | heave
+  | tie
+  | hold_rail
+  | walk_off
+  | cut
+
+table job(role: Role, side: Side, phase: Phase) -> Job {
+  :first_twister or :second_twister | _      | _                                    => :twist
+  :cutter                           | :right | :fraying or :crossing                => :carry
+  :cutter                           | :right | :handing_up                          => :hand_up
+  :cutter                           | _      | :cutting                             => :cut
+  :cutter                           | _      | _                                    => :wait
+  _                                 | _      | :drawing                             => :pass_rope
+  _                                 | _      | :hauling                             => :heave
+  :weaver                           | :left  | :fraying or :crossing or :handing_up => :pass_rope
+  :weaver                           | :right | :handing_up                          => :reach_down
+  :weaver                           | _      | :weaving                             => :tie
+  :weaver                           | _      | :cutting or :falling                 => :hold_rail
+  :weaver                           | _      | :leaving                             => :walk_off
+  _                                 | _      | _                                    => :wait
+}
+
+// Points are measured from the ground under a person, with x toward the gorge from their own bank.
+// `facing` is 1 for that way and -1 for the other, and `lean` is in degrees.
+pub data Posture {
+  hip: Point = Point(0.0, -450.0),
+  lean: F64 = 0.0,
+  facing: F64 = 1.0,
+  near_hand: Point = Point(-50.0, -380.0),
+  far_hand: Point = Point(130.0, -400.0),
+  near_foot: Point = Point(-80.0, 0.0),
+  far_foot: Point = Point(80.0, 0.0),
+}
+
+Posture is vector
+
+// People ease into their next job during the last moments of a phase.
+pub fn posture(person: Person, x: Int, time: Time) -> Posture {
+  phase = phase_at(time)
+  next_phase = Phase.all.get(Int(phase) + 1) else phase
+  now = job(person.role, person.side, phase).posture(person, x, time)
+  next = job(person.role, person.side, next_phase).posture(person, x, time)
+  now + (next - now) * ease(between(F64(time), F64(phase.end - 450), F64(phase.end)))
+}
+
+fn Job.posture(self, person: Person, x: Int, time: Time) -> Posture {
+  // Neighbors are out of step with each other, except when they heave.
+  offset = F64(Int(person.role)) * 1.9 + F64(Int(person.side)) * 2.6
+  walked = F64(x) * person.side.toward_gorge
+  match self {
+    :wait => Posture { lean: 2.0 * wave(time, 1, offset) }
+    :twist => twisting(wave(time, 7, offset))
+    :carry => stepping(carrying, -walked, 640.0).turned_around()
+    :hand_up => Posture { lean: 10.0, near_hand: Point(240.0, -1_030.0) }
+    :reach_down => kneeling(Point(390.0, 40.0))
+    :pass_rope => passing_rope(wave(time, 6, offset))
+    :heave => heaving(time)
+    :tie => stepping(tying(time, offset), walked, 440.0)
+    :hold_rail => holding_rail
+    :walk_off => stepping(holding_rail, -walked, 760.0).turned_around()
+    :cut => cutting(time)
+  }
+}
+
+const carrying = Posture {
+  hip: Point(0.0, -415.0),
+  lean: 11.0,
+  near_hand: Point(-210.0, -930.0),
+  far_hand: Point(340.0, -800.0),
+}
+
+const holding_rail = Posture {
+  hip: Point(0.0, -425.0),
+  near_hand: Point(-230.0, -800.0),
+  far_hand: Point(240.0, -800.0),
+}
+
+// The feet move with the distance walked and not with the time, so they don't slide.
+fn stepping(upper_body: Posture, walked: F64, stride: F64) -> Posture {
+  swing = Point.polar(stride / 4.0, 2.0 * pi * walked / stride)
+  Posture {
+    ..upper_body,
+    near_foot: Point(swing.x, min(swing.y, 0.0) * 0.4),
+    far_foot: Point(-swing.x, min(-swing.y, 0.0) * 0.4),
+  }
+}
+
+fn Posture.turned_around(self) -> Posture {
+  Posture {
+    hip: mirrored(@hip),
+    lean: -@lean,
+    facing: -@facing,
+    near_hand: mirrored(@near_hand),
+    far_hand: mirrored(@far_hand),
+    near_foot: mirrored(@near_foot),
+    far_foot: mirrored(@far_foot),
+  }
+}
+
+fn mirrored(point: Point) -> Point { Point(-point.x, point.y) }
+
+// Cord is made by rolling grass between the palms.
+fn twisting(roll: F64) -> Posture {
+  Posture {
+    hip: Point(0.0, -140.0),
+    near_hand: Point(260.0 + 45.0 * roll, -320.0),
+    far_hand: Point(260.0 - 45.0 * roll, -370.0),
+  }
+}
+
+fn kneeling(hand: Point) -> Posture {
+  Posture {
+    hip: Point(-70.0, -230.0),
+    lean: 62.0,
+    near_hand: hand,
+    far_hand: Point(250.0, -40.0),
+    near_foot: Point(-330.0, 0.0),
+  }
+}
+
+fn passing_rope(swing: F64) -> Posture {
+  Posture {
+    lean: 3.0 * swing,
+    near_hand: Point(190.0 + 100.0 * swing, -520.0),
+    far_hand: Point(190.0 - 100.0 * swing, -520.0),
+  }
+}
+
+// The teams lean back while `bridges.hauled` takes in slack, and reach forward while it rests.
+fn heaving(time: Time) -> Posture {
+  pull = 0.5 - 0.5 * (2.0 * pi * F64(heaves) * Phase.hauling.fraction(time)).cos()
+  grip = Point(mix(270.0, -20.0, pull), -520.0)
+  Posture {
+    hip: Point(mix(10.0, -130.0, pull), mix(-410.0, -340.0, pull)),
+    lean: mix(14.0, -30.0, pull),
+    near_hand: grip,
+    far_hand: grip + Point(90.0, 0.0),
+    near_foot: Point(-170.0, 0.0),
+    far_foot: Point(170.0, 0.0),
+  }
+}
+
+// One hand steadies the rail, and the other takes the cord down to the footway and back.
+fn tying(time: Time, offset: F64) -> Posture {
+  stoop = 0.5 + 0.5 * wave(time, 5, offset)
+  Posture {
+    hip: Point(0.0, mix(-440.0, -330.0, stoop)),
+    lean: mix(8.0, 34.0, stoop),
+    near_hand: Point(370.0 + 60.0 * wave(time, 5, offset + pi / 2.0), mix(-840.0, -250.0, stoop)),
+    far_hand: Point(390.0, -800.0),
+  }
+}
+
+// The cutters saw at the handrail, and then kneel to the footway.
+fn cutting(time: Time) -> Posture {
+  blade = 330.0 + 50.0 * wave(time, 18, 0.0)
+  standing = Posture { lean: 10.0, near_hand: Point(blade, -800.0) }
+  lowered = ease(between(Phase.cutting.fraction(time), 0.3, 0.48))
+  standing + (kneeling(Point(blade, -90.0)) - standing) * lowered
+}
