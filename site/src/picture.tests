@@ -22,3 +22,35 @@ test "the courier walks on the old footway, and everyone else stays on the banks
   expect ankle_heights.size == 2
   expect min(ankle_heights[0], ankle_heights[1]).is_near(40.0, 2.0)
 }
+
+test "the cord runs from the left bank to the courier, and then draws the cables over" {
+  tab = open_tab("/")
+  seek(tab, 7_000)
+  trailing = read(tab, "cord", "d")
+  expect (trailing[0], trailing[6]) == (2_200.0, 5_955.0)
+  expect tab.count(css(".new-rail")) == 0
+
+  seek(tab, 15_500)
+  (cord, rail) = (read(tab, "cord", "d"), read(tab, "new-rail", "d"))
+  expect (rail[0], rail[6], cord[0], cord[6]) == (2_200.0, 6_000.0, 6_000.0, 9_800.0)
+}
+
+test "the new letters are tied from both ends until they meet" {
+  tab = open_tab("/")
+  seek(tab, 22_000)
+  expect_bridge(tab, "new", 0)
+
+  // Each weaver has come 1,900 units. The O of HOLD starts at 1,805, and that of OTHER at 1,945.
+  seek(tab, 27_500)
+  expect_bridge(tab, "new", 8)
+  expect read(tab, "new-letter", "transform", index: 3)[0] < 4_300.0
+  expect read(tab, "new-letter", "transform", index: 4)[0] > 7_700.0
+
+  seek(tab, 33_000)
+  tiles = tab.count(css(".new-letter path"))
+  for time in [33_000, 36_200, 50_000] {
+    seek(tab, time)
+    expect_bridge(tab, "new", 15)
+    expect tab.count(css(".new-letter path")) == tiles
+  }
+}

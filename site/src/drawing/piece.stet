@@ -6,6 +6,10 @@ import ./paint { Patch, coordinates }
 // `name` becomes the class of the piece's element.
 pub data Piece { name: Literal, shape: Shape, opacity: F64 = 1.0 }
 
+pub fn Piece.shown_if(take self, is_shown: Bool) -> Piece {
+  if is_shown { self } else { Piece { ..self, opacity: 0.0 } }
+}
+
 pub type Shape = sprite(Sprite) | stroke(Stroke)
 
 // Artwork that moves as a whole. It may be laid bit by bit, as `progress` grows.

@@ -11,9 +11,9 @@ pub table Side | toward_gorge: F64 {
 // A person's station is `setback` behind the edge. Twisters make the cord that the others use.
 pub table Role   | level: Level | setback: Int {
   weaver         | :terrace     | 330
-  first_hauler   | :terrace     | 830
-  second_hauler  | :terrace     | 1_280
-  third_hauler   | :terrace     | 1_730
+  first_hauler   | :terrace     | 770
+  second_hauler  | :terrace     | 1_180
+  third_hauler   | :terrace     | 1_590
   cutter         | :landing     | bridges.courier_margin
   first_twister  | :landing     | 1_020
   second_twister | :landing     | 1_680

@@ -1,5 +1,5 @@
 // The near cliffs, and the stonework on top of them.
-import ../drawing/geometry { Point, crags, noise }
+import ../drawing/geometry { Point, crags }
 import ../drawing/mosaic { Region, lay }
 import ../drawing/paint { Ramp }
 import ../rules/crew { Side }
@@ -12,11 +12,17 @@ pub fn on_bank(side: Side, level: Level, setback: F64, height: F64) -> Point {
   Point(F64(edge) - side.toward_gorge * setback, F64(level.y) - height)
 }
 
+// The new cables are made fast to a stone at the back of each terrace.
+pub const anchor_setback = 2_070.0
+
 pub fn regions(side: Side, palette: Palette) -> List<Region> {
   [
     cliff(side, palette.rock),
     masonry(side, :terrace, 9, palette.stone),
     masonry(side, :landing, 4, palette.stone),
+    post(on_bank(side, :terrace, 60.0, 0.0), 6, palette.stone),
+    post(on_bank(side, :landing, 60.0, 0.0), 6, palette.stone),
+    post(on_bank(side, :terrace, anchor_setback, 0.0), 2, palette.stone),
   ]
 }
 
@@ -53,5 +59,16 @@ fn masonry(side: Side, level: Level, rows: Size, ramp: Ramp) -> Region {
     ramp.at(0.0),
     (column, row) => on_bank(side, level, column * 285.0, -row * 150.0),
     (row, _, grain) => ramp.at((if row == 0 { 0.85 } else { face }) + 0.11 * grain),
+  )
+}
+
+// The cables are tied to these.
+fn post(foot: Point, stones: Size, ramp: Ramp) -> Region {
+  lay(
+    stones,
+    1,
+    ramp.at(0.0),
+    (up, across) => foot + Point((across - 0.5) * 170.0, -up * 150.0),
+    (_, _, grain) => ramp.at(0.56 + 0.12 * grain),
   )
 }

@@ -11,11 +11,11 @@ pub fn pieces(side: [Panel], conditions: Conditions, time: Time) -> List<Piece> 
   cables: List<Piece> = [
     Piece {
       name: "old-rail",
-      shape: rope.tiled(cable(curve, :landing, F64(rail_height)), rail_width, old_grass),
+      shape: rope.tiled(:curved, cable(curve, :landing, F64(rail_height)), rail_width, old_grass),
     },
     Piece {
       name: "old-footway",
-      shape: rope.tiled(cable(curve, :landing, 0.0), footway_width, old_grass),
+      shape: rope.tiled(:curved, cable(curve, :landing, 0.0), footway_width, old_grass),
     },
   ]
   cables + side.map(panel => Piece {

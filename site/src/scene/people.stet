@@ -1,5 +1,5 @@
 // Draws the crew, each in the place that the rules give them.
-import colors
+import colors { Color }
 import ../drawing/geometry { Point }
 import ../drawing/paint { hex, rounded }
 import ../drawing/piece { Pen, Piece, Pose, Sprite, Stroke }
@@ -11,7 +11,7 @@ import ./clothes { outfits, skin }
 import ./rope { grout }
 import ./work
 
-const trousers = hex("#b39a7c")
+const trousers = hex("#94705a")
 const arm_bone = 185.0
 const leg_bone = 215.0
 
@@ -57,7 +57,7 @@ pub fn pieces(person: Person, conditions: Conditions, time: Time) -> List<Piece>
   parts + figure.arm(figure.near_hand, outfit.sleeve)
 }
 
-fn Figure.arm(self, hand: Point, sleeve: colors.Color) -> List<Piece> {
+fn Figure.arm(self, hand: Point, sleeve: Color) -> List<Piece> {
   shoulder = @hip + Point(0.0, -275.0).turned(@lean.to_radians())
   elbow = joint(shoulder, hand, arm_bone, @facing)
   [

@@ -10,9 +10,11 @@ import ./banks
 import ./caption
 import ./landscape
 import ./light { Light }
+import ./new_bridge
 import ./old_bridge
 import ./panels { Panel }
 import ./people
+import ./rigging
 import ./rope
 
 // Everything that never moves.
@@ -34,6 +36,9 @@ pub fn Lettering.new(old_phrase: Phrase, new_phrase: Phrase) -> Lettering {
 
 // Everything that moves, from back to front.
 pub fn frame(lettering: Lettering, conditions: Conditions, time: Time) -> List<Piece> {
-  crew.everyone.flat_map(person => people.pieces(person, conditions, time))
+  [rigging.cord(conditions, time)]
+    + crew.everyone.flat_map(person => people.pieces(person, conditions, time))
+    + rigging.tails(conditions, time)
+    + new_bridge.pieces(lettering.new_side, conditions, time)
     + old_bridge.pieces(lettering.old_side, conditions, time)
 }

@@ -1,7 +1,7 @@
 // Grass rope, fresh or weathered.
 import ../drawing/geometry { Point }
 import ../drawing/paint { Ramp, hex }
-import ../drawing/piece { Pen, Shape, Stroke }
+import ../drawing/piece { Course, Pen, Shape, Stroke }
 import ../rules/gorge { Along, Curve, Level, bank_width }
 
 pub const grout = hex("#150f1c")
@@ -14,9 +14,9 @@ pub const footway_width = 104
 pub const rail_width = 58
 
 // A rope is a row of tiles in two shades, on a line of grout.
-pub fn tiled(points: [Point], width: Int, grass: Ramp) -> Shape {
+pub fn tiled(course: Course, points: [Point], width: Int, grass: Ramp) -> Shape {
   :stroke(Stroke {
-    course: :curved,
+    course,
     points,
     pens: [
       Pen { color: grout, width: width + 28 },

@@ -48,13 +48,20 @@ pub data Posture {
 
 Posture is vector
 
-// People ease into their next job during the last moments of a phase.
+// The height at which a standing person holds a rope.
+pub const grip_height = 520.0
+
+// People ease into a phase's jobs just before it starts, as this goes from 0 to 1.
+pub fn readiness(phase: Phase, time: Time) -> F64 {
+  ease(between(F64(time), F64(phase.start - 450), F64(phase.start)))
+}
+
 pub fn posture(person: Person, x: Int, time: Time) -> Posture {
   phase = phase_at(time)
   next_phase = Phase.all.get(Int(phase) + 1) else phase
   now = job(person.role, person.side, phase).posture(person, x, time)
   next = job(person.role, person.side, next_phase).posture(person, x, time)
-  now + (next - now) * ease(between(F64(time), F64(phase.end - 450), F64(phase.end)))
+  now + (next - now) * readiness(next_phase, time)
 }
 
 fn Job.posture(self, person: Person, x: Int, time: Time) -> Posture {
@@ -66,7 +73,7 @@ fn Job.posture(self, person: Person, x: Int, time: Time) -> Posture {
     :twist => twisting(wave(time, 7, offset))
     :carry => stepping(carrying, -walked, 640.0).turned_around()
     :hand_up => Posture { lean: 10.0, near_hand: Point(240.0, -1_030.0) }
-    :reach_down => kneeling(Point(390.0, 40.0))
+    :reach_down => kneeling(Point(390.0, -30.0))
     :pass_rope => passing_rope(wave(time, 6, offset))
     :heave => heaving(time)
     :tie => stepping(tying(time, offset), walked, 440.0)
@@ -124,29 +131,29 @@ fn twisting(roll: F64) -> Posture {
 
 fn kneeling(hand: Point) -> Posture {
   Posture {
-    hip: Point(-70.0, -230.0),
-    lean: 62.0,
+    hip: Point(-20.0, -150.0),
+    lean: 34.0,
     near_hand: hand,
-    far_hand: Point(250.0, -40.0),
-    near_foot: Point(-330.0, 0.0),
+    far_hand: Point(280.0, -330.0),
+    near_foot: Point(-200.0, 0.0),
   }
 }
 
 fn passing_rope(swing: F64) -> Posture {
   Posture {
     lean: 3.0 * swing,
-    near_hand: Point(190.0 + 100.0 * swing, -520.0),
-    far_hand: Point(190.0 - 100.0 * swing, -520.0),
+    near_hand: Point(190.0 + 100.0 * swing, -grip_height),
+    far_hand: Point(190.0 - 100.0 * swing, -grip_height),
   }
 }
 
 // The teams lean back while `bridges.hauled` takes in slack, and reach forward while it rests.
 fn heaving(time: Time) -> Posture {
   pull = 0.5 - 0.5 * (2.0 * pi * F64(heaves) * Phase.hauling.fraction(time)).cos()
-  grip = Point(mix(270.0, -20.0, pull), -520.0)
+  grip = Point(mix(270.0, -20.0, pull), -grip_height)
   Posture {
     hip: Point(mix(10.0, -130.0, pull), mix(-410.0, -340.0, pull)),
-    lean: mix(14.0, -30.0, pull),
+    lean: mix(14.0, -24.0, pull),
     near_hand: grip,
     far_hand: grip + Point(90.0, 0.0),
     near_foot: Point(-170.0, 0.0),

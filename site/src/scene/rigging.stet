@@ -1,0 +1,94 @@
+// The golden cord, and the new cables that it draws across the gorge.
+import ../drawing/geometry { Point, between, ease, mix }
+import ../drawing/paint { hex }
+import ../drawing/piece { Course, Pen, Piece, Shape, Stroke }
+import ../rules/bridges { Conditions }
+import ../rules/crew { Person, Role, Side, courier }
+import ../rules/gorge { rail_height, span }
+import ../rules/story { Phase, Time, whole }
+import ./banks { on_bank }
+import ./people { Figure }
+import ./rope { footway_width, fresh_grass, grout, hang, rail_width }
+import ./work { grip_height }
+
+pub fn golden_cord(course: Course, points: [Point]) -> Shape {
+  pens: List<Pen> = [Pen { color: grout, width: 58 }, Pen { color: hex("#ffd23f"), width: 36 }]
+  :stroke(Stroke { course, points, pens })
+}
+
+// The courier trails the cord from the left bank. The right bank then pulls it in, with the cables
+// tied to its end.
+pub fn cord(conditions: Conditions, time: Time) -> Piece {
+  (from, to) = (cable_tips(time), cord_end(conditions, time))
+  pull =
+    (to.x - from.x) / F64(span) * (420.0 + F64(conditions.wind) * 3.0 * bridges.gust(time, -0.6))
+  Piece { name: "cord", shape: golden_cord(:curved, hang(from, to, pull, pull)) }.shown_if(
+    time < Phase.drawing.end
+  )
+}
+
+fn cord_end(conditions: Conditions, time: Time) -> Point {
+  giver = Figure(courier, conditions, time).near_hand
+  taker = Figure(Person { role: :weaver, side: :right }, conditions, time).near_hand
+  handed = Phase.handing_up.fraction(time)
+  giver
+    .toward(taker, ease(between(handed, 0.2, 0.6)))
+    .toward(rail_end(:right, time), between(handed, 0.8, 1.0))
+}
+
+// The cables' leading ends, which swing low over the middle of the gorge.
+fn cable_tips(time: Time) -> Point {
+  across = drawn(time)
+  rail_end(:left, time).toward(rail_end(:right, time), across)
+    + Point(0.0, 3_000.0 * across * (1.0 - across))
+}
+
+fn drawn(time: Time) -> F64 { ease(Phase.drawing.fraction(time)) }
+fn hauled(time: Time) -> F64 { F64(bridges.hauled(time)) / F64(whole) }
+
+// Both cables come over at hand height, and are worked apart as they're hauled.
+fn rail_end(side: Side, time: Time) -> Point {
+  on_bank(side, :terrace, 0.0, mix(grip_height, F64(rail_height), hauled(time)))
+}
+
+pub fn cables(conditions: Conditions, time: Time) -> List<Piece> {
+  curve = bridges.new_curve(conditions, time)
+  length = drawn(time).powi(2)
+  rail = hang(
+    rail_end(:left, time),
+    cable_tips(time),
+    F64(curve.left) * length,
+    F64(curve.right) * length,
+  )
+  footway = rail.map(point => point + Point(0.0, F64(rail_height) * max(hauled(time), 0.08)))
+  [
+    Piece { name: "new-rail", shape: rope.tiled(:curved, rail, rail_width, fresh_grass) },
+    Piece { name: "new-footway", shape: rope.tiled(:curved, footway, footway_width, fresh_grass) },
+  ].map(cable => cable.shown_if(time > Phase.drawing.start))
+}
+
+// The rope on each terrace, which runs through the team's hands while they work it.
+pub fn tails(conditions: Conditions, time: Time) -> List<Piece> {
+  (left, right) = (tail(:left, conditions, time), tail(:right, conditions, time))
+  [
+    Piece { name: "tail", shape: rope.tiled(:straight, left, rail_width, fresh_grass) },
+    Piece { name: "tail", shape: golden_cord(:straight, right) }.shown_if(
+      story.phase_at(time) == :drawing
+    ),
+    Piece { name: "tail", shape: rope.tiled(:straight, right, rail_width, fresh_grass) }.shown_if(
+      time >= Phase.drawing.end
+    ),
+  ]
+}
+
+fn tail(side: Side, conditions: Conditions, time: Time) -> List<Point> {
+  (post, anchor) = (rail_end(side, time), on_bank(side, :terrace, banks.anchor_setback, 110.0))
+  held = work.readiness(:drawing, time) - work.readiness(:weaving, time)
+  var points: List<Point> = [post]
+  for role in [Role.weaver, Role.first_hauler, Role.second_hauler, Role.third_hauler] {
+    tied_off = post.toward(anchor, F64(role.setback) / banks.anchor_setback)
+    points.push(tied_off.toward(Figure(Person { role, side }, conditions, time).near_hand, held))
+  }
+
+  points + [anchor]
+}
