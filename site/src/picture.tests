@@ -54,3 +54,25 @@ test "the new letters are tied from both ends until they meet" {
     expect tab.count(css(".new-letter path")) == tiles
   }
 }
+
+test "strands part and tiles drop as the courier passes" {
+  tab = open_tab("/")
+  seek(tab, 0)
+  expect read(tab, "strand", "d")[6..] == read(tab, "strand", "d", index: 1)[6..]
+  expect read(tab, "loose-tile", "transform")[1] < 5_400.0
+  seek(tab, 3_700)
+  expect read(tab, "strand", "d", index: 1)[6] - read(tab, "strand", "d")[6] > 300.0
+  expect read(tab, "loose-tile", "transform")[1] > 7_000.0
+}
+
+test "the old words fall to the river, and are gone by the end" {
+  tab = open_tab("/")
+  seek(tab, 38_100)
+  for index in 0..14 {
+    expect 9_300.0 < read(tab, "old-letter", "transform", index: index)[1] < 10_000.0
+  }
+
+  seek(tab, 40_000)
+  expect tab.count(css(".old-letter, .old-rail, .old-footway, .strand, .loose-tile, .splash")) == 0
+  expect tab.count(css(".person")) == 14
+}

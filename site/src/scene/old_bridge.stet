@@ -1,29 +1,39 @@
 // The gray bridge, which carries the phrase to let go of.
+import ../drawing/geometry { Point }
 import ../drawing/piece { Piece, Sprite }
-import ../rules/bridges { Conditions }
-import ../rules/gorge { rail_height }
+import ../rules/bridges { Conditions, cut_time }
+import ../rules/gorge { rail_height, span }
 import ../rules/story { Time }
+import ./falling { Fall }
+import ./fraying
 import ./panels { Panel }
 import ./rope { cable, footway_width, old_grass, rail_width }
 
 pub fn pieces(side: [Panel], conditions: Conditions, time: Time) -> List<Piece> {
-  curve = bridges.old_curve(conditions, time)
-  cables: List<Piece> = [
-    Piece {
-      name: "old-rail",
-      shape: rope.tiled(:curved, cable(curve, :landing, F64(rail_height)), rail_width, old_grass),
-    },
-    Piece {
-      name: "old-footway",
-      shape: rope.tiled(:curved, cable(curve, :landing, 0.0), footway_width, old_grass),
-    },
-  ]
-  cables + side.map(panel => Piece {
-    name: panel.name,
-    shape: :sprite(Sprite {
-      art: panel.art,
-      pose: panel.pose(curve, :landing),
-      progress: gorge.span,
-    }),
-  })
+  // It falls from the shape that it had when it was cut.
+  curve = bridges.old_curve(conditions, min(time, cut_time))
+  fall = Fall { seconds: F64(time - cut_time) / 1_000.0, seed: 0, wind: conditions.wind }
+  var all = fraying.pieces(conditions, time)
+  all.push(worn_cable("old-rail", cable(curve, :landing, F64(rail_height)), rail_width, Fall {
+    ..fall,
+    seed: 1,
+  }))
+
+  all.push(worn_cable("old-footway", cable(curve, :landing, 0.0), footway_width, fall))
+  for panel in side {
+    pose = panel.pose(curve, :landing)
+    own_fall = Fall { ..fall, seed: panel.x }
+    all.push(own_fall.tumble(panel.name, Sprite { art: panel.art, pose, progress: span }))
+    all.push(own_fall.splash(pose.at))
+  }
+
+  all
+}
+
+// With the tension gone, a falling cable buckles.
+fn worn_cable(name: Literal, points: [Point], width: Int, fall: Fall) -> Piece {
+  var moved = points.map(point => fall.position(point))
+  moved[1].y += 800.0 * fall.depth()
+  moved[2].y -= 800.0 * fall.depth()
+  Piece { name, shape: rope.tiled(:curved, moved, width, old_grass), opacity: fall.opacity() }
 }
