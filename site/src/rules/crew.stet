@@ -15,8 +15,8 @@ pub table Role   | level: Level | setback: Int {
   second_hauler  | :terrace     | 1_180
   third_hauler   | :terrace     | 1_590
   cutter         | :landing     | bridges.courier_margin
-  first_twister  | :landing     | 1_020
-  second_twister | :landing     | 1_680
+  first_twister  | :landing     | 1_000
+  second_twister | :landing     | 1_820
 }
 
 pub data Person { role: Role, side: Side }

@@ -16,6 +16,8 @@ import ./panels { Panel }
 import ./people
 import ./rigging
 import ./rope
+import ./tools
+import ./weather
 
 // Everything that never moves.
 pub fn backdrop(light: Light) -> List<Patch> {
@@ -36,8 +38,10 @@ pub fn Lettering.new(old_phrase: Phrase, new_phrase: Phrase) -> Lettering {
 
 // Everything that moves, from back to front.
 pub fn frame(lettering: Lettering, conditions: Conditions, time: Time) -> List<Piece> {
-  [rigging.cord(conditions, time)]
+  weather.pieces(conditions.wind, time)
+    + [rigging.cord(conditions, time)]
     + crew.everyone.flat_map(person => people.pieces(person, conditions, time))
+    + crew.everyone.flat_map(person => tools.pieces(person, conditions, time))
     + rigging.tails(conditions, time)
     + new_bridge.pieces(lettering.new_side, conditions, time)
     + old_bridge.pieces(lettering.old_side, conditions, time)

@@ -1,0 +1,34 @@
+import ../rules/phrase { known }
+import ../rules/story { Phase }
+
+const sample = Lettering(known("Old"), known("New words"))
+
+// What a frame shows, as the page would write it.
+fn drawn(conditions: Conditions, time: Time) -> List<Text> {
+  frame(sample, conditions, time).filter(item => item.opacity > 0.0).map(item => {
+    shape = match item.shape {
+      :sprite(sprite) => sprite.pose.transform()
+      :stroke(stroke) => stroke.course.path(stroke.points)
+    }
+
+    "{item.name} {item.opacity.round_to(2)} {shape}"
+  })
+}
+
+test "the last phase loops without a jump" {
+  conditions = Conditions { wind: each(0, 35, 100), slack: 50 }
+  expect drawn(conditions, Phase.holding.start) == drawn(conditions, Phase.holding.end)
+}
+
+test "every frame has the same pieces in the same order" (conditions: Conditions, time: Time) {
+  expect frame(sample, conditions, time).map(item => item.name)
+    == frame(sample, conditions, 0).map(item => item.name)
+}
+
+test "blades are out only for the cutting" {
+  for phase in Phase.all {
+    blades =
+      drawn(Conditions { wind: 0, slack: 0 }, phase.start).count(line => line.starts_with("blade"))
+    expect blades == if phase == :cutting { 2 } else { 0 }
+  }
+}

@@ -1,0 +1,51 @@
+// What people have in their hands: grass, cord and blades.
+import ../drawing/geometry { Point }
+import ../drawing/paint { hex }
+import ../drawing/piece { Pen, Piece, Stroke }
+import ../rules/bridges { Conditions }
+import ../rules/crew { Person }
+import ../rules/story { Phase, Time }
+import ./banks { on_bank }
+import ./people { Figure }
+import ./rigging { golden_cord }
+import ./rope { grout, hang }
+import ./work { readiness }
+
+pub fn pieces(person: Person, conditions: Conditions, time: Time) -> List<Piece> {
+  figure = Figure(person, conditions, time)
+  match person.role {
+    :first_twister | :second_twister => [twisted_cord(person, figure)]
+    :weaver => [Piece { ..side_cord(figure), opacity: in_use(:weaving, :cutting, time) }]
+    :cutter => [Piece { ..blade(figure), opacity: in_use(:cutting, :falling, time) }]
+    :first_hauler | :second_hauler | :third_hauler => []
+  }
+}
+
+fn in_use(from: Phase, until: Phase, time: Time) -> F64 {
+  readiness(from, time) - readiness(until, time)
+}
+
+// The finished cord runs down into a coil on the ground.
+fn twisted_cord(person: Person, figure: Figure) -> Piece {
+  coil = on_bank(person.side, :landing, F64(person.role.setback) - 400.0, 0.0)
+  var points: List<Point> = [figure.far_hand, figure.near_hand]
+  for turn in reverse 0..5 {
+    points.push(coil + Point(if turn % 2 == 0 { 65.0 } else { -65.0 }, -25.0 - 30.0 * F64(turn)))
+  }
+
+  Piece { name: "twisted-cord", shape: golden_cord(:straight, points) }
+}
+
+// A weaver draws cord from a hank at the belt.
+fn side_cord(figure: Figure) -> Piece {
+  Piece {
+    name: "side-cord",
+    shape: golden_cord(:curved, hang(figure.hip, figure.near_hand, 160.0, 220.0)),
+  }
+}
+
+fn blade(figure: Figure) -> Piece {
+  points: List<Point> = [figure.near_hand, figure.near_hand + Point(130.0 * figure.facing, 70.0)]
+  pens: List<Pen> = [Pen { color: grout, width: 64 }, Pen { color: hex("#eef6ff"), width: 38 }]
+  Piece { name: "blade", shape: :stroke(Stroke { course: :straight, points, pens }) }
+}
