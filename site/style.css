@@ -1,13 +1,42 @@
 @import "stet/look";
 
-@palette { color: #e9b23c; gray: warm }
+@palette { color: #f0b93a; gray: warm }
 
-body { background: #120d17 }
+:root { --font-heading: Georgia, "Times New Roman", serif }
+
+html, body { background: #0f0b14 }
+
+main {
+  display: grid;
+  gap: 1.1rem 2.75rem;
+  max-width: 44rem;
+  margin: auto;
+  padding: 1rem;
+  background: none;
+}
+
+/* In a wide window the poster takes all the height that it can, and the rest goes beside it. */
+@media (min-width: 56rem) {
+  main {
+    grid-template-columns: minmax(0, max(28rem, 100dvh - 6.25rem)) 23rem;
+    grid-template-rows: auto auto 1fr;
+    justify-content: center;
+    max-width: none;
+  }
+
+  .stage { grid-row: 1 / 4 }
+}
+
+h1 { color: #ffd866; font-size: 1.85rem; font-weight: normal }
+header p { margin-top: 0.35rem; color: var(--muted-foreground) }
+main > footer { color: var(--muted-foreground); font-size: 0.8rem }
+
+.stage { min-width: 0 }
 
 .poster {
   position: relative;
-  width: min(100%, 100dvh - 2rem);
   aspect-ratio: 1;
+  outline: 1px solid #3a2c42;
 }
 
 /* Each layer is painted apart, so that thousands of still tiles aren't redrawn for every frame. */
@@ -18,3 +47,14 @@ body { background: #120d17 }
   height: 100%;
   will-change: transform;
 }
+
+.transport { display: flex; align-items: center; gap: 0.4rem; margin-top: 0.75rem }
+.transport div { flex: 1; min-width: 0; margin-inline-start: 0.4rem }
+.narration { font: italic 1.05rem/1.3 var(--font-heading) }
+
+/* Room is kept for two lines, so that the controls below stay put as the narration changes. */
+@media (max-width: 34rem) {
+  .narration { display: flex; align-items: end; min-height: 2lh; font-size: 0.95rem }
+}
+
+input[type="range"] { display: block; width: 100% }

@@ -1,10 +1,10 @@
-import test_tabs { css, open_tab }
-import ./reading { expect_bridge, height_at, read, seek }
+import test_tabs { css }
+import ./reading { expect_bridge, height_at, open_page, read, seek }
 
 with test_tabs
 
 test "the old phrase hangs between handrail and footway until it's cut" {
-  tab = open_tab("/")
+  tab = open_page()
   for time in [0, 4_000, 35_400] {
     seek(tab, time)
     expect_bridge(tab, "old", 14)
@@ -12,7 +12,7 @@ test "the old phrase hangs between handrail and footway until it's cut" {
 }
 
 test "the courier walks on the old footway, and everyone else stays on the banks" {
-  tab = open_tab("/")
+  tab = open_page()
   seek(tab, 4_000)
   expect tab.count(css(".person")) == 14
   legs = List.filled_by(tab.count(css(".leg")), index => read(tab, "leg", "d", index: index))
@@ -24,7 +24,7 @@ test "the courier walks on the old footway, and everyone else stays on the banks
 }
 
 test "the cord runs from the left bank to the courier, and then draws the cables over" {
-  tab = open_tab("/")
+  tab = open_page()
   seek(tab, 7_000)
   trailing = read(tab, "cord", "d")
   expect (trailing[0], trailing[6]) == (2_200.0, 5_955.0)
@@ -36,7 +36,7 @@ test "the cord runs from the left bank to the courier, and then draws the cables
 }
 
 test "the new letters are tied from both ends until they meet" {
-  tab = open_tab("/")
+  tab = open_page()
   seek(tab, 22_000)
   expect_bridge(tab, "new", 0)
 
@@ -56,7 +56,7 @@ test "the new letters are tied from both ends until they meet" {
 }
 
 test "strands part and tiles drop as the courier passes" {
-  tab = open_tab("/")
+  tab = open_page()
   seek(tab, 0)
   expect read(tab, "strand", "d")[6..] == read(tab, "strand", "d", index: 1)[6..]
   expect read(tab, "loose-tile", "transform")[1] < 5_400.0
@@ -66,7 +66,7 @@ test "strands part and tiles drop as the courier passes" {
 }
 
 test "the old words fall to the river, and are gone by the end" {
-  tab = open_tab("/")
+  tab = open_page()
   seek(tab, 38_100)
   for index in 0..14 {
     expect 9_300.0 < read(tab, "old-letter", "transform", index: index)[1] < 10_000.0

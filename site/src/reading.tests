@@ -1,5 +1,16 @@
 // Helpers that read the poster back from the page's SVG.
-import test_tabs { BrowserTab, css }
+import test_tabs { BrowserTab, css, open_tab }
+
+// A low frame rate makes a long wait quick.
+pub fn open_page(address: Str = "/") -> BrowserTab {
+  tab = open_tab(address)
+  tab.set_frame_rate(4)
+  tab
+}
+
+pub fn moment(tab: BrowserTab) -> Int {
+  tab.value("Moment in the story").to_int() else panic("not a time")
+}
 
 pub fn seek(tab: BrowserTab, time: Int) { tab.type("Moment in the story", "{time}") }
 

@@ -1,0 +1,81 @@
+// Plays the story, and has the controls for moving through it.
+import icons { Icon }
+import ./rules/story { Ending, Phase, Time, advance, phase_at }
+
+fn wants_stillness() -> Bool { Window.matches_media("(prefers-reduced-motion: reduce)") }
+
+// Someone who has asked for less motion starts at a still in which both phrases hang.
+pub var time: Time = if wants_stillness() { Phase.weaving.end } else { 0 }
+var is_playing = not wants_stillness()
+
+var is_repeating = false
+pub live ending = if @is_repeating { Ending.repeat } else { Ending.hold }
+
+task play {
+  run while @is_playing
+
+  var last_frame = (await Window.next_frame()).round()
+  loop {
+    now = (await Window.next_frame()).round()
+
+    // A hidden tab gets no frames, and the story waits for it.
+    elapsed = u16((now - last_frame).to_int_clamped(0, 250))
+    last_frame = now
+    @time = advance(@time, elapsed, @ending)
+  }
+}
+
+pub fn restart() {
+  @time = 0
+  @is_playing = true
+}
+
+table narration(phase: Phase) -> Str {
+  :fraying    => "The old words hang gray and frayed."
+  :crossing   => "The old words carry one last load: a golden cord."
+  :handing_up => "The cord is handed up on the far bank."
+  :drawing    => "The cord draws the new cables over."
+  :hauling    => "Teams on both banks haul the cables tight."
+  :weaving    => "Weavers tie the new letters, working in from each end."
+  :cutting    => "The weavers have met, so the old words can be cut loose."
+  :falling    => "The old words fall. The new ones dip and shudder."
+  :leaving    => "The weavers walk back along their work."
+  :holding    => "The new words hold."
+}
+
+pub view Transport() {
+  live told = narration(phase_at(@time))
+
+  <div class="transport">
+    <button
+      class="icon"
+      aria-label={if @is_playing { "Pause" } else { "Play" }}
+      on.click={@is_playing = not @is_playing}
+    >
+      if @is_playing { <Icon name={icons.pause}/> } else { <Icon name={icons.play}/> }
+    </button>
+    <button class="icon ghost" aria-label="Start again" on.click={restart()}>
+      <Icon name={icons.rotate_ccw}/>
+    </button>
+    <div>
+      <p class="narration">{@told}</p>
+      <input
+        type="range"
+        aria-label="Moment in the story"
+        aria-valuetext="{@time / 1_000} seconds. {@told}"
+        min="0"
+        max={story.length}
+        step="100"
+        value={edit @time}
+        on.input={@is_playing = false}
+      />
+    </div>
+  </div>
+}
+
+pub view RepeatSwitch() {
+  <label>
+    <input type="checkbox" role="switch" checked={edit @is_repeating}/>
+    "Repeat the story when it ends"
+  </label>
+}
