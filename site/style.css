@@ -58,3 +58,18 @@ main > footer { color: var(--muted-foreground); font-size: 0.8rem }
 }
 
 input[type="range"] { display: block; width: 100% }
+
+.controls { display: grid; gap: 0.8rem }
+.controls form { gap: 0.2rem; padding-bottom: 1.1rem; border-bottom: 1px solid #2c2233 }
+.controls .primary { flex: 1 }
+
+.phrase { display: grid; gap: 0.25rem }
+.phrase input { width: 100%; font: 1.2rem var(--font-heading) }
+.phrase small { min-height: 1lh; color: #ffb59e; overflow-wrap: anywhere }
+#old-phrase { color: #c0bfbd }
+#new-phrase { color: #ffd866 }
+
+.setting { display: grid; grid-template-columns: 3rem 2rem 1fr 2rem; align-items: center; gap: 0.4rem }
+.setting > span { font-weight: 500 }
+.setting .segmented { grid-column: 2 / -1; width: 100% }
+.setting button { flex: 1 }

@@ -1,10 +1,8 @@
+import ./controls { Controls }
 import ./picture { Backdrop, Foreground }
-import ./player { RepeatSwitch, Transport }
-import ./rules/bridges { Conditions }
-import ./rules/phrase
-import ./scene/poster { Lettering }
-
-const lettering = Lettering(phrase.known("I must do it alone"), phrase.known("We hold each other"))
+import ./player { Transport }
+import ./scene/poster
+import ./studio
 
 view Page() {
   <main class="dark">
@@ -13,15 +11,17 @@ view Page() {
       <p>"Weave a phrase into a grass bridge, and let an old one carry it across."</p>
     </header>
     <section class="stage" id="stage">
-      <div class="poster">
-        <Backdrop light={:dawn}/>
-        <Foreground
-          pieces={poster.frame(lettering, Conditions { wind: 35, slack: 50 }, player.time)}
-        />
+      <div
+        class="poster"
+        role="img"
+        aria-label={poster.description(studio.old_draft.phrase, studio.new_draft.phrase)}
+      >
+        <Backdrop light={studio.daylight}/>
+        <Foreground pieces={poster.frame(studio.lettering, studio.conditions, player.time)}/>
       </div>
       <Transport/>
     </section>
-    <div class="controls"><RepeatSwitch/></div>
+    <Controls/>
     <footer>
       "The real bridge is Q’eswachaka, over the Apurímac River in Peru. Each year four Quechua "
       "communities twist grass into cable and build it anew: Huinchiri, Chaupibanda, Choccayhua and "

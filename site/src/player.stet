@@ -30,6 +30,13 @@ pub fn restart() {
   @is_playing = true
 }
 
+// These two bring a phrase into sight while it's being typed.
+pub fn show_old_phrase() {
+  if @time > Phase.cutting.start { @time = 0 }
+}
+
+pub fn show_new_phrase() { @time = max(@time, Phase.holding.start) }
+
 table narration(phase: Phase) -> Str {
   :fraying    => "The old words hang gray and frayed."
   :crossing   => "The old words carry one last load: a golden cord."

@@ -19,6 +19,11 @@ import ./rope
 import ./tools
 import ./weather
 
+pub fn description(old_phrase: Phrase, new_phrase: Phrase) -> Text {
+  "A mosaic of a gorge, where weavers replace a grass bridge that reads “{old_phrase.text}” "
+    + "with one that reads “{new_phrase.text}”."
+}
+
 // Everything that never moves.
 pub fn backdrop(light: Light) -> List<Patch> {
   palette = light.palette()

@@ -1,0 +1,117 @@
+// The form beside the poster.
+import ./player { RepeatSwitch }
+import ./rules/bridges { Percent }
+import ./rules/draft { Draft }
+import ./rules/phrase { Problem, max_letters }
+import ./scene/light { Light }
+import ./studio
+
+pub view Controls() {
+  <div class="controls">
+    <Phrases/>
+    <Slider
+      label="Wind"
+      low="still"
+      high="gale"
+      amount={studio.conditions.wind}
+      on.slide={studio.set_wind(value)}
+    />
+    <Slider
+      label="Slack"
+      low="taut"
+      high="deep"
+      amount={studio.conditions.slack}
+      on.slide={studio.set_slack(value)}
+    />
+    <div class="setting">
+      <span id="light">"Light"</span>
+      <div class="segmented" role="group" aria-labelledby="light">
+        for choice in Light.all {
+          <button aria-pressed={choice == studio.daylight} on.click={studio.set_daylight(choice)}>
+            {choice.label}
+          </button>
+        }
+      </div>
+    </div>
+    <RepeatSwitch/>
+  </div>
+}
+
+view Phrases() {
+  fn weave() {
+    player.restart()
+    Window.scroll_into_view("stage")
+  }
+
+  fn start_next_year() {
+    studio.start_next_year()
+    Window.focus("new-phrase")
+  }
+
+  <form on.submit={weave()}>
+    <PhraseField
+      id="old-phrase"
+      label="A phrase to let go of"
+      entry={studio.old_draft}
+      on.retype={studio.type_old(value)}
+    />
+    <PhraseField
+      id="new-phrase"
+      label="A phrase to take its place"
+      entry={studio.new_draft}
+      on.retype={studio.type_new(value)}
+    />
+    <div class="row">
+      <button class="primary" disabled={not studio.is_ready}>"Weave it across"</button>
+      <button
+        type="button"
+        class="ghost"
+        disabled={studio.new_draft.problem is not none}
+        on.click={start_next_year()}
+      >
+        "Let this one go next"
+      </button>
+    </div>
+  </form>
+}
+
+view PhraseField(id: Literal, label: Str, entry: Draft, on.retype: Text) {
+  <div class="phrase">
+    <label for={id}>{label}</label>
+    <input
+      id={id}
+      autocomplete="off"
+      aria-invalid={entry.problem is some(:too_long(_) | :no_tiles(_))}
+      aria-describedby="{id}-advice"
+      value={entry.typed}
+      on.input={on.retype(value)}
+    />
+    <small id="{id}-advice" role="status">
+      if entry.problem is some(problem) { {advice(problem)} }
+    </small>
+  </div>
+}
+
+fn advice(problem: Problem) -> Text {
+  match problem {
+    :blank => "Type a few words, up to {max_letters} characters."
+    :too_long(count) => "The span holds {max_letters} characters, and this is {count}."
+    :no_tiles(character) => "There are no tiles for “{character}”. Try Latin letters or digits."
+  }
+}
+
+view Slider(label: Str, low: Str, high: Str, amount: Percent, on.slide: Percent) {
+  <div class="setting">
+    <span aria-hidden="true">{label}</span>
+    <small>{low}</small>
+    <input
+      type="range"
+      aria-label={label}
+      min="0"
+      max="100"
+      value={amount}
+      on.input={on.slide(value)}
+    />
+    <small>{high}</small>
+  </div>
+}

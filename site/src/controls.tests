@@ -1,0 +1,80 @@
+import test_tabs { BrowserTab, css }
+import ./reading { expect_bridge, height_at, moment, open_page, read, seek }
+
+with test_tabs
+
+const old_field = "A phrase to let go of"
+const new_field = "A phrase to take its place"
+
+fn middle_height(tab: BrowserTab) -> F64 { height_at(read(tab, "new-footway", "d"), 6_000.0) }
+
+test "each phrase shows as it's typed, and Enter plays the story" {
+  tab = open_page()
+  tab.type(new_field, "Yes, today")
+  expect_bridge(tab, "new", 9)
+  tab.type(old_field, "mañana")
+  expect_bridge(tab, "old", 6)
+  expect tab.name_of(css(".poster")).ends_with("“MAÑANA” with one that reads “YES, TODAY”.")
+  seek(tab, 9_000)
+  tab.press_in(new_field, "enter")
+  expect moment(tab) == 0 and tab.is_visible("Pause")
+}
+
+test "a phrase that can't be woven is explained, and the last good one stays up" {
+  tab = open_page()
+  tab.type(new_field, "go 橋")
+  expect tab.is_visible("There are no tiles for “橋”. Try Latin letters or digits.")
+  expect tab.is_disabled("Weave it across")
+  expect_bridge(tab, "new", 2)
+
+  tab.type(new_field, "m".repeat(26))
+  expect tab.is_visible("The span holds 24 characters, and this is 26.")
+  expect_bridge(tab, "new", 24)
+
+  tab.type(new_field, "fine")
+  expect tab.is_enabled("Weave it across")
+  tab.type(old_field, "  ")
+  expect tab.is_visible("Type a few words, up to 24 characters.")
+  expect tab.is_disabled("Weave it across")
+}
+
+test "the new phrase can become the next one to let go of" {
+  tab = open_page()
+  seek(tab, 45_000)
+  tab.click("Let this one go next")
+  expect (tab.value(old_field), tab.value(new_field)) == ("We hold each other", "")
+  expect tab.is_focused(new_field) and tab.is_disabled("Let this one go next")
+  expect_bridge(tab, "old", 15)
+}
+
+test "slack lowers the bridge, and wind sways it" {
+  tab = open_page()
+  seek(tab, 45_000)
+  tab.type("Wind", "0")
+  tab.type("Slack", "0")
+  expect middle_height(tab) == 3_700.0 + 0.75 * 310.0
+  tab.type("Slack", "100")
+  expect middle_height(tab) == 3_700.0 + 0.75 * 1_110.0
+  seek(tab, 46_000)
+  expect middle_height(tab) == 3_700.0 + 0.75 * 1_110.0
+  tab.type("Wind", "100")
+  expect middle_height(tab) > 3_700.0 + 0.75 * 1_210.0
+}
+
+test "the longest phrases stay readable in a gale at full slack" {
+  tab = open_page()
+  for field in [old_field, new_field] { tab.type(field, "w".repeat(24)) }
+  for slider in ["Wind", "Slack"] { tab.type(slider, "100") }
+  seek(tab, 4_000)
+  expect_bridge(tab, "old", 24)
+  seek(tab, 36_300)
+  expect_bridge(tab, "new", 24)
+}
+
+test "the light changes the landscape's colors" {
+  tab = open_page()
+  sky = css(".backdrop > path:first-child")
+  at_dawn = tab.attribute(sky, "fill")
+  tab.click("Dusk")
+  expect tab.attribute(sky, "fill") != at_dawn and tab.attribute("Dusk", "aria-pressed") == "true"
+}

@@ -1,0 +1,20 @@
+// What's in a phrase's field.
+import ./phrase { Phrase, Problem }
+
+// While the text has a problem, `phrase` is the last one that didn't, so there's always a bridge.
+pub type Draft {
+  pub readonly typed: Text,
+  pub readonly phrase: Phrase,
+  pub readonly problem: Problem?,
+}
+
+pub fn Draft.new(example: Str) -> Draft {
+  Draft { typed: example, phrase: phrase.known(example), problem: none }
+}
+
+pub fn Draft.retyped(self, typed: Str) -> Draft {
+  claim result.problem is none or identical(result.phrase, @phrase)
+
+  woven = Phrase(typed) catch problem { return Draft { typed, phrase: @phrase, problem } }
+  Draft { typed, phrase: woven, problem: none }
+}
