@@ -73,3 +73,6 @@ input[type="range"] { display: block; width: 100% }
 .setting > span { font-weight: 500 }
 .setting .segmented { grid-column: 2 / -1; width: 100% }
 .setting button { flex: 1 }
+
+.save { min-height: 2.6rem; margin-top: 0.4rem; border: 1px solid #8a6a2a; background: none; color: #ffd866 }
+.save:hover:enabled { background: #2a2014 }

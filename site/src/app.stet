@@ -1,3 +1,4 @@
+import widgets/toasts { ToastList }
 import ./controls { Controls }
 import ./picture { Backdrop, Foreground }
 import ./player { Transport }
@@ -27,5 +28,6 @@ view Page() {
       "communities twist grass into cable and build it anew: Huinchiri, Chaupibanda, Choccayhua and "
       "Ccollana Quehue."
     </footer>
+    <ToastList/>
   </main>
 }

@@ -1,4 +1,5 @@
 // The form beside the poster.
+import icons { Icon }
 import ./player { RepeatSwitch }
 import ./rules/bridges { Percent }
 import ./rules/draft { Draft }
@@ -34,6 +35,14 @@ pub view Controls() {
       </div>
     </div>
     <RepeatSwitch/>
+    <button
+      class="save"
+      disabled={not studio.is_ready}
+      aria-busy={studio.save.running}
+      on.click={studio.save()}
+    >
+      <Icon name={icons.download}/>"Save the animated poster"
+    </button>
   </div>
 }
 

@@ -1,4 +1,4 @@
-import test_tabs { BrowserTab, css }
+import test_tabs { BrowserTab, css, wait }
 import ./reading { expect_bridge, height_at, moment, open_page, read, seek }
 
 with test_tabs
@@ -35,7 +35,7 @@ test "a phrase that can't be woven is explained, and the last good one stays up"
   expect tab.is_enabled("Weave it across")
   tab.type(old_field, "  ")
   expect tab.is_visible("Type a few words, up to 24 characters.")
-  expect tab.is_disabled("Weave it across")
+  expect tab.is_disabled("Weave it across") and tab.is_disabled("Save the animated poster")
 }
 
 test "the new phrase can become the next one to let go of" {
@@ -77,4 +77,25 @@ test "the light changes the landscape's colors" {
   at_dawn = tab.attribute(sky, "fill")
   tab.click("Dusk")
   expect tab.attribute(sky, "fill") != at_dawn and tab.attribute("Dusk", "aria-pressed") == "true"
+}
+
+test "pressing Save twice makes one file, of the poster as it was" {
+  set_time_limit(120s)
+  tab = open_page()
+  tab.type(old_field, "a&b")
+  tab.type(new_field, "Don’t go!")
+  tab.type("Wind", "0")
+  tab.type("Slack", "100")
+  tab.click("Dusk")
+  sky = tab.attribute(css(".backdrop > path:first-child"), "fill") else "none"
+  tab.double_click("Save the animated poster")
+  tab.click("Noon")
+  wait(1s)
+
+  expect tab.downloads().map(file => file.name) == ["dont-go-bridge.svg"]
+  expect tab.has_text(css(".toast"), "Saved dont-go-bridge.svg")
+  svg = tab.downloads()[0].text()
+  expect svg.contains("“A&amp;B”") and svg.contains("Quechua communities")
+  expect svg.contains("<path fill='{sky.first_bytes(7)}'")  // The page also writes an alpha.
+  expect svg.contains(" d='M2200 3700C4733 4810 7267 4810 9800 3700'")
 }

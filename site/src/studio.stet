@@ -1,7 +1,11 @@
 // The choices that make up the poster.
+import browser
+import worker
+import widgets/toasts
 import ./player
 import ./rules/bridges { Conditions, Percent }
 import ./rules/draft { Draft }
+import ./saving/svg_file { Design }
 import ./scene/light { Light }
 import ./scene/poster { Lettering }
 
@@ -32,3 +36,24 @@ pub fn start_next_year() {
 pub fn set_wind(wind: Percent) { @conditions.wind = wind }
 pub fn set_slack(slack: Percent) { @conditions.slack = slack }
 pub fn set_daylight(choice: Light) { @daylight = choice }
+
+// Recording the story takes a moment, so a worker does it while the page plays on.
+pub action save() {
+  skip if running
+
+  design = Design {
+    old_phrase: @old_draft.phrase,
+    new_phrase: @new_draft.phrase,
+    conditions: @conditions,
+    light: @daylight,
+    ending: player.ending,
+  }
+
+  svg = await worker.run(() => design.svg()) else {
+    toasts.show("The poster couldn’t be made. Check your connection, and try again.", kind: :error)
+    return
+  }
+
+  Files.download(File([svg], design.file_name(), type: "image/svg+xml"))
+  toasts.show("Saved {design.file_name()}. Open it in a browser to see it play.", kind: :success)
+}

@@ -1,0 +1,63 @@
+// Plays the whole story, and records how each piece moves.
+import ../drawing/piece { Course, Piece }
+import ../rules/story { Ending, Time }
+import ./track { Keyframe, Track }
+
+// In milliseconds. Every phase starts on a multiple of this, and it's short enough for the shudder.
+const step = 50
+
+// One thing about a piece that can change.
+pub type Channel = opacity | translate | rotate | shear | scale | path(Course)
+
+// `first` is the piece as the story starts. Its first track is for its opacity. A stroke then has
+// one for its path, and a sprite has `pose_tracks` for its pose and one for each of its layers.
+pub data Recorded { first: Piece, tracks: List<(Channel, Track)> }
+pub const pose_tracks = 4
+
+// `frame` has to give the same pieces in the same order at every time.
+pub fn record(ending: Ending, frame: fn(Time) -> List<Piece>) -> List<Recorded> {
+  var recorded = frame(0).map(first => Recorded {
+    first,
+    tracks: sample(first).map(
+      ((channel, values)) => (channel, Track(tolerance(channel), Keyframe { time: 0, values }))
+    ),
+  })
+
+  for time in step..=story.length by step {
+    for i, item in frame(time) {
+      for j, (_, values) in sample(item) {
+        edit motion = recorded[i].tracks[j].1
+        motion.add(Keyframe { time, values })
+        if time == ending.resumes_at { motion.pin() }
+      }
+    }
+  }
+
+  recorded
+}
+
+table tolerance(channel: Channel) -> F64 {
+  :opacity or :scale     => 0.01
+  :rotate or :shear      => 0.4
+  :translate or :path(_) => 4.0
+}
+
+fn sample(item: Piece) -> List<(Channel, List<F64>)> {
+  var channels: List<(Channel, List<F64>)> = [(:opacity, [item.opacity])]
+  match item.shape {
+    :stroke(stroke) =>
+      channels.push((:path(stroke.course), stroke.points.flat_map(point => [point.x, point.y])))
+    :sprite(sprite) => {
+      pose = sprite.pose
+      channels.push((:translate, [pose.at.x, pose.at.y]))
+      channels.push((:rotate, [pose.turn]))
+      channels.push((:shear, [pose.shear]))
+      channels.push((:scale, [pose.scale.x, pose.scale.y]))
+      for layer in sprite.art.value {
+        channels.push((:opacity, [if layer.is_laid(sprite.progress) { 1.0 } else { 0.0 }]))
+      }
+    }
+  }
+
+  channels
+}

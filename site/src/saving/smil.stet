@@ -1,0 +1,70 @@
+// Writes a track as SVG's own animation elements, which play with no script, even in an <img>.
+import ../drawing/geometry { Point }
+import ../drawing/paint { rounded }
+import ../rules/story { Ending }
+import ./recording { Channel }
+import ./track { Keyframe, Track }
+
+// Wraps `content` in a group that follows the track. A viewer that can't animate shows the story's
+// end.
+pub fn group(channel: Channel, motion: Track, ending: Ending, content: Str) -> Text {
+  (moves, value) = (animations(channel, motion, ending), final_value(channel, motion))
+  if transform_name(channel) is some(name) {
+    return "<g transform='{name}({value})'>{moves}{content}</g>"
+  }
+
+  if moves.is_empty() and value == "1" {
+    content
+  } else {
+    "<g opacity='{value}'>{moves}{content}</g>"
+  }
+}
+
+pub fn final_value(channel: Channel, motion: Track) -> Text {
+  written(channel, motion.keyframes[motion.keyframes.size - 1].values)
+}
+
+// One animation plays the story up to where it resumes, and another repeats the rest forever.
+pub fn animations(channel: Channel, motion: Track, ending: Ending) -> Text {
+  once = motion.keyframes.filter(it => it.time <= ending.resumes_at)
+  repeated = motion.keyframes.filter(it => it.time >= ending.resumes_at)
+  at_rest = final_value(channel, motion)
+  animation(channel, once, at_rest, "1") + animation(channel, repeated, at_rest, "indefinite")
+}
+
+// This is empty if it would show nothing but the element's own value, `at_rest`.
+fn animation(channel: Channel, keyframes: [Keyframe], at_rest: Str, repeats: Str) -> Text {
+  values = keyframes.map(it => written(channel, it.values))
+  if values.size < 2 or values.all(value => value == at_rest) { return "" }
+  start = keyframes[0].time
+  length = keyframes[keyframes.size - 1].time - start
+  times = keyframes.map(it => "{(F64(it.time - start) / F64(length)).round_to(4)}")
+  "<{opening(channel)} begin='{start}ms' dur='{length}ms' repeatCount='{repeats}' "
+    + "keyTimes='{times.join(";")}' values='{values.join(";")}'/>"
+}
+
+fn opening(channel: Channel) -> Text {
+  if transform_name(channel) is some(name) {
+    return "animateTransform attributeName='transform' type='{name}'"
+  }
+
+  "animate attributeName='{if channel == :opacity { "opacity" } else { "d" }}'"
+}
+
+table transform_name(channel: Channel) -> Str? {
+  :translate           => "translate"
+  :rotate              => "rotate"
+  :shear               => "skewY"
+  :scale               => "scale"
+  :opacity or :path(_) => none
+}
+
+fn written(channel: Channel, values: [F64]) -> Text {
+  match channel {
+    :path(course) =>
+      course.path(List.filled_by(values.size / 2, i => Point(values[2 * i], values[2 * i + 1])))
+    :translate => "{rounded(values[0])} {rounded(values[1])}"
+    :rotate | :shear => "{values[0].round_to(1)}"
+    :opacity | :scale => values.map(value => "{value.round_to(2)}").join(" ")
+  }
+}

@@ -1,0 +1,99 @@
+// Writes the poster as one animated SVG file, from the same frames that the page draws.
+import markup
+import unicode
+import ../drawing/paint { Patch }
+import ../drawing/piece { Pen, Sprite, Stroke }
+import ../rules/bridges { Conditions }
+import ../rules/gorge { poster_size }
+import ../rules/phrase { Phrase }
+import ../rules/story { Ending }
+import ../scene/caption
+import ../scene/light { Light }
+import ../scene/poster { Lettering }
+import ./recording { Channel, Recorded, pose_tracks, record }
+import ./smil
+import ./track { Track }
+
+pub data Design {
+  old_phrase: Phrase,
+  new_phrase: Phrase,
+  conditions: Conditions,
+  light: Light,
+  ending: Ending,
+}
+
+pub fn Design.file_name(self) -> Text {
+  words = unicode.split_where(
+    unicode.lower(@new_phrase.text.replace("'", "")),
+    it => not unicode.is_word_char(it),
+  )
+  (words.filter(word => not word.is_empty()) + ["bridge.svg"]).join("-")
+}
+
+// An Html can't take data in an <animate>, so the file is built as text. The title is the only part
+// that holds anything typed, and it goes through an Html to be escaped.
+pub fn Design.svg(self) -> Text {
+  title: Html = "<title>{poster.description(@old_phrase, @new_phrase)}</title>"
+  lettering = Lettering(@old_phrase, @new_phrase)
+  var lines: List<Text> = [
+    "<svg xmlns='http://www.w3.org/2000/svg' viewBox='0 0 {poster_size} {poster_size}' role='img'>",
+    title.xml(),
+    // The inner svg crops the tiles that run over the edge, in a window that isn't square.
+    "<svg width='{poster_size}' height='{poster_size}' stroke-linejoin='round'>",
+    "<g style='will-change:transform'>{paths(poster.backdrop(@light))}{credit()}</g>",
+  ]
+  for index, item in record(@ending, time => poster.frame(lettering, @conditions, time)) {
+    lines.push(element(item, index, @ending))
+  }
+
+  lines.push("</svg></svg>\n")
+  lines.join("\n")
+}
+
+fn paths(patches: [Patch]) -> Text {
+  patches.map(patch => "<path fill='{patch.color}' d='{patch.path}'/>").join("")
+}
+
+fn credit() -> Text {
+  lines = List.filled_by(caption.credit.size, i => {
+    "<text x='{poster_size / 2}' y='{caption.baseline(i)}'>{caption.credit[i]}</text>"
+  })
+
+  "<g fill='{caption.ink}' font-family=\"{caption.font_family}\" font-size='{caption.font_size}' "
+    + "text-anchor='middle'>{lines.join("")}</g>"
+}
+
+fn element(item: Recorded, index: Int, ending: Ending) -> Text {
+  shape = match item.first.shape {
+    :sprite(sprite) => moving_sprite(sprite, item.tracks[1..], ending)
+    :stroke(stroke) => moving_stroke(stroke, item.tracks[1], "line{index}", ending)
+  }
+
+  smil.group(:opacity, item.tracks[0].1, ending, "<g class='{item.first.name}'>{shape}</g>")
+}
+
+fn moving_sprite(sprite: Sprite, tracks: [(Channel, Track)], ending: Ending) -> Text {
+  var content = ""
+  for i, (channel, motion) in tracks[pose_tracks..] {
+    content.add(smil.group(channel, motion, ending, paths(sprite.art.value[i].patches)))
+  }
+
+  for _, (channel, motion) in reverse tracks[..pose_tracks] {
+    content = smil.group(channel, motion, ending, content)
+  }
+
+  content
+}
+
+// The pens share one animated path.
+fn moving_stroke(stroke: Stroke, path: (Channel, Track), id: Str, ending: Ending) -> Text {
+  (channel, motion) = path
+  "<defs><path id='{id}' fill='none' d='{smil.final_value(channel, motion)}'>"
+    + "{smil.animations(channel, motion, ending)}</path></defs>"
+    + stroke.pens.map(pen => traced(id, pen)).join("")
+}
+
+fn traced(id: Str, pen: Pen) -> Text {
+  "<use href='#{id}' stroke='{pen.color}' stroke-width='{pen.width}' "
+    + "stroke-dasharray='{pen.dashes else "none"}' stroke-linecap='{pen.cap()}'/>"
+}
