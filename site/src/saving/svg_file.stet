@@ -10,6 +10,7 @@ import ../rules/story { Ending }
 import ../scene/caption
 import ../scene/light { Light }
 import ../scene/poster { Lettering }
+import ../scene/rope { grout }
 import ./recording { Channel, Recorded, pose_tracks, record }
 import ./smil
 import ./track { Track }
@@ -36,17 +37,19 @@ pub fn Design.svg(self) -> Text {
   title: Html = "<title>{poster.description(@old_phrase, @new_phrase)}</title>"
   lettering = Lettering(@old_phrase, @new_phrase)
   var lines: List<Text> = [
-    "<svg xmlns='http://www.w3.org/2000/svg' viewBox='0 0 {poster_size} {poster_size}' role='img'>",
+    "<svg xmlns='http://www.w3.org/2000/svg' viewBox='0 0 {poster_size} {poster_size}' role='img'",
+    "  style='background:{grout}'>",
     title.xml(),
-    // The inner svg crops the tiles that run over the edge, in a window that isn't square.
-    "<svg width='{poster_size}' height='{poster_size}' stroke-linejoin='round'>",
+    // Tiles run over the edge, and would show in a window that isn't square.
+    "<clipPath id='edge'><rect width='{poster_size}' height='{poster_size}'/></clipPath>",
+    "<g clip-path='url(#edge)' stroke-linejoin='round'>",
     "<g style='will-change:transform'>{paths(poster.backdrop(@light))}{credit()}</g>",
   ]
   for index, item in record(@ending, time => poster.frame(lettering, @conditions, time)) {
     lines.push(element(item, index, @ending))
   }
 
-  lines.push("</svg></svg>\n")
+  lines.push("</g></svg>\n")
   lines.join("\n")
 }
 
@@ -88,12 +91,12 @@ fn moving_sprite(sprite: Sprite, tracks: [(Channel, Track)], ending: Ending) -> 
 // The pens share one animated path.
 fn moving_stroke(stroke: Stroke, path: (Channel, Track), id: Str, ending: Ending) -> Text {
   (channel, motion) = path
-  "<defs><path id='{id}' fill='none' d='{smil.final_value(channel, motion)}'>"
+  "<defs><path id='{id}' d='{smil.final_value(channel, motion)}'>"
     + "{smil.animations(channel, motion, ending)}</path></defs>"
     + stroke.pens.map(pen => traced(id, pen)).join("")
 }
 
 fn traced(id: Str, pen: Pen) -> Text {
-  "<use href='#{id}' stroke='{pen.color}' stroke-width='{pen.width}' "
+  "<use href='#{id}' fill='none' stroke='{pen.color}' stroke-width='{pen.width}' "
     + "stroke-dasharray='{pen.dashes else "none"}' stroke-linecap='{pen.cap()}'/>"
 }
