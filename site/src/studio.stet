@@ -1,5 +1,7 @@
-// The choices that make up the poster.
+// The choices that make up the poster. They're kept in the address, so that they outlast a reload
+// and can be sent to a friend.
 import browser
+import router
 import worker
 import widgets/toasts
 import ./player
@@ -9,22 +11,45 @@ import ./saving/svg_file { Design }
 import ./scene/light { Light }
 import ./scene/poster { Lettering }
 
-pub var old_draft = Draft("I must do it alone")
-pub var new_draft = Draft("We hold each other")
-pub var conditions = Conditions { wind: 35, slack: 60 }
-pub var daylight = Light.dawn
+pub var old_draft = linked_draft("old", "I must do it alone")
+pub var new_draft = linked_draft("new", "We hold each other")
+
+pub var conditions = Conditions {
+  wind: linked_percent("wind") else 35,
+  slack: linked_percent("slack") else 60,
+}
+
+pub var daylight = Light.from_name(router.query("light") else "") else Light.dawn
 
 pub live lettering = Lettering(@old_draft.phrase, @new_draft.phrase)
 pub live is_ready = @old_draft.problem is none and @new_draft.problem is none
 
+fn linked_draft(name: Str, example: Str) -> Draft {
+  Draft(example).retyped(router.query(name) else example)
+}
+
+fn linked_percent(name: Str) -> Percent? { Percent.of(try router.query(name)?.to_int()) }
+
+// It waits for a pause, since browsers limit how often a page may change its address.
+action update_address() {
+  restart if running
+
+  await sleep(400ms)
+  (from, to, wind, slack) =
+    (@old_draft.typed, @new_draft.typed, @conditions.wind, @conditions.slack)
+  router.replace("?old={from}&new={to}&wind={wind}&slack={slack}&light={@daylight.name}")
+}
+
 pub fn type_old(text: Str) {
   @old_draft = @old_draft.retyped(text)
   player.show_old_phrase()
+  update_address()
 }
 
 pub fn type_new(text: Str) {
   @new_draft = @new_draft.retyped(text)
   player.show_new_phrase()
+  update_address()
 }
 
 // This year's bridge is the one that next year's is carried over.
@@ -33,9 +58,20 @@ pub fn start_next_year() {
   @new_draft = @new_draft.retyped("")
 }
 
-pub fn set_wind(wind: Percent) { @conditions.wind = wind }
-pub fn set_slack(slack: Percent) { @conditions.slack = slack }
-pub fn set_daylight(choice: Light) { @daylight = choice }
+pub fn set_wind(wind: Percent) {
+  @conditions.wind = wind
+  update_address()
+}
+
+pub fn set_slack(slack: Percent) {
+  @conditions.slack = slack
+  update_address()
+}
+
+pub fn set_daylight(choice: Light) {
+  @daylight = choice
+  update_address()
+}
 
 // Recording the story takes a moment, so a worker does it while the page plays on.
 pub action save() {
