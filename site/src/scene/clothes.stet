@@ -9,13 +9,13 @@ import ./rope { grout }
 
 pub const skin = hex("#c4835a")
 
-// These face right. h is a hat, k is hair or black cloth, s is skin, and a and b are dyed wool.
+// These face right. h is a hat, k is hair or an eye, s is skin, and a and b are dyed wool.
 const standing = """
   ...hhh...
-  ..aaaa...
+  ..aaaaa..
   .hhhhhhh.
-  ..ksss...
-  ..ksss...
+  ..kssks..
+  ..kssss..
   ...sss...
   ...aaa...
   ..aaaaa..
@@ -30,8 +30,8 @@ const seated = """
   .........
   .aaaaaaa.
   ..bbbbb..
-  ..ksss...
-  ..ksss...
+  ..kssks..
+  ..kssss..
   ..ksss...
   .k.bbb...
   .kbbbbb..

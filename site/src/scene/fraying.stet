@@ -71,7 +71,7 @@ fn loose_tile(index: Int, conditions: Conditions, time: Time) -> Piece {
   })
 }
 
-const tile_shades = [0.55, 0.75, 0.95].map(level => plain_art([
+const tile_shades = [0.4, 0.55, 0.75].map(level => plain_art([
   Patch(rectangle(-78.0, -78.0, 156.0, 156.0), grout),
   Patch(rectangle(-60.0, -60.0, 120.0, 120.0), old_grass.at(level)),
 ]))

@@ -1,6 +1,7 @@
 // The distant parts of the mosaic: the sky, the peaks, the far gorge and the river.
+import colors { Color }
 import math { pi }
-import ../drawing/geometry { Point, crags, noise, rectangle }
+import ../drawing/geometry { Point, between, crags, noise, rectangle }
 import ../drawing/mosaic { Region, Tile, cut_tile, lay }
 import ../drawing/paint { Ramp, blend, hex, rounded }
 import ../rules/gorge
@@ -14,6 +15,7 @@ const columns = rounded(width / tile)
 pub fn regions(palette: Palette) -> List<Region> {
   distance: List<Region> = [
     sky(palette.sky),
+    sun_disk(),
     peaks(palette.peaks),
     ridge(palette.gorge),
     river(palette.river),
@@ -25,11 +27,35 @@ const sun = Point(7_350.0, 1_150.0)
 const sun_rings = 4
 const sunlight = Ramp("#fffdf0 #ffefb0")
 
-// The sky is laid in rings around the sun.
 fn sky(ramp: Ramp) -> Region {
   border = rectangle(-tile, -tile, width + 2.0 * tile, 3_000.0)
+  tiles = rings(sun_rings, 54, (ring, angle, grain) => {
+    ray = 0.035 * (angle * 14.0).sin().sign()
+    ramp.at(F64(ring) / 48.0 + ray + 0.045 * grain)
+  })
+
+  Region {
+    border,
+    grout: blend(ramp.at(0.6), hex("#30203a"), 0.3),
+    tiles: tiles.filter(it => it.corners.any(corner => corner.is_inside(border))),
+  }
+}
+
+fn sun_disk() -> Region {
+  Region {
+    border: List.filled_by(
+      36,
+      i => sun + Point.polar(F64(sun_rings) * tile, F64(10 * i).to_radians()),
+    ),
+    grout: hex("#f2b552"),
+    tiles: rings(0, sun_rings, (ring, _, grain) => sunlight.at(F64(ring) / 4.0 + 0.2 * grain)),
+  }
+}
+
+// Lays tiles in rings around the sun. `color` is given a tile's ring, angle and grain.
+fn rings(first: Int, end: Int, color: fn(Int, F64, F64) -> Color) -> List<Tile> {
   var tiles = List<Tile>()
-  for ring in 0..54 {
+  for ring in first..end {
     (inner, outer) = (F64(ring) * tile, F64(ring + 1) * tile)
     count = rounded(2.0 * pi * outer / tile)
     step = 2.0 * pi / F64(count)
@@ -38,20 +64,11 @@ fn sky(ramp: Ramp) -> Region {
       corners = [(inner, angle), (outer, angle), (outer, angle + step), (inner, angle + step)].map(
         ((radius, direction)) => sun + Point.polar(radius, direction)
       )
-      if not corners.any(corner => corner.is_inside(border)) { continue }
-      grain = noise(i, ring) - 0.5
-      ray = 0.03 * (angle * 14.0).sin().sign()
-      color = if ring < sun_rings {
-        sunlight.at(F64(ring) / 4.0 + 0.4 * grain)
-      } else {
-        ramp.at(F64(ring - sun_rings + 2) / 46.0 + ray + 0.09 * grain)
-      }
-
-      tiles.push(cut_tile(corners, color))
+      tiles.push(cut_tile(corners, color(ring, angle, 2.0 * noise(i, ring) - 1.0)))
     }
   }
 
-  Region { border, grout: blend(ramp.at(0.5), hex("#30203a"), 0.25), tiles }
+  tiles
 }
 
 fn peak_line(x: F64) -> F64 {
@@ -63,7 +80,7 @@ fn peaks(ramp: Ramp) -> Region {
   lay(
     columns,
     15,
-    ramp.at(0.05),
+    blend(ramp.at(0.0), hex("#000000"), 0.25),
     (column, row) => Point(column * tile, peak_line(column * tile) + row * 130.0),
     (row, center, grain) => {
       slope = (peak_line(center.x + 200.0) - peak_line(center.x - 200.0)) / 400.0
@@ -90,7 +107,7 @@ fn ridge(ramp: Ramp) -> Region {
 }
 
 // Mist lightens the depths of the gorge, below where any letter hangs.
-fn mist(point: Point) -> F64 { 0.5 * geometry.between(point.y, 5_700.0, 7_600.0) }
+fn mist(point: Point) -> F64 { 0.5 * between(point.y, 5_700.0, 7_600.0) }
 
 fn river(ramp: Ramp) -> Region {
   lay(
