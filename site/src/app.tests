@@ -27,7 +27,22 @@ test "the address carries the poster to a friend" {
 
 test "a damaged link still shows a bridge" {
   tab = open_page(address: "/?old=%3Cb%3E&wind=900&slack=x&light=night")
-  expect tab.is_visible("There are no tiles for “<”. Try Latin letters or digits.")
+  expect tab.is_visible("There are no tiles for “<”. Try A to Z, or digits.")
   expect (tab.value("Wind"), tab.value("Slack")) == ("35", "60")
   expect_bridge(tab, "old", 14)
+}
+
+test "the page fits a phone, and Weave brings the poster back into sight" {
+  tab = open_page()
+  tab.resize(340, 500)
+  expect not tab.overflows_horizontally(css("html"))
+  tab.click("Weave it across")
+  wait(1s)
+  box = tab.bounding_box(css(".poster"))
+  expect box.y >= -1.0 and box.y + box.height <= 500.0
+}
+
+test "random use breaks nothing" {
+  set_time_limit(120s)
+  open_page().run_random_steps(30)
 }

@@ -105,7 +105,7 @@ fn advice(problem: Problem) -> Text {
   match problem {
     :blank => "Type a few words, up to {max_letters} characters."
     :too_long(count) => "The span holds {max_letters} characters, and this is {count}."
-    :no_tiles(character) => "There are no tiles for “{character}”. Try Latin letters or digits."
+    :no_tiles(character) => "There are no tiles for “{character}”. Try A to Z, or digits."
   }
 }
 

@@ -23,7 +23,7 @@ test "each phrase shows as it's typed, and Enter plays the story" {
 test "a phrase that can't be woven is explained, and the last good one stays up" {
   tab = open_page()
   tab.type(new_field, "go 橋")
-  expect tab.is_visible("There are no tiles for “橋”. Try Latin letters or digits.")
+  expect tab.is_visible("There are no tiles for “橋”. Try A to Z, or digits.")
   expect tab.is_disabled("Weave it across")
   expect_bridge(tab, "new", 2)
 
