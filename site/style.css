@@ -18,7 +18,7 @@ main {
 /* In a wide window the poster takes all the height that it can, and the rest goes beside it. */
 @media (min-width: 56rem) {
   main {
-    grid-template-columns: minmax(0, max(28rem, 100dvh - 6.25rem)) 23rem;
+    grid-template-columns: minmax(0, max(28rem, 100dvh - 7rem)) 23rem;
     grid-template-rows: auto auto 1fr;
     justify-content: center;
     max-width: none;
@@ -31,12 +31,16 @@ h1 { color: #ffd866; font-size: 1.85rem; font-weight: normal }
 header p { margin-top: 0.35rem; color: var(--muted-foreground) }
 main > footer { color: var(--muted-foreground); font-size: 0.8rem }
 
-.stage { min-width: 0 }
+.stage { container-type: inline-size }
+.zoomable-frame { border-radius: 0; box-shadow: 0 0 0 1px #3a2c42 }
+
+/* The zoom buttons go on the cliff, where they cover neither the letters nor the caption. */
+.stage :has(> [aria-label="Zoom in"]) { inset: auto 0.5rem 14% auto }
 
 .poster {
   position: relative;
+  width: 100cqw;
   aspect-ratio: 1;
-  outline: 1px solid #3a2c42;
 }
 
 /* Each layer is painted apart, so that thousands of still tiles aren't redrawn for every frame. */
@@ -45,7 +49,7 @@ main > footer { color: var(--muted-foreground); font-size: 0.8rem }
   inset: 0;
   width: 100%;
   height: 100%;
-  will-change: transform;
+  will-change: opacity;
 }
 
 .transport { display: flex; align-items: center; gap: 0.4rem; margin-top: 0.75rem }

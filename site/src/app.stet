@@ -1,3 +1,4 @@
+import extra/zoomable { Zoomable }
 import widgets/toasts { ToastList }
 import ./controls { Controls }
 import ./picture { Backdrop, Foreground }
@@ -12,14 +13,16 @@ view Page() {
       <p>"Weave a phrase into a grass bridge, and let an old one carry it across."</p>
     </header>
     <section class="stage" id="stage">
-      <div
-        class="poster"
-        role="img"
-        aria-label={poster.description(studio.old_draft.phrase, studio.new_draft.phrase)}
-      >
-        <Backdrop light={studio.daylight}/>
-        <Foreground pieces={poster.frame(studio.lettering, studio.conditions, player.time)}/>
-      </div>
+      <Zoomable label="The poster" most={4.0}>
+        <div
+          class="poster"
+          role="img"
+          aria-label={poster.description(studio.old_draft.phrase, studio.new_draft.phrase)}
+        >
+          <Backdrop light={studio.daylight}/>
+          <Foreground pieces={poster.frame(studio.lettering, studio.conditions, player.time)}/>
+        </div>
+      </Zoomable>
       <Transport/>
     </section>
     <Controls/>

@@ -46,3 +46,11 @@ test "random use breaks nothing" {
   set_time_limit(120s)
   open_page().run_random_steps(30)
 }
+
+test "the poster can be enlarged" {
+  tab = open_page()
+  expect tab.bounding_box(css(".poster")).width == 688.0
+  tab.click("Zoom in")
+  wait(1s)
+  expect tab.bounding_box(css(".poster")).width == 1_376.0
+}
