@@ -46,8 +46,6 @@ pub proof fn more_pull_hangs_lower(upper: Curve, lower: Curve, x: Along) {
   claim upper.sag(x) <= lower.sag(x)
 
   rest = span - x
-  mul_monotonic(upper.left, lower.left, rest)
-  mul_monotonic(upper.right, lower.right, x)
   mul_monotonic(
     upper.left * rest + upper.right * x,
     lower.left * rest + lower.right * x,
