@@ -76,3 +76,17 @@ test "the old words fall to the river, and are gone by the end" {
   expect tab.count(css(".old-letter, .old-rail, .old-footway, .strand, .loose-tile, .splash")) == 0
   expect tab.count(css(".person")) == 14
 }
+
+test "both teams lean away from the gorge as the cables rise" {
+  tab = open_page()
+  seek(tab, 17_000)
+  before = height_at(read(tab, "new-rail", "d"), 6_000.0)
+  seek(tab, 17_600)
+  expect height_at(read(tab, "new-rail", "d"), 6_000.0) < before - 100.0
+
+  // Each bank has seven people, and its team is the first four.
+  for index in 0..4 {
+    expect read(tab, "person", "transform", index: index)[2] < -20.0
+    expect read(tab, "person", "transform", index: 7 + index)[2] > 20.0
+  }
+}
