@@ -1,5 +1,6 @@
 // The gorge's measurements, and the curve in which a bridge hangs across it. Lengths are in the
 // poster's own units, with y pointing down.
+part gorge_lemmas
 
 pub const poster_size = 12_000
 
@@ -61,4 +62,29 @@ pub fn Curve.slope(self, x: Along) -> Int {
   rest = span - x
   drop = @left * (rest * (rest - 2 * x)) + @right * (x * (2 * rest - x))
   3_000 * drop / (span * span * span)
+}
+
+// Between any two points, a curve rises or drops by at most 3 in 5, which is just under 31 degrees.
+// The 1 is for rounding the sag to whole units.
+pub proof fn no_curve_is_too_steep(curve: Curve, from: Along, to: Along) {
+  require from <= to
+  claim 5 * ((curve.sag(to) - curve.sag(from)).abs() - 1) <= 3 * (to - from)
+
+  sag_is_rounded(curve, from)
+  sag_is_rounded(curve, to)
+  chord_is_bounded(curve, from, to)
+}
+
+// A letter is at most 450 wide, and its foot is a straight line at the slope under its middle. That
+// line keeps within 10 of the curve.
+pub proof fn the_slope_follows_the_sag(curve: Curve, middle: Along, x: Along) {
+  require (x - middle).abs() <= 225
+
+  spec drop = curve.sag(x) - curve.sag(middle)
+  claim (1_000 * drop - curve.slope(middle) * (x - middle)).abs() <= 10_000
+
+  sag_is_rounded(curve, middle)
+  sag_is_rounded(curve, x)
+  slope_is_rounded(curve, middle, x - middle)
+  tangent_is_close(curve, middle, x)
 }
