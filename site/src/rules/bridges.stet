@@ -42,6 +42,21 @@ pub proof fn weaving_needs_tight_cables(time: Time, x: Along) {
   claim if is_woven(x, time) { cables_are_tight(time) }
 }
 
+// Nothing that's tied comes undone, and the old bridge never comes back.
+pub proof fn work_is_never_undone(earlier: Time, later: Time, x: Along) {
+  require earlier <= later
+  claim hauled(earlier) <= hauled(later)
+  claim if is_woven(x, earlier) { is_woven(x, later) }
+  claim if old_bridge_stands(later) { old_bridge_stands(earlier) }
+}
+
+// No woven part is an island: it's woven all the way to one of the banks.
+pub proof fn weaving_starts_from_the_banks(time: Time, x: Along) {
+  require is_woven(x, time)
+  claim (every nearer in 0..=x { is_woven(nearer, time) })
+    or (every nearer in x..=span { is_woven(nearer, time) })
+}
+
 // The courier starts at the left bank's edge, and stops this far beyond the right bank's.
 pub const courier_margin = 330
 

@@ -31,8 +31,9 @@ pub const courier = Person { role: :cutter, side: :right }
 pub data Place { x: Int, y: Int }
 
 pub fn Person.place(self, conditions: Conditions, time: Time) -> Place {
-  // Nobody ever falls.
-  claim is_on_a_bank(result) or is_on_a_sound_bridge(result, conditions, time)
+  // Nobody ever falls, even from a terrace to its landing, or from the new bridge to the old.
+  claim is_on_a_bank(result, @role.level)
+    or is_on_a_sound_bridge(result, @role.level, conditions, time)
 
   x = @x(time)
   Place { x, y: ground(@role.level, x, conditions, time) }
@@ -63,17 +64,24 @@ fn Person.x(self, time: Time) -> Int {
   }
 }
 
-spec fn is_on_a_bank(place: Place) -> Bool {
-  (-bank_width < place.x <= 0 or span <= place.x < span + bank_width)
-    and (place.y == Level.terrace.y or place.y == Level.landing.y)
+spec fn is_on_a_bank(place: Place, level: Level) -> Bool {
+  (-bank_width < place.x <= 0 or span <= place.x < span + bank_width) and place.y == level.y
 }
 
-spec fn is_on_a_sound_bridge(place: Place, conditions: Conditions, time: Time) -> Bool {
+spec fn is_on_a_sound_bridge(
+  place: Place,
+  level: Level,
+  conditions: Conditions,
+  time: Time,
+) -> Bool {
   x = Along.of(place.x) else return false
   old_footway = Level.landing.y + bridges.old_curve(conditions, time).sag(x)
   new_footway = Level.terrace.y + bridges.new_curve(conditions, time).sag(x)
-  (place.y == old_footway and bridges.old_bridge_stands(time))
-    or (place.y == new_footway and bridges.cables_are_tight(time) and bridges.is_woven(x, time))
+  match level {
+    :landing => place.y == old_footway and bridges.old_bridge_stands(time)
+    :terrace =>
+      place.y == new_footway and bridges.cables_are_tight(time) and bridges.is_woven(x, time)
+  }
 }
 
 // From the moment that the cutters start, nobody from the old bridge's level is over the gorge.
@@ -82,6 +90,12 @@ pub proof fn nobody_goes_down_with_it(person: Person, conditions: Conditions, ti
 
   spec place = person.place(conditions, time)
   claim if 0 < place.x < span { person.role.level == :terrace }
+}
+
+// Nobody leaps along the way, which could otherwise take them over a gap.
+pub proof fn nobody_leaps(person: Person, time: Time) {
+  require time > 0
+  claim (person.x(time) - person.x(time - 1)).abs() <= 2
 }
 
 pub proof fn the_weavers_meet_and_never_pass(time: Time) {

@@ -14,6 +14,9 @@ pub fn Draft.new(example: Str) -> Draft {
 
 pub fn Draft.retyped(self, typed: Str) -> Draft {
   claim result.problem is none or identical(result.phrase, @phrase)
+  claim result.typed == typed
+  claim if Phrase(typed) returns accepted { result.problem is none and result.phrase == accepted }
+  claim if result.problem is none { result.phrase == Phrase(typed) }
 
   woven = Phrase(typed) catch problem { return Draft { typed, phrase: @phrase, problem } }
   Draft { typed, phrase: woven, problem: none }

@@ -1,7 +1,7 @@
 // Turns typed text into letters, and gives each its own stretch of the span.
 import unicode
 import ./font { Glyph }
-import ./gorge { span }
+import ./gorge { poster_size, span }
 
 // A longer phrase would need tiles narrower than `min_tile_width`.
 pub const max_letters = 24
@@ -28,11 +28,21 @@ pub type Phrase {
       and letter.right <= span - end_margin
   }
   claim every i in 1..@letters.size { @letters[i].left == @letters[i - 1].right + @tile_width }
+  // These hold whatever the margin and the least width are set to.
+  claim 240 * @tile_width >= poster_size
+  claim every letter in @letters { 0 < letter.left < letter.right < span }
+  // The letters spell the text, with none dropped, added or moved.
+  claim 1 <= @letters.size <= 24
+  claim @letters.map(letter => some(letter.glyph)) == characters(@text).map(it => glyph_for(it))
 
 pub fn Phrase.new(typed: Str) -> Phrase {
+  spec wanted = characters(tidy(typed))
+  claim succeeds == (1 <= wanted.size <= 24 and wanted.all(it => glyph_for(it) is not none))
+  claim if succeeds { result.text == tidy(typed) }
+
   text = tidy(typed)
   var glyphs = List<Glyph>()
-  for character in unicode.graphemes(text) {
+  for character in characters(text) {
     glyphs.push(glyph_for(character) else fail Problem.no_tiles(character))
   }
 
@@ -66,6 +76,9 @@ fn tidy(typed: Str) -> Text {
   unicode.words(text).join(" ")
 }
 
+// A letter and its accents are one character.
+fn characters(text: Str) -> List<Str> { unicode.graphemes(text).list() }
+
 fn glyph_for(character: Str) -> Glyph? {
   var found: Glyph? = none
   for piece in unicode.nfd(character).chars {
@@ -80,6 +93,8 @@ fn pitch(glyph: Glyph) -> Int { glyph.columns + 1 }
 
 fn lay_out(text: Str, glyphs: [Glyph]) -> Phrase {
   proved require 1 <= glyphs.size <= max_letters
+  proved require glyphs.map(glyph => some(glyph)) == characters(text).map(it => glyph_for(it))
+  claim result.text == text
   claim result.letters.map(letter => letter.glyph) == glyphs
 
   columns = glyphs.sum(pitch)
