@@ -70,8 +70,6 @@ pub proof fn no_curve_is_too_steep(curve: Curve, from: Along, to: Along) {
   require from <= to
   claim 5 * ((curve.sag(to) - curve.sag(from)).abs() - 1) <= 3 * (to - from)
 
-  sag_is_rounded(curve, from)
-  sag_is_rounded(curve, to)
   chord_is_bounded(curve, from, to)
 }
 
@@ -84,7 +82,6 @@ pub proof fn the_slope_follows_the_sag(curve: Curve, middle: Along, x: Along) {
   claim (1_000 * drop - curve.slope(middle) * (x - middle)).abs() <= 10_000
 
   sag_is_rounded(curve, middle)
-  sag_is_rounded(curve, x)
   slope_is_rounded(curve, middle, x - middle)
   tangent_is_close(curve, middle, x)
 }

@@ -35,13 +35,8 @@ proof fn product_is_bounded(value: Int, bound: Int, factor: Int) {
 proof fn slope_is_bounded(curve: Curve, x: Int, rest: Int) {
   require x >= 0 and rest >= 0
   claim exact_slope(curve, x, rest).abs() <= 3 * max_pull * (x + rest) * (x + rest)
-
-  product_is_bounded(curve.left, max_pull, rest * rest)
-  product_is_bounded(curve.right - curve.left, max_pull, x * rest)
-  product_is_bounded(curve.right, max_pull, x * x)
 }
 
-// By Simpson's rule, a cubic's chord has a weighted mean of the slopes at its ends and its middle.
 proof fn chord_is_bounded(curve: Curve, from: Along, to: Along) {
   require from <= to
 
@@ -51,6 +46,8 @@ proof fn chord_is_bounded(curve: Curve, from: Along, to: Along) {
   spec slopes = exact_slope(curve, from, span - from)
     + exact_slope(curve, from + to, 2 * span - from - to)
     + exact_slope(curve, to, span - to)
+
+  // By Simpson's rule, a chord's slope is a weighted mean of those at its ends and its middle.
   prove 6 * drop == slopes * (to - from)
   slope_is_bounded(curve, from, span - from)
   slope_is_bounded(curve, from + to, 2 * span - from - to)
@@ -58,7 +55,6 @@ proof fn chord_is_bounded(curve: Curve, from: Along, to: Along) {
   product_is_bounded(slopes, 18 * max_pull * span * span, to - from)
 }
 
-// A cubic leaves its tangent by the square of the distance, times how much it bends.
 proof fn tangent_is_close(curve: Curve, middle: Along, x: Along) {
   require (x - middle).abs() <= 225
 
@@ -70,9 +66,10 @@ proof fn tangent_is_close(curve: Curve, middle: Along, x: Along) {
   spec weight = 2 * middle + x
   spec bend =
     (curve.right - 2 * curve.left) * (3 * span - weight) + (curve.left - 2 * curve.right) * weight
+
+  // A cubic leaves its tangent by the square of the distance, times how much it bends.
   prove gap == bend * (run * run)
   product_is_bounded(curve.right - 2 * curve.left, 2 * max_pull, 3 * span - weight)
-  product_is_bounded(curve.left - 2 * curve.right, 2 * max_pull, weight)
   product_is_bounded(bend, 6 * max_pull * span, run * run)
   product_is_bounded(run, 225, run.abs())
 }
