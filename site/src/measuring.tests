@@ -1,0 +1,59 @@
+// Helpers that measure artwork from its path data and colors, as a viewer would see it.
+import ./drawing/geometry { Point }
+import ./drawing/mosaic { Tile }
+import ./drawing/paint { Patch }
+import ./drawing/piece { Art }
+import ./reading { numbers }
+import ./scene/rope { grout }
+
+pub data Bounds { left: F64, top: F64, right: F64, bottom: F64 }
+
+pub fn Bounds.new(points: [Point]) -> Bounds {
+  var bounds = Bounds {
+    left: points[0].x,
+    top: points[0].y,
+    right: points[0].x,
+    bottom: points[0].y,
+  }
+
+  for point in points {
+    bounds.left = min(bounds.left, point.x)
+    bounds.top = min(bounds.top, point.y)
+    bounds.right = max(bounds.right, point.x)
+    bounds.bottom = max(bounds.bottom, point.y)
+  }
+
+  bounds
+}
+
+pub fn Bounds.has(self, point: Point) -> Bool {
+  @left <= point.x <= @right and @top <= point.y <= @bottom
+}
+
+pub fn path_points(path: Str) -> List<Point> {
+  numbers(path).chunks(2).map(pair => Point(pair[0], pair[1]))
+}
+
+// Each closed shape in these patches, from back to front.
+pub fn polygons(patches: [Patch]) -> List<Tile> {
+  patches.flat_map(patch => {
+    outlines = patch.path.split('Z').list().filter(outline => not outline.is_empty())
+    outlines.map(outline => Tile { corners: path_points(outline), color: patch.color })
+  })
+}
+
+pub fn art_polygons(art: Art) -> List<Tile> { art.value.flat_map(layer => polygons(layer.patches)) }
+
+// What a letter is made of. A tile is set in a bed of grout, and a cord ties it to a knot.
+pub type Part = tile | bed | cord | knot
+
+fn part_of(polygon: Tile) -> Part {
+  edge = polygon.corners[1] - polygon.corners[0]
+  if edge.y != 0.0 { return :knot }
+  if polygon.color == grout { return :bed }
+  if edge.x < 40.0 { :cord } else { :tile }
+}
+
+pub fn parts(letter: Art, wanted: Part) -> List<Tile> {
+  art_polygons(letter).filter(polygon => part_of(polygon) == wanted)
+}

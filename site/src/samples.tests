@@ -1,0 +1,24 @@
+// Phrases for tests. Random text is nearly always refused, so these are built from the alphabet.
+import unicode
+import ./rules/phrase { Phrase, known }
+
+// Every character that has tiles, and a letter with each accent.
+pub const alphabet: List<Text> = unicode.graphemes(
+  `ABCDEFGHIJKLMNOPQRSTUVWXYZ0123456789.,'"!¡?¿:;-+/()&%♥ÀÉÔÑŪŻÜÅŠÇĘÍ`
+)
+  .list()
+  .map(character => Text(character))
+
+// Each number picks a character, or a space.
+pub type Keystrokes = List<u8> where 1 <= it.size <= 24
+
+pub fn phrase_of(keystrokes: Keystrokes) -> Phrase {
+  var text = ""
+  for key in keystrokes {
+    text.add(
+      if key > 220 and not text.is_empty() { " " } else { alphabet[Int(key) % alphabet.size] }
+    )
+  }
+
+  known(text)
+}
