@@ -2,8 +2,8 @@
 import ./drawing/geometry { Point }
 import ./drawing/mosaic { Tile }
 import ./drawing/paint { Patch }
-import ./drawing/piece { Art }
-import ./reading { numbers }
+import ./drawing/piece { Art, Piece, Pose, Sprite }
+import ./reading { height_at, numbers }
 import ./scene/rope { grout }
 
 pub data Bounds { left: F64, top: F64, right: F64, bottom: F64 }
@@ -56,4 +56,31 @@ fn part_of(polygon: Tile) -> Part {
 
 pub fn parts(letter: Art, wanted: Part) -> List<Tile> {
   art_polygons(letter).filter(polygon => part_of(polygon) == wanted)
+}
+
+// Where a point of a sprite's art lands on the poster, in the order that SVG applies a transform.
+pub fn placed(point: Point, pose: Pose) -> Point {
+  scaled = Point(point.x * pose.scale.x, point.y * pose.scale.y)
+  sheared = Point(scaled.x, scaled.y + scaled.x * pose.shear.to_radians().tan())
+  pose.at + sheared.turned(pose.turn.to_radians())
+}
+
+// How far below a cable with these Bézier points a point lies.
+pub fn depth_below(cable: [Point], point: Point) -> F64 {
+  point.y - height_at(cable.flat_map(it => [it.x, it.y]), point.x)
+}
+
+// The pieces with this name that are fully opaque.
+pub fn strokes(pieces: [Piece], name: Str) -> List<List<Point>> {
+  pieces.filter_map(item => {
+    :stroke(stroke) = item.shape else return none
+    if item.name == name and item.opacity == 1.0 { some(stroke.points) } else { none }
+  })
+}
+
+pub fn sprites(pieces: [Piece], name: Str) -> List<Sprite> {
+  pieces.filter_map(item => {
+    :sprite(sprite) = item.shape else return none
+    if item.name == name and item.opacity == 1.0 { some(sprite) } else { none }
+  })
 }

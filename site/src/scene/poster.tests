@@ -1,4 +1,5 @@
 import ../drawing/geometry { Point }
+import ../measuring { strokes }
 import ../reading { height_at }
 import ../rules/phrase { known }
 import ../rules/story { Phase }
@@ -33,12 +34,6 @@ test "blades are out only for the cutting" {
       drawn(Conditions { wind: 0, slack: 0 }, phase.start).count(line => line.starts_with("blade"))
     expect blades == if phase == :cutting { 2 } else { 0 }
   }
-}
-
-fn strokes(pieces: [Piece], name: Str) -> List<List<Point>> {
-  pieces.filter(item => item.name == name and item.opacity == 1.0).filter_map(item => {
-    if item.shape is :stroke(stroke) { some(stroke.points) } else { none }
-  })
 }
 
 // The footways with this name whose ends are on both banks, at height `y`.

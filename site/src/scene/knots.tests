@@ -1,0 +1,60 @@
+// Each letter is knotted between handrail and footway.
+import ../drawing/geometry { Point }
+import ../drawing/piece { Sprite }
+import ../measuring { Bounds, depth_below, parts, placed, sprites, strokes }
+import ../rules/bridges { Conditions }
+import ../rules/phrase { Phrase, known }
+import ../rules/story { Time }
+import ../samples { Keystrokes, alphabet, phrase_of }
+import ./poster { Lettering, frame }
+
+// Half of each cable's thickness.
+const rail_radius = 29.0
+const footway_radius = 52.0
+
+// The middles of the knots that a cord joins to one of the letter's tiles.
+fn tied_knots(letter: Sprite) -> List<Point> {
+  beds = parts(letter.art, :bed).map(bed => Bounds(bed.corners))
+  cords = parts(letter.art, :cord)
+    .filter(cord => cord.corners.any(corner => beds.any(bed => bed.has(corner))))
+    .map(cord => Bounds(cord.corners))
+  parts(letter.art, :knot)
+    .map(knot => knot.corners[0].toward(knot.corners[2], 0.5))
+    .filter(middle => cords.any(cord => cord.has(middle)))
+    .map(middle => placed(middle, letter.pose))
+}
+
+fn expect_knotted(words: Phrase, age: Str, conditions: Conditions, time: Time) {
+  pieces = frame(Lettering(words, words), conditions, time)
+  (rail, footway) = (strokes(pieces, "{age}-rail")[0], strokes(pieces, "{age}-footway")[0])
+  letters = sprites(pieces, "{age}-letter")
+  expect letters.size == words.letters.size - words.text.bytes.count(byte => byte == ' ')
+  for letter in letters {
+    knots = tied_knots(letter)
+    expect knots.any(knot => depth_below(rail, knot).abs() <= rail_radius)
+    expect knots.any(knot => depth_below(footway, knot).abs() <= footway_radius)
+    for corner in parts(letter.art, :tile).flat_map(tile => tile.corners) {
+      expect depth_below(rail, placed(corner, letter.pose)) > rail_radius
+      expect depth_below(footway, placed(corner, letter.pose)) < -footway_radius
+    }
+  }
+}
+
+test "every character is tied to both cables and touches neither, where they sag most" {
+  gale = Conditions { wind: 100, slack: 100 }
+  for character in alphabet {
+    // Thirteen wide letters in the largest tiles reach the steep ends of a bridge.
+    words = known(character.repeat(13))
+    expect_knotted(words, "old", gale, 3_800)
+    expect_knotted(words, "new", gale, 36_300)
+  }
+}
+
+test "any phrase is knotted on both bridges" (
+  keystrokes: Keystrokes,
+  conditions: Conditions,
+  time: Time,
+) {
+  expect_knotted(phrase_of(keystrokes), "old", conditions, min(time, bridges.cut_time))
+  expect_knotted(phrase_of(keystrokes), "new", conditions, max(time, bridges.cut_time))
+}
