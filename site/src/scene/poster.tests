@@ -1,6 +1,4 @@
-import ../drawing/geometry { Point }
-import ../measuring { strokes }
-import ../reading { height_at }
+import ../frame_rules { expect_banks_joined, expect_nobody_falling }
 import ../rules/phrase { known }
 import ../rules/story { Phase }
 
@@ -36,41 +34,17 @@ test "blades are out only for the cutting" {
   }
 }
 
-// The footways with this name whose ends are on both banks, at height `y`.
-fn anchored(pieces: [Piece], name: Str, y: F64) -> List<List<Point>> {
-  strokes(pieces, name)
-    .filter(points => points[0] == Point(2_200.0, y) and points[3] == Point(9_800.0, y))
-}
-
-fn is_fully_shown(item: Piece) -> Bool {
-  :sprite(sprite) = item.shape else return false
-  item.opacity == 1.0 and sprite.art.value.all(layer => layer.is_laid(sprite.progress))
-}
-
-// An ankle is 40 above the ground, and up to 80 more in the middle of a step.
-fn is_supported(ankle: Point, footways: [List<Point>]) -> Bool {
-  grounds: List<F64> = if 2_200.0 < ankle.x < 9_800.0 {
-    footways.map(points => height_at(points.flat_map(point => [point.x, point.y]), ankle.x))
-  } else {
-    [3_700.0, 5_050.0]
-  }
-
-  grounds.any(y => 38.0 <= y - ankle.y <= 120.0)
-}
-
-// The rules are proved of the model. This holds what's drawn from it to the same rules.
-test "all through the story, a drawn bridge joins the banks and every foot has ground under it" {
+test "all through the story, a drawn bridge joins the banks and nobody falls" {
   conditions = Conditions { wind: each(0, 100), slack: each(0, 100) }
   for time in 0..=story.length by 100 {
     pieces = frame(sample, conditions, time)
-    old_footway = anchored(pieces, "old-footway", 5_050.0)
-    new_footway = anchored(pieces, "new-footway", 3_700.0)
-    if old_footway.is_empty() {
-      expect new_footway.size == 1
-      expect pieces.count(item => item.name == "new-letter" and is_fully_shown(item)) == 8
-    }
-
-    expect strokes(pieces, "leg").count(leg => is_supported(leg[2], old_footway + new_footway))
-      == 20
+    expect_banks_joined(pieces, 8)
+    expect_nobody_falling(pieces)
   }
+}
+
+test "the rules hold in any frame" (conditions: Conditions, time: Time) {
+  pieces = frame(sample, conditions, time)
+  expect_banks_joined(pieces, 8)
+  expect_nobody_falling(pieces)
 }

@@ -1,0 +1,73 @@
+// The rules are proved of the model. These helpers hold what's drawn from it to the same rules, and
+// look at nothing but a frame's pieces.
+import ./drawing/geometry { Point }
+import ./drawing/piece { Piece, Pose }
+import ./measuring { depth_below, placed, sprites, strokes }
+
+const left_edge = 2_200.0
+const right_edge = 9_800.0
+
+// Each level of the banks, with the bridge that's tied there and how many people work on it.
+pub table Tier | age: Str | y: F64  | people: Int {
+  terrace      | "new"    | 3_700.0 | 8
+  landing      | "old"    | 5_050.0 | 6
+}
+
+// This tier's footway, if its ends are on both banks.
+pub fn Tier.footway(self, pieces: [Piece]) -> List<Point>? {
+  points = try strokes(pieces, "{@age}-footway").first()
+  is_anchored = points[0] == Point(left_edge, @y) and points[3] == Point(right_edge, @y)
+  if is_anchored { points } else { none }
+}
+
+// If the old bridge has left the banks, the new one joins them, with all of its letters tied.
+pub fn expect_banks_joined(pieces: [Piece], new_letters: Int) {
+  if Tier.landing.footway(pieces) is not none { return }
+  expect Tier.terrace.footway(pieces) is not none
+  letters = sprites(pieces, "new-letter")
+  expect letters.size == new_letters
+  expect letters.all(letter => letter.art.value.all(layer => layer.is_laid(letter.progress)))
+}
+
+data Floor { tier: Tier, footway: List<Point>? }
+
+// Whether there's stone or a sound footway this far under a point.
+fn Floor.lies_below(self, point: Point, least: F64, most: F64) -> Bool {
+  if not (0.0 < point.x < 12_000.0) { return false }
+  if not (left_edge < point.x < right_edge) { return least <= @tier.y - point.y <= most }
+  @footway is some(cable) and least <= -depth_below(cable, point) <= most
+}
+
+pub fn expect_nobody_falling(pieces: [Piece]) {
+  bodies = sprites(pieces, "person").map(body => body.pose)
+  (legs, arms) = (strokes(pieces, "leg"), strokes(pieces, "arm"))
+  expect (bodies.size, legs.size, arms.size) == (14, 20, 28)
+  for body in bodies {
+    expect body.turn.abs() <= 35.0 and body.shear == 0.0 and body.scale.y == 1.0
+    expect starting_at(placed(Point(0.0, -275.0), body), arms).size == 2
+  }
+
+  expect legs.all(leg => bodies.any(body => (leg[0] - body.at).length() <= 1.0))
+  for tier in Tier.all {
+    floor = Floor { tier, footway: tier.footway(pieces) }
+    here = bodies.filter(body => floor.lies_below(body.at, 120.0, 480.0))
+    expect here.size == tier.people
+    for body in here { floor.expect_carrying(body, starting_at(body.at, legs)) }
+  }
+}
+
+fn starting_at(joint: Point, limbs: [List<Point>]) -> List<List<Point>> {
+  limbs.filter(limb => (limb[0] - joint).length() <= 1.0)
+}
+
+fn Floor.expect_carrying(self, body: Pose, legs: [List<Point>]) {
+  // Someone whose legs aren't drawn is sitting on a bank.
+  if legs.is_empty() {
+    expect Floor { tier: @tier, footway: none }.lies_below(body.at, 139.0, 141.0)
+    return
+  }
+
+  // An ankle is 40 above the ground, and up to 80 more in the middle of a step.
+  expect legs.size == 2 and legs.all(leg => @lies_below(leg[2], 38.0, 120.0))
+  expect legs.any(leg => @lies_below(leg[2], 38.0, 42.0))
+}

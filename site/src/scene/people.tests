@@ -1,0 +1,17 @@
+import ../measuring { Bounds, art_polygons, placed, sprites, strokes }
+
+test "a body's tiles stand on its hips, or sit on the ground" (
+  person: Person,
+  conditions: Conditions,
+  time: Time,
+) {
+  drawn = pieces(person, conditions, time)
+  body = sprites(drawn, "person")[0]
+  corners = art_polygons(body.art).flat_map(tile => tile.corners)
+  bounds = Bounds(corners.map(corner => placed(corner, body.pose)))
+  expect body.art.value.all(layer => layer.is_laid(body.progress))
+  expect bounds.has(body.pose.at) and bounds.top < body.pose.at.y - 550.0
+  expect bounds.right - bounds.left > 250.0
+  if strokes(drawn, "leg").is_empty() { expect bounds.bottom.is_near(5_050.0, 15.0) }
+  expect strokes(drawn, "hand").map(hand => hand[1]) == strokes(drawn, "arm").map(arm => arm[2])
+}
