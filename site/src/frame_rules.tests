@@ -71,3 +71,24 @@ fn Floor.expect_carrying(self, body: Pose, legs: [List<Point>]) {
   expect legs.size == 2 and legs.all(leg => @lies_below(leg[2], 38.0, 120.0))
   expect legs.any(leg => @lies_below(leg[2], 38.0, 42.0))
 }
+
+// On a bridge that joins the banks, the letters stand upright and in order, and lean with its
+// cables.
+pub fn expect_letters_hanging(pieces: [Piece], old_letters: Int) {
+  for tier in Tier.all {
+    footway = tier.footway(pieces) else continue
+    rail = strokes(pieces, "{tier.age}-rail")[0]
+    poses = sprites(pieces, "{tier.age}-letter").map(letter => letter.pose)
+    expect tier == :terrace or poses.size == old_letters
+    var last_x = left_edge
+    for pose in poses {
+      expect last_x < pose.at.x < right_edge
+      expect depth_below(footway, pose.at).abs() <= 2.0
+      expect depth_below(rail, pose.at).is_near(800.0, 2.0)
+      expect pose.turn == 0.0 and pose.scale == Point(1.0, 1.0) and pose.shear.abs() <= 31.0
+      slope = depth_below(footway, pose.at) - depth_below(footway, pose.at + Point(1.0, 0.0))
+      expect pose.shear.is_near(slope.atan().to_degrees(), 0.2)
+      last_x = pose.at.x
+    }
+  }
+}

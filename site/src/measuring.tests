@@ -42,6 +42,8 @@ pub fn polygons(patches: [Patch]) -> List<Tile> {
   })
 }
 
+pub fn middle_of(tile: Tile) -> Point { tile.corners[0].toward(tile.corners[2], 0.5) }
+
 pub fn art_polygons(art: Art) -> List<Tile> { art.value.flat_map(layer => polygons(layer.patches)) }
 
 // What a letter is made of. A tile is set in a bed of grout, and a cord ties it to a knot.

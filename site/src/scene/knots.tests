@@ -1,7 +1,7 @@
 // Each letter is knotted between handrail and footway.
 import ../drawing/geometry { Point }
 import ../drawing/piece { Sprite }
-import ../measuring { Bounds, depth_below, parts, placed, sprites, strokes }
+import ../measuring { Bounds, depth_below, middle_of, parts, placed, sprites, strokes }
 import ../rules/bridges { Conditions }
 import ../rules/phrase { Phrase, known }
 import ../rules/story { Time }
@@ -19,7 +19,7 @@ fn tied_knots(letter: Sprite) -> List<Point> {
     .filter(cord => cord.corners.any(corner => beds.any(bed => bed.has(corner))))
     .map(cord => Bounds(cord.corners))
   parts(letter.art, :knot)
-    .map(knot => knot.corners[0].toward(knot.corners[2], 0.5))
+    .map(middle_of)
     .filter(middle => cords.any(cord => cord.has(middle)))
     .map(middle => placed(middle, letter.pose))
 }

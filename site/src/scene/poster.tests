@@ -1,4 +1,4 @@
-import ../frame_rules { expect_banks_joined, expect_nobody_falling }
+import ../frame_rules { expect_banks_joined, expect_letters_hanging, expect_nobody_falling }
 import ../rules/phrase { known }
 import ../rules/story { Phase }
 
@@ -39,6 +39,7 @@ test "all through the story, a drawn bridge joins the banks and nobody falls" {
   for time in 0..=story.length by 100 {
     pieces = frame(sample, conditions, time)
     expect_banks_joined(pieces, 8)
+    expect_letters_hanging(pieces, 3)
     expect_nobody_falling(pieces)
   }
 }
@@ -46,5 +47,6 @@ test "all through the story, a drawn bridge joins the banks and nobody falls" {
 test "the rules hold in any frame" (conditions: Conditions, time: Time) {
   pieces = frame(sample, conditions, time)
   expect_banks_joined(pieces, 8)
+  expect_letters_hanging(pieces, 3)
   expect_nobody_falling(pieces)
 }
