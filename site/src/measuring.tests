@@ -1,7 +1,8 @@
 // Helpers that measure artwork from its path data and colors, as a viewer would see it.
+import colors { Color }
 import ./drawing/geometry { Point }
 import ./drawing/mosaic { Tile }
-import ./drawing/paint { Patch }
+import ./drawing/paint { Patch, rounded }
 import ./drawing/piece { Art, Piece, Pose, Sprite }
 import ./reading { height_at, numbers }
 import ./scene/rope { grout }
@@ -85,4 +86,37 @@ pub fn sprites(pieces: [Piece], name: Str) -> List<Sprite> {
     :sprite(sprite) = item.shape else return none
     if item.name == name and item.opacity == 1.0 { some(sprite) } else { none }
   })
+}
+
+fn luminance(color: Color) -> F64 {
+  [(color.red(), 0.2126), (color.green(), 0.7152), (color.blue(), 0.0722)].sum(
+    ((channel, weight)) => weight * colors.srgb_to_linear(F64(channel) / 255.0)
+  )
+}
+
+// WCAG's contrast ratio. It's below 1 if `pale` is in fact the darker.
+pub fn contrast(pale: Color, dark: Color) -> F64 {
+  (luminance(pale) + 0.05) / (luminance(dark) + 0.05)
+}
+
+// The colors that show within these bounds, at points that are `step` apart.
+pub fn seen_within(patches: [Patch], area: Bounds, step: Int) -> List<(Point, Color)> {
+  shapes = polygons(patches).map(shape => (Bounds(shape.corners), shape)).filter(((bounds, _)) => {
+    bounds.right >= area.left
+      and bounds.left <= area.right
+      and bounds.bottom >= area.top
+      and bounds.top <= area.bottom
+  })
+
+  var seen = List<(Point, Color)>()
+  for y in rounded(area.top)..=rounded(area.bottom) by step {
+    for x in rounded(area.left)..=rounded(area.right) by step {
+      point = Point(F64(x), F64(y))
+      front =
+        shapes.last_where(((bounds, shape)) => bounds.has(point) and point.is_inside(shape.corners))
+      seen.push((point, (front else panic("the picture has a hole")).1.color))
+    }
+  }
+
+  seen
 }

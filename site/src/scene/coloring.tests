@@ -1,0 +1,87 @@
+// The old words are gray, the new ones are golden, and both stand out from what's around them.
+import colors { Color }
+import ../drawing/geometry { Point }
+import ../drawing/paint { rounded }
+import ../drawing/piece { Piece, Sprite }
+import ../measuring { Bounds, contrast, parts, seen_within, sprites }
+import ../rules/bridges { Conditions, cut_time }
+import ../rules/gorge { Curve, Level, bank_width, max_pull }
+import ../rules/phrase { known }
+import ../samples { alphabet }
+import ./light { Light }
+import ./poster { Lettering, backdrop, frame }
+
+fn both_bridges(text: Str) -> List<Piece> {
+  frame(Lettering(known(text), known(text)), Conditions { wind: 0, slack: 0 }, cut_time)
+}
+
+fn every_letter(name: Str) -> List<Sprite> {
+  alphabet.chunks(24).list().flat_map(chunk => sprites(both_bridges(chunk.join("")), name))
+}
+
+fn tile_colors(name: Str) -> List<Color> {
+  every_letter(name).flat_map(letter => parts(letter.art, :tile).map(tile => tile.color))
+}
+
+// A rope's colors, apart from the grout under it.
+fn rope_colors(name: Str) -> List<Color> {
+  item = both_bridges("a").first_where(it => it.name == name) else panic("there's no such piece")
+  :stroke(stroke) = item.shape else panic("that isn't a rope")
+  stroke.pens[1..].map(pen => pen.color)
+}
+
+fn channels(color: Color) -> (Int, Int, Int) { (color.red(), color.green(), color.blue()) }
+
+fn is_gray(color: Color) -> Bool {
+  (red, green, blue) = channels(color)
+  (red - green).abs() <= 12 and (green - blue).abs() <= 12
+}
+
+fn is_golden(color: Color) -> Bool {
+  (red, green, blue) = channels(color)
+  red >= 190 and red * 6 / 10 < green < red and blue < green - 50
+}
+
+test "the old bridge and its words are gray" {
+  expect (tile_colors("old-letter") + rope_colors("old-rail") + rope_colors("old-footway")).all(
+    is_gray
+  )
+}
+
+test "the cord, the new bridge and its words are golden" {
+  expect (tile_colors("new-letter") + rope_colors("new-rail") + rope_colors("new-footway")).all(
+    is_golden
+  )
+  expect rope_colors("cord").all(is_golden)
+}
+
+test "each tile has a dark edge, which sets it off from anyone behind it" {
+  for letter in every_letter(each("old-letter", "new-letter")) {
+    beds = parts(letter.art, :bed)
+    for tile in parts(letter.art, :tile) {
+      rim = [tile.corners[0] - Point(15.0, 15.0), tile.corners[2] + Point(15.0, 15.0)]
+      expect beds.any(bed => {
+        rim.all(point => Bounds(bed.corners).has(point)) and contrast(tile.color, bed.color) >= 7.0
+      })
+    }
+  }
+}
+
+test "in every light, the landscape is darker than the letters wherever they can hang" {
+  (level, name) = each((Level.terrace, "new-letter"), (Level.landing, "old-letter"))
+  daylight = Light.all[each(0..Light.all.size)]
+  shades = Set.of(tile_colors(name))
+  area = Bounds {
+    left: 2_400.0,
+    top: F64(level.y - 700),
+    right: 9_600.0,
+    bottom: F64(level.y + max_pull),
+  }
+
+  for (point, behind) in seen_within(backdrop(daylight), area, 70) {
+    // The lowest tiles, those of a cedilla, end 80 above the footway.
+    lowest = level.y - 80 + Curve(max_pull, max_pull).sag(rounded(point.x) - bank_width)
+    if point.y > F64(lowest) { continue }
+    for shade in shades { expect contrast(shade, behind) >= 2.4 }
+  }
+}
