@@ -7,6 +7,9 @@ import ./measuring { depth_below, placed, sprites, strokes }
 const left_edge = 2_200.0
 const right_edge = 9_800.0
 
+// How much further than rounding explains a piece may be out of place, in units and degrees.
+pub data Leeway { length: F64 = 0.0, angle: F64 = 0.0 }
+
 // Each level of the banks, with the bridge that's tied there and how many people work on it.
 pub table Tier | age: Str | y: F64  | people: Int {
   terrace      | "new"    | 3_700.0 | 8
@@ -29,41 +32,48 @@ pub fn expect_banks_joined(pieces: [Piece], new_letters: Int) {
   expect letters.all(letter => letter.art.value.all(layer => layer.is_laid(letter.progress)))
 }
 
-data Floor { tier: Tier, footway: List<Point>? }
+data Floor { tier: Tier, footway: List<Point>?, leeway: Leeway }
 
 // Whether there's stone or a sound footway this far under a point.
 fn Floor.lies_below(self, point: Point, least: F64, most: F64) -> Bool {
   if not (0.0 < point.x < 12_000.0) { return false }
-  if not (left_edge < point.x < right_edge) { return least <= @tier.y - point.y <= most }
-  @footway is some(cable) and least <= -depth_below(cable, point) <= most
+  height = if left_edge < point.x < right_edge {
+    -depth_below(@footway else return false, point)
+  } else {
+    @tier.y - point.y
+  }
+
+  least - @leeway.length <= height <= most + @leeway.length
 }
 
-pub fn expect_nobody_falling(pieces: [Piece]) {
+pub fn expect_nobody_falling(pieces: [Piece], leeway: Leeway = Leeway {}) {
   bodies = sprites(pieces, "person").map(body => body.pose)
   (legs, arms) = (strokes(pieces, "leg"), strokes(pieces, "arm"))
   expect (bodies.size, legs.size, arms.size) == (14, 20, 28)
   for body in bodies {
     expect body.turn.abs() <= 35.0 and body.shear == 0.0 and body.scale.y == 1.0
-    expect starting_at(placed(Point(0.0, -275.0), body), arms).size == 2
+    expect starting_at(placed(Point(0.0, -275.0), body), arms, leeway).size == 2
   }
 
-  expect legs.all(leg => bodies.any(body => (leg[0] - body.at).length() <= 1.0))
+  expect legs.all(leg => bodies.any(body => (leg[0] - body.at).length() <= 1.0 + leeway.length))
   for tier in Tier.all {
-    floor = Floor { tier, footway: tier.footway(pieces) }
+    floor = Floor { tier, footway: tier.footway(pieces), leeway }
     here = bodies.filter(body => floor.lies_below(body.at, 120.0, 480.0))
     expect here.size == tier.people
-    for body in here { floor.expect_carrying(body, starting_at(body.at, legs)) }
+    for body in here {
+      floor.expect_carrying(body, starting_at(body.at, legs, leeway))
+    }
   }
 }
 
-fn starting_at(joint: Point, limbs: [List<Point>]) -> List<List<Point>> {
-  limbs.filter(limb => (limb[0] - joint).length() <= 1.0)
+fn starting_at(joint: Point, limbs: [List<Point>], leeway: Leeway) -> List<List<Point>> {
+  limbs.filter(limb => (limb[0] - joint).length() <= 1.0 + leeway.length)
 }
 
 fn Floor.expect_carrying(self, body: Pose, legs: [List<Point>]) {
   // Someone whose legs aren't drawn is sitting on a bank.
   if legs.is_empty() {
-    expect Floor { tier: @tier, footway: none }.lies_below(body.at, 139.0, 141.0)
+    expect Floor { ..self, footway: none }.lies_below(body.at, 139.0, 141.0)
     return
   }
 
@@ -74,7 +84,7 @@ fn Floor.expect_carrying(self, body: Pose, legs: [List<Point>]) {
 
 // On a bridge that joins the banks, the letters stand upright and in order, and lean with its
 // cables.
-pub fn expect_letters_hanging(pieces: [Piece], old_letters: Int) {
+pub fn expect_letters_hanging(pieces: [Piece], old_letters: Int, leeway: Leeway = Leeway {}) {
   for tier in Tier.all {
     footway = tier.footway(pieces) else continue
     rail = strokes(pieces, "{tier.age}-rail")[0]
@@ -83,11 +93,11 @@ pub fn expect_letters_hanging(pieces: [Piece], old_letters: Int) {
     var last_x = left_edge
     for pose in poses {
       expect last_x < pose.at.x < right_edge
-      expect depth_below(footway, pose.at).abs() <= 2.0
-      expect depth_below(rail, pose.at).is_near(800.0, 2.0)
+      expect depth_below(footway, pose.at).abs() <= 2.0 + leeway.length
+      expect depth_below(rail, pose.at).is_near(800.0, 2.0 + leeway.length)
       expect pose.turn == 0.0 and pose.scale == Point(1.0, 1.0) and pose.shear.abs() <= 31.0
       slope = depth_below(footway, pose.at) - depth_below(footway, pose.at + Point(1.0, 0.0))
-      expect pose.shear.is_near(slope.atan().to_degrees(), 0.2)
+      expect pose.shear.is_near(slope.atan().to_degrees(), 0.2 + leeway.angle)
       last_x = pose.at.x
     }
   }

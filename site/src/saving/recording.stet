@@ -1,5 +1,6 @@
 // Plays the whole story, and records how each piece moves.
 import ../drawing/piece { Course, Piece }
+import ../rules/bridges { cut_time }
 import ../rules/story { Ending, Time }
 import ./track { Keyframe, Track }
 
@@ -28,7 +29,9 @@ pub fn record(ending: Ending, frame: fn(Time) -> List<Piece>) -> List<Recorded> 
       for j, (_, values) in sample(item) {
         edit motion = recorded[i].tracks[j].1
         motion.add(Keyframe { time, values })
-        if time == ending.resumes_at { motion.pin() }
+
+        // Without a keyframe at the cut, the start of the fall is spread over the time before it.
+        if time == cut_time or time == ending.resumes_at { motion.pin() }
       }
     }
   }

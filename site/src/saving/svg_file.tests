@@ -1,0 +1,45 @@
+import ../frame_rules { Leeway, expect_banks_joined, expect_letters_hanging, expect_nobody_falling }
+import ../rules/bridges { cut_time }
+import ../samples { Keystrokes, phrase_of }
+import ./playback { read_pieces }
+
+// Each piece is thinned by itself, so two that touch can drift apart by about a pixel.
+const thinning = Leeway { length: 15.0, angle: 0.6 }
+
+fn letter_count(words: Phrase) -> Int { unicode.grapheme_count(words.text.replace(" ", "")) }
+
+fn expect_rules_kept(design: Design, times: [Int]) {
+  saved = read_pieces(design.svg())
+  for time in times {
+    pieces = saved.map(item => item.at(time))
+    expect_banks_joined(pieces, letter_count(design.new_phrase))
+    expect_letters_hanging(pieces, letter_count(design.old_phrase), leeway: thinning)
+    expect_nobody_falling(pieces, leeway: thinning)
+  }
+}
+
+test "the saved file keeps the rules between its samples, at the cut and as it loops" {
+  design = Design {
+    old_phrase: phrase.known("I must do it alone"),
+    new_phrase: phrase.known("We hold each other"),
+    conditions: Conditions { wind: each(0, 100), slack: each(0, 100) },
+    light: :dawn,
+    ending: each(Ending.hold, Ending.repeat),
+  }
+
+  seams = [cut_time, story.Phase.holding.start, story.length]
+  every_millisecond = seams.flat_map(seam => List.filled_by(200, i => seam - 100 + i))
+  expect_rules_kept(design, List.filled_by(2_500, i => 23 * i) + every_millisecond)
+}
+
+test "any saved poster keeps the rules" (
+  old_keys: Keystrokes,
+  new_keys: Keystrokes,
+  conditions: Conditions,
+  ending: Ending,
+  start: u8,
+) {
+  (old_phrase, new_phrase) = (phrase_of(old_keys), phrase_of(new_keys))
+  design = Design { old_phrase, new_phrase, conditions, light: :noon, ending }
+  expect_rules_kept(design, List.filled_by(230, i => Int(start) + 257 * i))
+}
