@@ -1,26 +1,19 @@
 #!/usr/bin/env node
-// Saves the largest poster from the built page, plays the file in Chromium, and checks that it shows
-// the same shapes in the same places as the page does.
+// Saves posters from the built page, plays the files in Chromium, and checks that they show the same
+// shapes in the same places and the same order as the page does.
 import assert from "node:assert/strict";
-import { existsSync, mkdtempSync, rmSync, statSync, writeFileSync } from "node:fs";
-import { tmpdir } from "node:os";
-import { join } from "node:path";
-import { executable, launch, serve, until } from "./support/chromium.mjs";
+import { seekFile, setField, withPage } from "./support/poster.mjs";
 
 const oneTimeInEachPhase = [0, 6000, 13100, 15500, 19000, 27300, 34000, 36400, 42000, 47000];
 
-// The next three run in the browser.
-async function setField(selector, value) {
-  const field = document.querySelector(selector);
-  field.value = value;
-  field.dispatchEvent(new Event("input", { bubbles: true }));
-  await new Promise((resolve) => requestAnimationFrame(() => setTimeout(resolve)));
-}
+// The file is sampled every 50 ms, and the cut comes at 35,500.
+const betweenSamples = [725, 6025, 13125, 15525, 19025, 34025, 36425, 42025, 47025];
+const aroundTheCut = [35450, 35499, 35500, 35501, 35525, 35550, 35575, 35600];
 
-async function seekFile(time) {
-  document.documentElement.pauseAnimations();
-  document.documentElement.setCurrentTime(time / 1000);
-  await new Promise((resolve) => requestAnimationFrame(() => setTimeout(resolve)));
+// The next two run in the browser.
+function readBackdrop() {
+  const paths = document.querySelector("text").parentNode.parentNode.querySelectorAll("path");
+  return [...paths].map((path) => `${getComputedStyle(path).fill} ${path.getAttribute("d")}`);
 }
 
 function readShapes() {
@@ -42,14 +35,23 @@ function readShapes() {
   });
 }
 
-// Fifteen poster units are about a pixel on a laptop.
-function areAlike(a, b) {
+// Fifteen poster units are about a pixel on a laptop. A loose tile stops dead at the river, and if
+// that's between two samples, the file lags by up to a quarter of the 200 that it falls in one.
+function areAlike(a, b, time) {
+  const limit = a.look.startsWith("loose-tile") && time % 50 !== 0 ? 50 : 15;
   return a.look === b.look && Math.abs(a.opacity - b.opacity) < 0.03 &&
-    a.corners.every((value, i) => Math.abs(value - b.corners[i]) < 15);
+    a.corners.every((value, i) => Math.abs(value - b.corners[i]) < limit);
 }
 
-function missingFrom(others, shapes) {
-  return shapes.filter((shape) => shape.opacity > 0.03 && !others.some((it) => areAlike(shape, it)));
+// A shape that's out of order counts as missing, since it could hide another.
+function missingFrom(others, shapes, time) {
+  let last = -1;
+  return shapes.filter((shape) => {
+    if (shape.opacity <= 0.03) return false;
+    const found = others.findIndex((it, index) => index > last && areAlike(shape, it, time));
+    last = Math.max(last, found);
+    return found < 0;
+  });
 }
 
 async function compare(page, pageTime, file, fileTime) {
@@ -57,41 +59,31 @@ async function compare(page, pageTime, file, fileTime) {
   await file.run(seekFile, fileTime);
   const [onPage, inFile] = [await page.run(readShapes), await file.run(readShapes)];
   assert.ok(onPage.length > 500);
-  assert.deepEqual(missingFrom(inFile, onPage), [], `the file lacks shapes at ${fileTime}`);
-  assert.deepEqual(missingFrom(onPage, inFile), [], `the file has extra shapes at ${fileTime}`);
+  assert.deepEqual(missingFrom(inFile, onPage, fileTime), [], `shapes are missing at ${fileTime}`);
+  assert.deepEqual(missingFrom(onPage, inFile, fileTime), [], `shapes are added at ${fileTime}`);
 }
 
-async function saveAndOpen(browser, page, downloadPath) {
-  await browser.send("Browser.setDownloadBehavior", { behavior: "allow", downloadPath });
-  await page.run(() => document.querySelector(".save").click());
-  const path = join(downloadPath, "abcdefghijklmnopqrstuvwx-bridge.svg");
-  await until(() => existsSync(path));
-  assert.ok(statSync(path).size < 3_000_000);
-  return browser.open(`file://${path}`, ".person");
-}
-
-if (!executable) {
-  writeFileSync(process.env.SKIP_FILE, "Chromium isn't installed.");
-  process.exit(0);
-}
-
-const folder = mkdtempSync(join(tmpdir(), "gorge-"));
-const browser = launch(join(folder, "profile"));
-try {
-  const page = await browser.open(await serve(process.env.SITE), ".person");
+await withPage(async ({ page, save }) => {
   await page.run(setField, "#old-phrase", "ñ&".repeat(12));
   await page.run(setField, "#new-phrase", "abcdefghijklmnopqrstuvwx");
   await page.run(setField, "[aria-label=Wind]", 100);
   await page.run(setField, "[aria-label=Slack]", 100);
+  const times = [...oneTimeInEachPhase, ...betweenSamples, ...aroundTheCut];
 
-  const holding = await saveAndOpen(browser, page, join(folder, "holding"));
-  for (const time of oneTimeInEachPhase) await compare(page, time, holding, time);
-  await compare(page, 46000, holding, 58000);
+  const largest = await save("abcdefghijklmnopqrstuvwx-bridge.svg");
+  assert.deepEqual(await largest.run(readBackdrop), await page.run(readBackdrop));
+  for (const time of times) await compare(page, time, largest, time);
+  await compare(page, 46000, largest, 58000);
 
   await page.run(() => document.querySelector("[role=switch]").click());
-  const repeating = await saveAndOpen(browser, page, join(folder, "repeating"));
+  const repeating = await save("abcdefghijklmnopqrstuvwx-bridge.svg");
   await compare(page, 8000, repeating, 58000);
-} finally {
-  await browser.close();
-  rmSync(folder, { recursive: true, maxRetries: 5 });
-}
+
+  // In still air the most is thinned away, and short phrases leave the most netting.
+  await page.run(setField, "#old-phrase", "No");
+  await page.run(setField, "#new-phrase", "Yes!");
+  await page.run(setField, "[aria-label=Wind]", 0);
+  await page.run(setField, "[aria-label=Slack]", 0);
+  const calm = await save("yes-bridge.svg");
+  for (const time of times) await compare(page, time, calm, time);
+});

@@ -39,8 +39,10 @@ pub fn record(ending: Ending, frame: fn(Time) -> List<Piece>) -> List<Recorded> 
   recorded
 }
 
+// An error in an angle or a scale moves the top of a letter about as far as one in a position does.
 table tolerance(channel: Channel) -> F64 {
-  :opacity or :scale     => 0.01
+  :opacity               => 0.01
+  :scale                 => 0.004
   :rotate or :shear      => 0.4
   :translate or :path(_) => 4.0
 }

@@ -65,6 +65,7 @@ fn written(channel: Channel, values: [F64]) -> Text {
       course.path(List.filled_by(values.size / 2, i => Point(values[2 * i], values[2 * i + 1])))
     :translate => "{rounded(values[0])} {rounded(values[1])}"
     :rotate | :shear => "{values[0].round_to(1)}"
-    :opacity | :scale => values.map(value => "{value.round_to(2)}").join(" ")
+    :opacity => "{values[0].round_to(2)}"
+    :scale => "{values[0].round_to(3)} {values[1].round_to(3)}"
   }
 }
