@@ -1,0 +1,91 @@
+#!/usr/bin/env node
+// Looks at the pixels of the built page and of a saved file. The other tests read shapes, which a
+// style, a clip or another layer could hide.
+import assert from "node:assert/strict";
+import { seekFile, setField, withPage } from "./support/poster.mjs";
+
+// The weavers have just met, and both phrases hang.
+const bothPhrases = 33000;
+
+// Runs in the browser, and measures what a screenshot of it shows.
+async function measure(screenshot) {
+  const bytes = Uint8Array.from(atob(screenshot), (character) => character.charCodeAt(0));
+  const image = await createImageBitmap(new Blob([bytes]));
+  const canvas = new OffscreenCanvas(image.width, image.height).getContext("2d");
+  canvas.drawImage(image, 0, 0);
+  const pixels = canvas.getImageData(0, 0, image.width, image.height).data;
+
+  const fillOf = (element) => getComputedStyle(element).fill.match(/\d+/g).slice(0, 3).map(Number);
+  const shows = (color, { x, y }) => {
+    const start = 4 * (Math.floor(y) * image.width + Math.floor(x));
+    return color.every((channel, i) => Math.abs(pixels[start + i] - channel) <= 8);
+  };
+
+  // Counts the squares, other than grout and thin cords, whose middles show in their own color.
+  const tilesSeen = (piece) => [...piece.querySelectorAll("path")].flatMap((path) => {
+    const color = fillOf(path);
+    return path.getAttribute("d").match(/M[^Z]+/g).filter((outline) => {
+      const [left, top, , nextTop, right, bottom] = outline.match(/-?\d+/g).map(Number);
+      const middle = new DOMPoint((left + right) / 2, (top + bottom) / 2);
+      const isTile = top === nextTop && right - left >= 40 && Math.max(...color) > 30;
+      return isTile && shows(color, middle.matrixTransform(path.getScreenCTM()));
+    });
+  }).length;
+
+  const readLine = (text) => {
+    const { x, y, width, height } = text.getBBox();
+    const [box, ink] = [text.getBoundingClientRect(), fillOf(text)];
+    let inked = 0;
+    for (let row = box.top; row < box.bottom; row++) {
+      for (let column = box.left; column < box.right; column++) {
+        if (shows(ink, { x: column, y: row })) inked++;
+      }
+    }
+    return {
+      words: text.textContent,
+      fits: x > 0 && y > 0 && x + width < 12000 && y + height < 12000,
+      inkedShare: inked / (box.width * box.height),
+    };
+  };
+
+  const all = (selector) => [...document.querySelectorAll(selector)];
+  return {
+    oldLetters: all(".old-letter").map(tilesSeen),
+    newLetters: all(".new-letter").map(tilesSeen),
+    people: all(".person").map(tilesSeen),
+    credit: all("text").map(readLine),
+  };
+}
+
+async function checkPixels(browser, tab) {
+  const screen = { width: 2000, height: 1600, deviceScaleFactor: 1, mobile: false };
+  await browser.send("Emulation.setDeviceMetricsOverride", screen, tab.sessionId);
+  const nextFrame = () => new Promise(requestAnimationFrame);
+  for (let frames = 0; frames < 3; frames++) await tab.run(nextFrame);
+  const { data } = await browser.send("Page.captureScreenshot", {}, tab.sessionId);
+  const seen = await tab.run(measure, data);
+
+  // These are the tiles in FEAR and LOVE, counted by hand.
+  assert.deepEqual(seen.oldLetters, [14, 18, 18, 18]);
+  assert.deepEqual(seen.newLetters, [11, 16, 13, 18]);
+
+  // A standing body has 61 tiles, and an arm, a rope or a letter can be in front of some.
+  assert.equal(seen.people.filter((tiles) => tiles >= 20).length, 14);
+
+  assert.match(seen.credit.map((line) => line.words).join(" "), /Apurímac.*Quechua communities/);
+  for (const line of seen.credit) {
+    assert.ok(line.fits, `"${line.words}" runs off the poster`);
+    assert.ok(line.inkedShare > 0.03 && line.inkedShare < 0.4, `"${line.words}" can't be seen`);
+  }
+}
+
+await withPage(async ({ browser, page, save }) => {
+  await page.run(setField, "#old-phrase", "Fear");
+  await page.run(setField, "#new-phrase", "Love");
+  await page.run(setField, ".transport input", bothPhrases);
+  await checkPixels(browser, page);
+
+  const file = await save("love-bridge.svg");
+  await file.run(seekFile, bothPhrases);
+  await checkPixels(browser, file);
+});
