@@ -23,13 +23,16 @@ pub fn Tier.footway(self, pieces: [Piece]) -> List<Point>? {
   if is_anchored { points } else { none }
 }
 
-// If the old bridge has left the banks, the new one joins them, with all of its letters tied.
+// If the old bridge has left the banks, the new one joins them, tied from end to end.
 pub fn expect_banks_joined(pieces: [Piece], new_letters: Int) {
   if Tier.landing.footway(pieces) is not none { return }
-  expect Tier.terrace.footway(pieces) is not none
+  footway = Tier.terrace.footway(pieces) else panic("no bridge joins the banks")
   letters = sprites(pieces, "new-letter")
   expect letters.size == new_letters
-  expect letters.all(letter => letter.art.value.all(layer => layer.is_laid(letter.progress)))
+  netting = sprites(pieces, "netting").filter(it => depth_below(footway, it.pose.at).abs() < 50.0)
+  expect netting.any(it => it.pose.at.x < left_edge + 150.0)
+  expect netting.any(it => it.pose.at.x > right_edge - 150.0)
+  expect (letters + netting).all(it => it.art.value.all(layer => layer.is_laid(it.progress)))
 }
 
 data Floor { tier: Tier, footway: List<Point>?, leeway: Leeway }

@@ -40,6 +40,8 @@ pub fn height_at(cable: [F64], x: F64) -> F64 {
 pub fn expect_bridge(tab: BrowserTab, age: Str, letters: Int) {
   (footway, rail) = (read(tab, "{age}-footway", "d"), read(tab, "{age}-rail", "d"))
   expect (footway[0], footway[6]) == (2_200.0, 9_800.0)
+  expect tab.attribute(css(".{age}-footway > :last-child"), "stroke-width") == "104"
+  expect tab.attribute(css(".{age}-rail > :last-child"), "stroke-width") == "58"
   expect tab.count(css(".{age}-letter")) == letters
   var last_x = 2_200.0
   for index in 0..letters {

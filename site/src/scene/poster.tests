@@ -1,3 +1,5 @@
+import ../drawing/geometry { Point }
+import ../drawing/piece { Pose, Shape, Sprite, Stroke }
 import ../frame_rules { expect_banks_joined, expect_letters_hanging, expect_nobody_falling }
 import ../rules/phrase { known }
 import ../rules/story { Phase }
@@ -21,9 +23,19 @@ test "the last phase loops without a jump" {
   expect drawn(conditions, Phase.holding.start) == drawn(conditions, Phase.holding.end)
 }
 
+// What the saved file takes from the first frame alone.
+fn unmoved(item: Piece) -> Piece {
+  origin = Point(0.0, 0.0)
+  shape: Shape = match item.shape {
+    :sprite(sprite) => :sprite(Sprite { art: sprite.art, pose: Pose { at: origin } })
+    :stroke(stroke) => :stroke(Stroke { ..stroke, points: stroke.points.map(_ => origin) })
+  }
+
+  Piece { name: item.name, shape }
+}
+
 test "every frame has the same pieces in the same order" (conditions: Conditions, time: Time) {
-  expect frame(sample, conditions, time).map(item => item.name)
-    == frame(sample, conditions, 0).map(item => item.name)
+  expect frame(sample, conditions, time).map(unmoved) == frame(sample, conditions, 0).map(unmoved)
 }
 
 test "blades are out only for the cutting" {

@@ -1,0 +1,46 @@
+// The bridge is made by the people who are drawn making it.
+import ../drawing/piece { Piece }
+import ../measuring { depth_below, placed, polygons, sprites, strokes }
+import ../rules/bridges { Conditions }
+import ../rules/phrase { known }
+import ./poster { Lettering, frame }
+
+const sample = Lettering(known("Old"), known("New words"))
+
+fn hands_over_the_gorge(pieces: [Piece]) -> List<Point> {
+  strokes(pieces, "hand").map(hand => hand[1]).filter(hand => 2_400.0 < hand.x < 9_600.0)
+}
+
+test "the courier holds the cord all the way across" {
+  conditions = Conditions { wind: each(0, 100), slack: each(0, 100) }
+  for time in 2_200..=11_500 by 100 {
+    pieces = frame(sample, conditions, time)
+    cord = strokes(pieces, "cord")[0]
+    expect cord[0].x == 2_200.0 and hands_over_the_gorge(pieces).has(cord[3])
+  }
+}
+
+test "whatever the weavers have passed is tied, and nothing beyond their reach is" {
+  for time in Phase.weaving.start..Phase.weaving.end by 250 {
+    pieces = frame(sample, Conditions { wind: 50, slack: 50 }, time)
+    bodies = sprites(pieces, "person")
+    (left, right) = (bodies[0].pose.at.x, bodies[7].pose.at.x)
+    for letter in sprites(pieces, "new-letter") {
+      for layer in letter.art.value {
+        x = placed(polygons(layer.patches)[0].corners[0], letter.pose).x
+        ahead = min(x - left, right - x)
+        expect if layer.is_laid(letter.progress) { ahead < 450.0 } else { ahead > 200.0 }
+      }
+    }
+  }
+}
+
+test "each weaver keeps taking the cord from the handrail down toward the footway" {
+  (weaver, start) = (each(0, 1), each(24_000, 27_000, 30_000))
+  depths = List.filled_by(30, i => {
+    pieces = frame(sample, Conditions { wind: 0, slack: 0 }, start + 50 * i)
+    depth_below(strokes(pieces, "new-rail")[0], strokes(pieces, "side-cord")[weaver][3])
+  })
+
+  expect depths.any(depth => depth < 0.0) and depths.any(depth => depth > 500.0)
+}
