@@ -28,26 +28,51 @@ in Chromium.
 
 ## The rules
 
+### Proved
+
 These are proved of the model in site/src/rules, for every millisecond of the story, every wind and
-slack, and every phrase that's accepted.
+slack, and every phrase.
 
 - **The banks are always joined.** The old bridge stands until the new cables are tight and woven from
-  end to end. By the story's end it's gone, and the new one is whole.
-- **Letters stay readable.** They run in order between the banks, with gaps, in tiles no narrower than
-  1/240 of the poster. No bridge is ever steeper than 31 degrees. From the first knot until the cut,
+  end to end. The weaving grows from the banks and never comes undone. By the story's end the old
+  bridge has been cut, and the new one is whole.
+- **Letters stay readable.** They run in order between the banks, with gaps, in columns no narrower
+  than 1/240 of the poster. Between any two of its points, a hanging bridge is no steeper than 31
+  degrees, give or take a unit of rounding in a poster 12,000 wide. The slope that a letter is given
+  keeps within 10 units of the footway across the widest letter. From the first knot until the cut,
   the new footway is clear above the old handrail.
-- **No person ever falls.** Everyone stands on a bank, on the old footway before the cut, or on a woven
-  part of the new one. Nobody is on the old bridge once the cutting starts. The weavers meet, and
-  never pass each other.
+- **The letters spell the phrase.** Once it's been tidied, a phrase is accepted exactly when it has 1
+  to 24 characters that all have tiles, and each gets its own letter, in order. The tidying (capitals,
+  spaces and curly quotes), and which tiles a character has, are only tested.
+- **No person ever falls.** Everyone stands on their own level of a bank, or on that level's bridge:
+  the old footway before the cut, or a woven part of the new one. Nobody leaps along the way, and nobody
+  is on the old bridge once the cutting starts. The weavers meet, and never pass each other.
 
-Drawing that model is only tested. Tests check every tenth of a second, at the extremes of wind and
-slack, that a drawn bridge joins the banks and that every foot has ground under it. Page tests read the
-SVG back at chosen moments, to see that letters hang upright between handrail and footway. The old
-letters tumble once they're cut loose, and aren't meant to be read after that.
+The proofs stop at the model. They say nothing of how it's drawn or saved, and don't rule out a panic:
+an index or a sum that the compiler can't prove safe is checked at run time.
 
-Also only tested are the alphabet, which text is accepted, smooth movement, the dip and shudder, the
-caption, the controls and the saved file. That file is sampled 20 times a second and thinned to
-keyframes, and test/saved_poster.mjs plays it in Chromium and compares it with the page.
+### Only tested
+
+| What | Where | When |
+|-|-|-|
+| A drawn bridge joins the banks, its letters hang upright, and every body stands or sits on something | frame_rules.tests, scene/poster.tests and people.tests | Each tenth of a second at the extremes of wind and slack, and generated frames |
+| There's stone where people stand | scene/banks.tests | At dawn |
+| The tiles read as what was typed | scene/spelling.tests | Every character and accent, and generated phrases |
+| Letters are knotted to both cables | scene/knots.tests | The same |
+| Nothing hides a hanging letter | scene/covering.tests | Each second, more often after the cut, and generated frames |
+| The old words are gray and the new golden. Their contrast is at least 7 with their grout, and 2.4 with the landscape | scene/coloring.tests | Every character, in every light |
+| The courier holds the cord, and letters appear at the weavers' hands | scene/work.tests | Through the crossing and the weaving |
+| The credit names the communities, fits the poster and stands out | scene/caption.tests | Every light |
+| The saved file keeps the first row's rules, to within about a pixel | saving/svg_file.tests | Every 23 ms, every millisecond around the cut and the loops, and generated posters |
+| In Chromium, the file shows what the page does | test/saved_poster.mjs | Two posters, in each phase, between samples and around the cut |
+| The letters, people and credit show in screenshots of both | test/on_screen.mjs | One poster, as the weavers meet |
+
+Also only tested are smooth movement, the fraying, the dip and shudder, and the controls. Nothing checks
+that the work is shown without ceremony, or that the communities' names are rightly spelled.
+
+The old letters tumble once they're cut loose, and aren't meant to be read after that. The saved file is
+sampled 20 times a second and thinned to keyframes, so it smooths over anything quicker. The two scripts
+are skipped where there's no Chromium.
 
     stet prove --thorough
     stet test --thorough --scripts
