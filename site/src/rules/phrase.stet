@@ -31,6 +31,8 @@ pub type Phrase {
   // These hold whatever the margin and the least width are set to.
   claim 240 * @tile_width >= poster_size
   claim every letter in @letters { 0 < letter.left < letter.right < span }
+  // `gorge.the_slope_follows_the_sag` covers letters up to this wide.
+  claim every letter in @letters { letter.right - letter.left <= 450 }
   // The letters spell the text, with none dropped, added or moved.
   claim 1 <= @letters.size <= 24
   claim @letters.map(letter => some(letter.glyph)) == characters(@text).map(it => glyph_for(it))
