@@ -20,7 +20,7 @@ do it. The banks' two levels, for one, are there so that both phrases can be rea
 - **Save the animated poster** downloads an SVG of about 2 MB, which plays in a browser with no script.
   Like the page, it ends with the new words swaying, unless you've set the story to repeat.
 - **Let this one go next** makes the new phrase the old one, ready for another.
-- The address holds the phrases, wind, slack and light, so you can send it to a friend. That also puts
+- The address holds the phrases and all the settings, so you can send it to a friend. That also puts
   the phrases in your browser's history, and the site's host sees them when that address is loaded.
 
 It's written in Stet, whose pages are experimental. The page and its saved files have been tried only

@@ -1,6 +1,6 @@
 // The form beside the poster.
 import icons { Icon }
-import ./player { RepeatSwitch }
+import ./player
 import ./rules/bridges { Percent }
 import ./rules/draft { Draft }
 import ./rules/phrase { Problem, max_letters }
@@ -34,7 +34,15 @@ pub view Controls() {
         }
       </div>
     </div>
-    <RepeatSwitch/>
+    <label>
+      <input
+        type="checkbox"
+        role="switch"
+        checked={studio.ending == :repeat}
+        on.change={studio.set_ending(if checked { :repeat } else { :hold })}
+      />
+      "Repeat the story when it ends"
+    </label>
     <button
       class="save"
       disabled={not studio.is_ready}

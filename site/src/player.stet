@@ -1,15 +1,13 @@
 // Plays the story, and has the controls for moving through it.
 import icons { Icon }
-import ./rules/story { Ending, Phase, Time, advance, phase_at }
+import ./rules/story { Phase, Time, advance, phase_at }
+import ./studio
 
 fn wants_stillness() -> Bool { Window.matches_media("(prefers-reduced-motion: reduce)") }
 
 // Someone who has asked for less motion starts at a still in which both phrases hang.
 pub var time: Time = if wants_stillness() { Phase.weaving.end } else { 0 }
 var is_playing = not wants_stillness()
-
-var is_repeating = false
-pub live ending = if @is_repeating { Ending.repeat } else { Ending.hold }
 
 task play {
   run while @is_playing
@@ -21,7 +19,7 @@ task play {
     // A hidden tab gets no frames, and the story waits for it.
     elapsed = u16((now - last_frame).to_int_clamped(0, 250))
     last_frame = now
-    @time = advance(@time, elapsed, @ending)
+    @time = advance(@time, elapsed, studio.ending)
   }
 }
 
@@ -78,11 +76,4 @@ pub view Transport() {
       />
     </div>
   </div>
-}
-
-pub view RepeatSwitch() {
-  <label>
-    <input type="checkbox" role="switch" checked={edit @is_repeating}/>
-    "Repeat the story when it ends"
-  </label>
 }

@@ -7,6 +7,7 @@ import widgets/toasts
 import ./player
 import ./rules/bridges { Conditions, Percent }
 import ./rules/draft { Draft }
+import ./rules/story { Ending }
 import ./saving/svg_file { Design }
 import ./scene/light { Light }
 import ./scene/poster { Lettering }
@@ -20,6 +21,7 @@ pub var conditions = Conditions {
 }
 
 pub var daylight = Light.from_name(router.query("light") else "") else Light.dawn
+pub var ending = Ending.from_name(router.query("ending") else "") else Ending.hold
 
 pub live lettering = Lettering(@old_draft.phrase, @new_draft.phrase)
 pub live is_ready = @old_draft.problem is none and @new_draft.problem is none
@@ -37,7 +39,9 @@ action update_address() {
   await sleep(400ms)
   (from, to, wind, slack) =
     (@old_draft.typed, @new_draft.typed, @conditions.wind, @conditions.slack)
-  router.replace("?old={from}&new={to}&wind={wind}&slack={slack}&light={@daylight.name}")
+  router.replace(
+    "?old={from}&new={to}&wind={wind}&slack={slack}&light={@daylight.name}&ending={@ending.name}"
+  )
 }
 
 pub fn type_old(text: Str) {
@@ -73,6 +77,11 @@ pub fn set_daylight(choice: Light) {
   update_address()
 }
 
+pub fn set_ending(choice: Ending) {
+  @ending = choice
+  update_address()
+}
+
 // Recording the story takes a moment, so a worker does it while the page plays on.
 pub action save() {
   skip if running
@@ -82,7 +91,7 @@ pub action save() {
     new_phrase: @new_draft.phrase,
     conditions: @conditions,
     light: @daylight,
-    ending: player.ending,
+    ending: @ending,
   }
 
   svg = await worker.run(() => design.svg()) else {
