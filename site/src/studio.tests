@@ -17,6 +17,15 @@ test "a poster that repeats still does after a reload" {
   expect tab.is_checked(repeat_switch)
 }
 
+test "while a field is being corrected, a reload keeps the words on its bridge" {
+  tab = open_page()
+  tab.type(old_field, "fear #1")
+  wait(1s)
+  tab.reload()
+  expect tab.value(old_field) == "fear #1"
+  expect tab.name_of(css(".poster")).contains("“FEAR”")
+}
+
 // Each way to change the poster.
 type Choice =
   | old_words(Keystrokes)
