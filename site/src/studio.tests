@@ -26,10 +26,17 @@ test "while a field is being corrected, a reload keeps the words on its bridge" 
   expect tab.name_of(css(".poster")).contains("“FEAR”")
 }
 
+// What's typed after a good phrase.
+table Slip | added: Str {
+  no_slip  | ""
+  no_tiles | "#"
+  too_long | ", and far too much besides"
+}
+
 // Each way to change the poster.
 type Choice =
-  | old_words(Keystrokes)
-  | new_words(Keystrokes)
+  | old_words(Keystrokes, Slip)
+  | new_words(Keystrokes, Slip)
   | next_year
   | wind(Percent)
   | slack(Percent)
@@ -38,8 +45,8 @@ type Choice =
 
 fn Choice.make(self, tab: BrowserTab) {
   match self {
-    :old_words(keys) => tab.type(old_field, phrase_of(keys).text)
-    :new_words(keys) => tab.type(new_field, phrase_of(keys).text)
+    :old_words(keys, slip) => tab.type(old_field, phrase_of(keys).text + slip.added)
+    :new_words(keys, slip) => tab.type(new_field, phrase_of(keys).text + slip.added)
     :next_year => if tab.is_enabled("Let this one go next") { tab.click("Let this one go next") }
     :wind(amount) => tab.type("Wind", "{amount}")
     :slack(amount) => tab.type("Slack", "{amount}")
