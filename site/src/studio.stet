@@ -6,7 +6,7 @@ import worker
 import widgets/toasts
 import ./player
 import ./rules/bridges { Conditions, Percent }
-import ./rules/draft { Draft }
+import ./rules/draft { Draft, Linked }
 import ./rules/story { Ending }
 import ./saving/svg_file { Design }
 import ./scene/light { Light }
@@ -27,7 +27,9 @@ pub live lettering = Lettering(@old_draft.phrase, @new_draft.phrase)
 pub live is_ready = @old_draft.problem is none and @new_draft.problem is none
 
 fn linked_draft(name: Str, example: Str) -> Draft {
-  Draft(example).retyped(router.query(name) else example)
+  typed = router.query(name) else example
+  kept = router.query("{name}_kept") else ""
+  Linked { typed, kept }.draft(example)
 }
 
 fn linked_percent(name: Str) -> Percent? { Percent.of(try router.query(name)?.to_int()) }
@@ -37,10 +39,10 @@ action update_address() {
   restart if running
 
   await sleep(400ms)
-  (from, to, wind, slack) =
-    (@old_draft.typed, @new_draft.typed, @conditions.wind, @conditions.slack)
+  (from, to) = (@old_draft.linked(), @new_draft.linked())
+  (wind, slack) = (@conditions.wind, @conditions.slack)
   router.replace(
-    "?old={from}&new={to}&wind={wind}&slack={slack}&light={@daylight.name}&ending={@ending.name}"
+    "?old={from.typed}&new={to.typed}&wind={wind}&slack={slack}&light={@daylight.name}&ending={@ending.name}&old_kept={from.kept}&new_kept={to.kept}"
   )
 }
 

@@ -21,3 +21,14 @@ pub fn Draft.retyped(self, typed: Str) -> Draft {
   woven = Phrase(typed) catch problem { return Draft { typed, phrase: @phrase, problem } }
   Draft { typed, phrase: woven, problem: none }
 }
+
+// What a link holds of a draft. `kept` is the phrase on the bridge, or is empty if `typed` gives it.
+pub data Linked { typed: Text, kept: Text = "" }
+
+pub fn Draft.linked(self) -> Linked {
+  if @problem is none { return Linked { typed: @typed } }
+  Linked { typed: @typed, kept: @phrase.text }
+}
+
+// The example stands in if the link has no phrase that can be woven.
+pub fn Linked.draft(self, example: Str) -> Draft { Draft(example).retyped(@kept).retyped(@typed) }
