@@ -1,7 +1,6 @@
 // Nothing that someone has chosen is lost when the page is loaded again.
 import test_tabs { BrowserTab, css, wait }
 import ./reading { open_page, seek }
-import ./samples { Keystrokes, phrase_of }
 
 with test_tabs
 
@@ -26,38 +25,26 @@ test "while a field is being corrected, a reload keeps the words on its bridge" 
   expect tab.name_of(css(".poster")).contains("“FEAR”")
 }
 
-// What's typed after a good phrase.
-table Slip | added: Str {
-  no_slip  | ""
-  no_tiles | "#"
-  too_long | ", and far too much besides"
-}
+// A control, and what to type in it if it isn't one to click.
+const choices: List<(Str, Str?)> = [
+  (repeat_switch, none),
+  (old_field, "¿50% & a+b?"),
+  (new_field, "Señor, and far too much besides"),
+  (old_field, "fear #1"),
+  ("Wind", "0"),
+  ("Slack", "100"),
+  ("Noon", none),
+  ("Dusk", none),
+  (new_field, "it’s ♥"),
+  ("Let this one go next", none),
+  ("Dawn", none),
+  (repeat_switch, none),
+]
 
-// Each way to change the poster.
-type Choice =
-  | old_words(Keystrokes, Slip)
-  | new_words(Keystrokes, Slip)
-  | next_year
-  | wind(Percent)
-  | slack(Percent)
-  | light(Light)
-  | repeat
-
-fn Choice.make(self, tab: BrowserTab) {
-  match self {
-    :old_words(keys, slip) => tab.type(old_field, phrase_of(keys).text + slip.added)
-    :new_words(keys, slip) => tab.type(new_field, phrase_of(keys).text + slip.added)
-    :next_year => if tab.is_enabled("Let this one go next") { tab.click("Let this one go next") }
-    :wind(amount) => tab.type("Wind", "{amount}")
-    :slack(amount) => tab.type("Slack", "{amount}")
-    :light(choice) => tab.click(choice.label)
-    :repeat => tab.click(repeat_switch)
-  }
-}
-
-// If this fails, give the new control a Choice. Only Weave and Save have none.
-test "the choices leave out no control" {
-  expect open_page().count(css(".controls input, .controls button, .controls select")) == 11
+test "the choices leave out no control but Weave and Save" {
+  used = Set.of(choices.map(((control, _)) => Text(control)))
+  expect open_page().count(css(".controls input, .controls button, .controls select"))
+    == used.size + 2
 }
 
 // All that the page shows, at one moment of the story.
@@ -66,12 +53,12 @@ fn shown(tab: BrowserTab) -> Text {
   tab.screen()
 }
 
-type FewChoices = List<Choice> where 1 <= it.size <= 4
-
-test "after any choices, the address opens the same page" (choices: FewChoices) {
+test "after each choice, the address opens the same page" {
   set_time_limit(120s)
   tab = open_page()
-  for choice in choices { choice.make(tab) }
-  wait(1s)
-  expect shown(open_page(address: tab.address())) == shown(tab)
+  for (control, entry) in choices {
+    if entry is some(text) { tab.type(control, text) } else { tab.click(control) }
+    wait(1s)
+    expect shown(open_page(address: tab.address())) == shown(tab)
+  }
 }

@@ -22,7 +22,8 @@ pub fn Draft.retyped(self, typed: Str) -> Draft {
   Draft { typed, phrase: woven, problem: none }
 }
 
-// What a link holds of a draft. `kept` is the phrase on the bridge, or is empty if `typed` gives it.
+// What a link holds of a draft. `kept` is the phrase on the bridge, or is empty if `typed` gives
+// it.
 pub data Linked { typed: Text, kept: Text = "" }
 
 pub fn Draft.linked(self) -> Linked {
