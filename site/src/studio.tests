@@ -25,6 +25,16 @@ test "while a field is being corrected, a reload keeps the words on its bridge" 
   expect tab.name_of(css(".poster")).contains("“FEAR”")
 }
 
+test "a long paste leaves an address that a server will still accept" {
+  tab = open_page()
+  tab.type(old_field, "fear")
+  tab.paste(new_field, "Dear diary. ".repeat(1_500))
+  wait(1s)
+  expect tab.address().size <= 2_048
+  tab.reload()
+  expect tab.value(old_field) == "fear"
+}
+
 // A control, and what to type in it if it isn't one to click.
 const choices: List<(Str, Str?)> = [
   (repeat_switch, none),
