@@ -19,3 +19,19 @@ test "a link brings back the field, its problem and its bridge" (entries: List<E
   draft = after(entries)
   expect draft.linked().draft("Example") == draft
 }
+
+// Some servers refuse a query of over 2,048 bytes, which two fields and the settings have to share.
+test "however much is in a field, its link is short and gives the same bridge" (
+  keys: Keystrokes,
+  pasted: Text,
+  copies: u8,
+) {
+  words = phrase_of(keys).text
+  for extra in [pasted, " ", "\u{a0}", "橋"] {
+    draft = after([:good(keys), :other(extra.repeat(Int(copies)) + words)])
+    linked = draft.linked()
+    address: Href = "?typed={linked.typed}&kept={linked.kept}"
+    expect "{address}".size <= 980
+    expect linked.draft("Example").phrase == draft.phrase
+  }
+}
