@@ -22,6 +22,7 @@ do it. The banks' two levels, for one, are there so that both phrases can be rea
 - **Let this one go next** makes the new phrase the old one, ready for another.
 - The address holds the phrases and all the settings, so you can send it to a friend. That also puts
   the phrases in your browser's history, and the site's host sees them when that address is loaded.
+  If a field has over 200 bytes in it, the address holds just the phrase on its bridge.
 
 It's written in Stet, whose pages are experimental. The page and its saved files have been tried only
 in Chromium.

@@ -26,7 +26,12 @@ pub fn Draft.retyped(self, typed: Str) -> Draft {
 // it.
 pub data Linked { typed: Text, kept: Text = "" }
 
+// A server refuses a long address. So a text of more bytes than this, which is several times what a
+// bridge holds, gives way to the phrase on the bridge.
+const longest_linked = 200
+
 pub fn Draft.linked(self) -> Linked {
+  if @typed.size > longest_linked { return Linked { typed: @phrase.text } }
   if @problem is none { return Linked { typed: @typed } }
   Linked { typed: @typed, kept: @phrase.text }
 }

@@ -17,7 +17,8 @@ fn after(entries: [Entry]) -> Draft {
 
 test "a link brings back the field, its problem and its bridge" (entries: List<Entry>) {
   draft = after(entries)
-  expect draft.linked().draft("Example") == draft
+  expected = if draft.typed.size <= 200 { draft } else { Draft(draft.phrase.text) }
+  expect draft.linked().draft("Example") == expected
 }
 
 // Some servers refuse a query of over 2,048 bytes, which two fields and the settings have to share.
