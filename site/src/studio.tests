@@ -35,6 +35,17 @@ test "a long paste leaves an address that a server will still accept" {
   expect tab.value(old_field) == "fear"
 }
 
+test "a reload straight after quick typing doesn't lose the whole phrase" {
+  tab = open_page()
+  for length in 1..=17 {
+    tab.type(new_field, "we cross together".first_bytes(length))
+    wait(200ms)
+  }
+
+  tab.reload()
+  expect tab.value(new_field).starts_with("we cross togeth")
+}
+
 // A control, and what to type in it if it isn't one to click.
 const choices: List<(Str, Str?)> = [
   (repeat_switch, none),
