@@ -83,3 +83,20 @@ test "after each choice, the address opens the same page" {
     expect shown(open_page(address: tab.address())) == shown(tab)
   }
 }
+
+// Safari allows 100 changes of address in 30 seconds.
+test "while any control is kept busy, the address follows it every 300 to 500 ms" {
+  control = each(old_field, new_field, "Wind", "Slack")
+  tab = open_page()
+  var address = tab.address(), age = 0ms
+  for step in 1..=20 {
+    tab.type(control, "{step}")
+    wait(100ms)
+    age += 100ms
+    expect age <= 500ms
+    if tab.address() == address { continue }
+    expect age >= 300ms
+    address = tab.address()
+    age = 0ms
+  }
+}
