@@ -34,9 +34,9 @@ fn linked_draft(name: Str, example: Str) -> Draft {
 
 fn linked_percent(name: Str) -> Percent? { Percent.of(try router.query(name)?.to_int()) }
 
-// It waits for a pause, since browsers limit how often a page may change its address.
+// It gathers changes for a moment, since browsers limit how often a page may change its address.
 action update_address() {
-  restart if running
+  skip if running
 
   await sleep(400ms)
   (from, to) = (@old_draft.linked(), @new_draft.linked())
