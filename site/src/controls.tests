@@ -38,6 +38,13 @@ test "a phrase that can't be woven is explained, and the last good one stays up"
   expect tab.is_disabled("Weave it across") and tab.is_disabled("Save the animated poster")
 }
 
+test "a pasted phrase isn't refused for a mark that nobody can see" {
+  tab = open_page()
+  tab.type(new_field, "\u{200e}to\u{ad}gether\u{200b}")
+  expect tab.is_enabled("Save the animated poster")
+  expect_bridge(tab, "new", 8)
+}
+
 test "the new phrase can become the next one to let go of" {
   tab = open_page()
   seek(tab, 45_000)
