@@ -24,3 +24,14 @@ test "any text is either refused, or woven with a letter for each character" (ty
   expect phrase.letters.size == unicode.grapheme_count(phrase.text)
   expect Phrase(phrase.text) == phrase
 }
+
+test "no invisible character changes a phrase, wherever it is" {
+  plain = Phrase("añ ♥")
+  for code in 0..=0x10ffff {
+    unseen = Char.of(code) else continue
+    is_control = unicode.category(unseen) == :control and not unseen.is_space()
+    if not (is_control or unicode.is_default_ignorable(unseen)) { continue }
+    expect Phrase("{unseen}a{unseen}ñ {unseen} ♥{unseen}") == plain
+    expect Phrase("{unseen}") fails Problem.blank
+  }
+}
