@@ -69,11 +69,16 @@ const lookalikes = [
   ("—", "-"),
   ("…", "..."),
   ("❤", "♥"),
-  ("\u{fe0f}", ""),
 ]
 
+// Pasted text brings these with it, and nobody could find one to delete it.
+fn is_invisible(character: Char) -> Bool {
+  unicode.is_default_ignorable(character)
+    or (unicode.category(character) == :control and not character.is_space())
+}
+
 fn tidy(typed: Str) -> Text {
-  var text = unicode.upper(typed)
+  var text = unicode.upper(unicode.split_where(typed, is_invisible).join(""))
   for (fancy, plain) in lookalikes { text = text.replace(fancy, plain) }
   unicode.words(text).join(" ")
 }

@@ -1,5 +1,6 @@
 expect Phrase("  don’t   stop… ").text == "DON'T STOP..."
 expect Phrase("¿mañana? Apurímac ❤️").letters.size == 19
+expect Phrase("a\tb\nc\u{a0}d").text == "A B C D"
 expect Phrase(" \t") fails Problem.blank
 expect Phrase("a 橋") fails Problem.no_tiles("橋")
 expect Phrase("w".repeat(25)) fails Problem.too_long(25)
