@@ -3,7 +3,7 @@ import colors { Color }
 import ../drawing/geometry { Point }
 import ../drawing/paint { rounded }
 import ../drawing/piece { Piece, Sprite }
-import ../measuring { Bounds, contrast, parts, seen_within, sprites }
+import ../measuring { Bounds, contrast, middle_of, parts, placed, seen_within, sprites }
 import ../rules/bridges { Conditions, cut_time }
 import ../rules/gorge { Curve, Level, bank_width, max_pull }
 import ../rules/phrase { known }
@@ -63,6 +63,22 @@ test "each tile has a dark edge, which sets it off from anyone behind it" {
       expect beds.any(bed => {
         rim.all(point => Bounds(bed.corners).has(point)) and contrast(tile.color, bed.color) >= 7.0
       })
+    }
+  }
+}
+
+// Three is the least that WCAG allows for large text.
+test "at noon, the old words stand out where the courier weighs them down" {
+  words = known("I must do it alone")
+  pieces = frame(Lettering(words, words), Conditions { wind: 100, slack: 100 }, 7_000)
+  area = Bounds { left: 2_400.0, top: 4_300.0, right: 9_600.0, bottom: 6_200.0 }
+  landscape = seen_within(backdrop(:noon), area, 70)
+  for letter in sprites(pieces, "old-letter") {
+    for tile in parts(letter.art, :tile) {
+      middle = placed(middle_of(tile), letter.pose)
+      for (point, behind) in landscape {
+        if (point - middle).length() <= 100.0 { expect contrast(tile.color, behind) >= 3.0 }
+      }
     }
   }
 }
