@@ -68,6 +68,8 @@ test "each tile has a dark edge, which sets it off from anyone behind it" {
 }
 
 // Three is the least that WCAG allows for large text.
+const least_contrast = 3.0
+
 test "at noon, the old words stand out where the courier weighs them down" {
   words = known("I must do it alone")
   pieces = frame(Lettering(words, words), Conditions { wind: 100, slack: 100 }, 7_000)
@@ -77,7 +79,9 @@ test "at noon, the old words stand out where the courier weighs them down" {
     for tile in parts(letter.art, :tile) {
       middle = placed(middle_of(tile), letter.pose)
       for (point, behind) in landscape {
-        if (point - middle).length() <= 100.0 { expect contrast(tile.color, behind) >= 3.0 }
+        if (point - middle).length() <= 100.0 {
+          expect contrast(tile.color, behind) >= least_contrast
+        }
       }
     }
   }
@@ -89,7 +93,7 @@ test "in every light, the landscape is darker than the letters wherever they can
   shades = Set.of(tile_colors(name))
   area = Bounds {
     left: 2_400.0,
-    top: F64(level.y - 700),
+    top: F64(level.y - 750),
     right: 9_600.0,
     bottom: F64(level.y + max_pull),
   }
@@ -98,6 +102,6 @@ test "in every light, the landscape is darker than the letters wherever they can
     // The lowest tiles, those of a cedilla, end 80 above the footway.
     lowest = level.y - 80 + Curve(max_pull, max_pull).sag(rounded(point.x) - bank_width)
     if point.y > F64(lowest) { continue }
-    for shade in shades { expect contrast(shade, behind) >= 2.4 }
+    for shade in shades { expect contrast(shade, behind) >= least_contrast }
   }
 }
