@@ -61,7 +61,7 @@ an index or a sum that the compiler can't prove safe is checked at run time.
 | The tiles read as what was typed | scene/spelling.tests | Every character and accent, and generated phrases |
 | Letters are knotted to both cables | scene/knots.tests | The same |
 | Nothing hides a hanging letter | scene/covering.tests | Each second, more often after the cut, and generated frames |
-| The old words are gray and the new golden. Their contrast is at least 7 with their grout, and 2.4 with the landscape | scene/coloring.tests | Every character, in every light |
+| The old words are gray and the new golden. Their contrast is at least 7 with their grout, and 3 with the landscape | scene/coloring.tests | Every character, in every light |
 | The courier holds the cord, and letters appear at the weavers' hands | scene/work.tests | Through the crossing and the weaving |
 | The credit names the communities, fits the poster and stands out | scene/caption.tests | Every light |
 | The saved file keeps the first row's rules, to within about a pixel | saving/svg_file.tests | Every 23 ms, every millisecond around the cut and the loops, and generated posters |

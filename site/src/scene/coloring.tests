@@ -98,7 +98,7 @@ test "in every light, the landscape is darker than the letters wherever they can
     bottom: F64(level.y + max_pull),
   }
 
-  for (point, behind) in seen_within(backdrop(daylight), area, 70) {
+  for (point, behind) in seen_within(backdrop(daylight), area, 30) {
     // The lowest tiles, those of a cedilla, end 80 above the footway.
     lowest = level.y - 80 + Curve(max_pull, max_pull).sag(rounded(point.x) - bank_width)
     if point.y > F64(lowest) { continue }

@@ -23,8 +23,8 @@ pub fn Light.palette(self) -> Palette {
     }
     :noon => Palette {
       sky: Ramp("#fff3c2 #cfe9dc #96d2e2 #62b0de #3f8ccd #2d6cb5"),
-      peaks: Ramp("#28566e #43748e #84a8c0 #d5e6f0 #ffffff"),
-      gorge: Ramp("#091e22 #11353a #1e514c #3d7560 #86a884"),
+      peaks: Ramp("#244e66 #38637c #7498b2 #d5e6f0 #ffffff"),
+      gorge: Ramp("#091e22 #103237 #1a4844 #336552 #86a884"),
       river: Ramp("#0f5560 #17868a #45bba6 #aee8cf #ffffff"),
       rock: Ramp("#241c16 #4f3620 #87582b #b9853f #e0ba6c"),
       stone: Ramp("#26272a #4e4e4c #807b70 #b4ac98 #e6dfc6"),
