@@ -1,4 +1,5 @@
 import ../frame_rules { Leeway, expect_banks_joined, expect_letters_hanging, expect_nobody_falling }
+import ../measuring { sprites }
 import ../rules/bridges { cut_time }
 import ../samples { Keystrokes, phrase_of }
 import ./playback { read_pieces }
@@ -42,4 +43,12 @@ test "any saved poster keeps the rules" (
   (old_phrase, new_phrase) = (phrase_of(old_keys), phrase_of(new_keys))
   design = Design { old_phrase, new_phrase, conditions, light: :noon, ending }
   expect_rules_kept(design, List.filled_by(230, i => Int(start) + 257 * i))
+}
+
+test "the weavers keep their bodies as they turn to leave the bridge" {
+  words = phrase.known("a")
+  conditions = Conditions { wind: 0, slack: 0 }
+  design = Design { old_phrase: words, new_phrase: words, conditions, light: :dawn, ending: :hold }
+  bodies = sprites(read_pieces(design.svg()).map(item => item.at(39_775)), "person")
+  for weaver in [0, 7] { expect bodies[weaver].pose.scale.x.abs().is_near(0.7, 0.01) }
 }
