@@ -10,6 +10,9 @@ const oneTimeInEachPhase = [0, 6000, 13100, 15500, 19000, 27300, 34000, 36400, 4
 const betweenSamples = [725, 6025, 13125, 15525, 19025, 34025, 36425, 42025, 47025];
 const aroundTheCut = [35450, 35499, 35500, 35501, 35525, 35550, 35575, 35600];
 
+// The courier and the weavers turn around at 12,275, 39,775 and 43,775.
+const aroundTheTurns = [12270, 12280, 39770, 39780, 43770, 43780];
+
 // The next two run in the browser.
 function readBackdrop() {
   const paths = document.querySelector("text").parentNode.parentNode.querySelectorAll("path");
@@ -68,7 +71,7 @@ await withPage(async ({ page, save }) => {
   await page.run(setField, "#new-phrase", "abcdefghijklmnopqrstuvwx");
   await page.run(setField, "[aria-label=Wind]", 100);
   await page.run(setField, "[aria-label=Slack]", 100);
-  const times = [...oneTimeInEachPhase, ...betweenSamples, ...aroundTheCut];
+  const times = [...oneTimeInEachPhase, ...betweenSamples, ...aroundTheCut, ...aroundTheTurns];
 
   const largest = await save("abcdefghijklmnopqrstuvwx-bridge.svg");
   assert.deepEqual(await largest.run(readBackdrop), await page.run(readBackdrop));

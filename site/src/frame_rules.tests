@@ -55,6 +55,7 @@ pub fn expect_nobody_falling(pieces: [Piece], leeway: Leeway = Leeway {}) {
   expect (bodies.size, legs.size, arms.size) == (14, 20, 28)
   for body in bodies {
     expect body.turn.abs() <= 35.0 and body.shear == 0.0 and body.scale.y == 1.0
+    expect 0.69 <= body.scale.x.abs() <= 1.0
     expect starting_at(placed(Point(0.0, -275.0), body), arms, leeway).size == 2
   }
 
