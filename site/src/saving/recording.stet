@@ -26,9 +26,14 @@ pub fn record(ending: Ending, frame: fn(Time) -> List<Piece>) -> List<Recorded> 
 
   for time in step..=story.length by step {
     for i, item in frame(time) {
-      for j, (_, values) in sample(item) {
+      for j, (channel, values) in sample(item) {
         edit motion = recorded[i].tracks[j].1
-        motion.add(Keyframe { time, values })
+        next = Keyframe { time, values }
+        if channel == :scale and is_mirrored(motion, next) {
+          motion.jump_to(next)
+        } else {
+          motion.add(next)
+        }
 
         // Without a keyframe at the cut, the start of the fall is spread over the time before it.
         if time == cut_time or time == ending.resumes_at { motion.pin() }
@@ -37,6 +42,11 @@ pub fn record(ending: Ending, frame: fn(Time) -> List<Piece>) -> List<Recorded> 
   }
 
   recorded
+}
+
+// Sliding from a sprite to its mirror image would squeeze it to nothing on the way.
+fn is_mirrored(scale: Track, next: Keyframe) -> Bool {
+  scale.keyframes[scale.keyframes.size - 1].values[0] * next.values[0] < 0.0
 }
 
 // An error in an angle or a scale moves the top of a letter about as far as one in a position does.

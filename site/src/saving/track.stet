@@ -33,6 +33,15 @@ pub fn Track.add(edit self, take sample: Keyframe) {
   @keyframes.push(sample)
 }
 
+// Changes to this sample's values in an instant, halfway from the last one.
+pub fn Track.jump_to(edit self, take sample: Keyframe) {
+  last = @keyframes[@keyframes.size - 1]
+  time = (last.time + sample.time) / 2
+  @keyframes.extend([Keyframe { ..last, time }, Keyframe { ..sample, time }])
+  @pin()
+  @add(sample)
+}
+
 // Makes sure that the latest sample stays a keyframe.
 pub fn Track.pin(edit self) { @slopes.clear() }
 

@@ -26,3 +26,11 @@ test "lines between the keyframes pass near every sample" (samples: List<(i8, i8
     }
   }
 }
+
+test "a jump takes no time, and thinning goes on after it" {
+  var track = Track(2.0, Keyframe { time: 0, values: [1.0] })
+  track.jump_to(Keyframe { time: 50, values: [-1.0] })
+  track.add(Keyframe { time: 100, values: [-1.0] })
+  expect track.keyframes.map(it => (it.time, it.values[0]))
+    == [(0, 1.0), (25, 1.0), (25, -1.0), (100, -1.0)]
+}
