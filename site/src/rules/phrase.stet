@@ -73,8 +73,8 @@ const lookalikes = [
 
 // Pasted text brings these with it, and nobody could find one to delete it.
 fn is_invisible(character: Char) -> Bool {
-  unicode.is_default_ignorable(character)
-    or (unicode.category(character) == :control and not character.is_space())
+  is_control = character is '\u{0}'..='\u{1f}' | '\u{7f}'..='\u{9f}'
+  unicode.is_default_ignorable(character) or (is_control and not character.is_space())
 }
 
 fn tidy(typed: Str) -> Text {
