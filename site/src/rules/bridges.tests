@@ -49,3 +49,20 @@ test "more wind sways the bridge further" {
 test "the last phase ends as it began" (conditions: Conditions) {
   expect new_curve(conditions, Phase.holding.start) == new_curve(conditions, Phase.holding.end)
 }
+
+fn expect_close(before: Curve, after: Curve) {
+  for x in [1_900, 3_800, 5_700] { expect (after.sag(x) - before.sag(x)).abs() <= 50 }
+}
+
+// The claims keep people on a footway, and would let the footway itself drop from under them.
+test "neither bridge lurches, at any setting of either slider" {
+  for amount in 0..=100 {
+    for (wind, slack) in [(amount, 100), (100, amount)] {
+      conditions = Conditions { wind, slack }
+      for time in 20..=story.length by 20 {
+        expect_close(old_curve(conditions, time - 20), old_curve(conditions, time))
+        expect_close(new_curve(conditions, time - 20), new_curve(conditions, time))
+      }
+    }
+  }
+}

@@ -92,6 +92,13 @@ pub proof fn nobody_goes_down_with_it(person: Person, conditions: Conditions, ti
   claim if 0 < place.x < span { person.role.level == :terrace }
 }
 
+// The old bridge carries the cord: the courier goes from bank to bank before any cable does.
+pub proof fn the_courier_crosses_first(conditions: Conditions, time: Time) {
+  spec place = courier.place(conditions, time)
+  claim if time <= Phase.crossing.start { place.x <= 0 }
+  claim if time >= Phase.drawing.start or bridges.hauled(time) > 0 { place.x >= span }
+}
+
 // Nobody leaps along the way, which could otherwise take them over a gap.
 pub proof fn nobody_leaps(person: Person, time: Time) {
   require time > 0
