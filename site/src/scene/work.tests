@@ -44,3 +44,25 @@ test "each weaver keeps taking the cord from the handrail down toward the footwa
 
   expect depths.any(depth => depth < 0.0) and depths.any(depth => depth > 500.0)
 }
+
+test "all four of each team hold a rope that runs to the new cables, as they haul" {
+  for time in Phase.hauling.start..Phase.hauling.end - 500 by 100 {
+    pieces = frame(sample, Conditions { wind: 50, slack: 50 }, time)
+    (rail, ropes) = (strokes(pieces, "new-rail")[0], strokes(pieces, "tail"))
+    expect ropes.map(rope => rope[0]) == [rail[0], rail[3]]
+    for rope in ropes {
+      expect strokes(pieces, "hand").count(hand => rope.has(hand[1])) == 4
+    }
+  }
+}
+
+test "a blade reaches each end of both old cables" {
+  (cable, end) = (each("old-rail", "old-footway"), each(0, 3))
+  distances = List.filled_by(40, i => {
+    pieces = frame(sample, Conditions { wind: 50, slack: 50 }, Phase.cutting.start + 50 * i)
+    anchor = strokes(pieces, cable)[0][end]
+    strokes(pieces, "blade").map(blade => (blade[0].toward(blade[1], 0.5) - anchor).length())
+  })
+
+  expect distances.any(both => both.any(distance => distance < 70.0))
+}
