@@ -1,10 +1,10 @@
 // Each letter is knotted between handrail and footway.
 import ../drawing/geometry { Point }
-import ../drawing/piece { Sprite }
+import ../drawing/piece { Piece, Sprite }
 import ../measuring { Bounds, depth_below, middle_of, parts, placed, sprites, strokes }
 import ../rules/bridges { Conditions }
 import ../rules/phrase { Phrase, known }
-import ../rules/story { Time }
+import ../rules/story { Phase, Time }
 import ../samples { Keystrokes, alphabet, phrase_of }
 import ./poster { Lettering, frame }
 
@@ -57,4 +57,39 @@ test "any phrase is knotted on both bridges" (
 ) {
   expect_knotted(phrase_of(keystrokes), "old", conditions, min(time, bridges.cut_time))
   expect_knotted(phrase_of(keystrokes), "new", conditions, max(time, bridges.cut_time))
+}
+
+// Where the cords of a bridge's letters and netting meet its footway so far, from left to right.
+fn footway_ties(pieces: [Piece], age: Str) -> List<F64> {
+  footway = strokes(pieces, "{age}-footway")[0]
+  ties = (sprites(pieces, "{age}-letter") + sprites(pieces, "netting")).flat_map(panel => {
+    laid = Frozen.of(panel.art.value.filter(layer => layer.is_laid(panel.progress)))
+    parts(laid, :cord).flat_map(cord => cord.corners).map(corner => placed(corner, panel.pose))
+  })
+
+  ties.filter(tie => depth_below(footway, tie).abs() <= footway_radius).map(it => it.x).sorted()
+}
+
+// The longest gap is across a space, as between the feet of "P 4".
+test "both bridges are tied from bank to bank when the cutting starts" (keystrokes: Keystrokes) {
+  words = phrase_of(keystrokes)
+  pieces = frame(Lettering(words, words), Conditions { wind: 0, slack: 0 }, Phase.cutting.start)
+  for age in ["old", "new"] {
+    stops = [2_200.0] + footway_ties(pieces, age) + [9_800.0]
+    for i in 1..stops.size { expect stops[i] - stops[i - 1] <= 1_100.0 }
+  }
+}
+
+test "the netting has no holes behind the weavers, and doesn't run ahead of them" {
+  lettering = Lettering(known("!"), known("!"))
+  for time in Phase.weaving.start..=Phase.weaving.end by 250 {
+    pieces = frame(lettering, Conditions { wind: 0, slack: 0 }, time)
+    bodies = sprites(pieces, "person")
+    (left, right) = (bodies[0].pose.at.x, bodies[7].pose.at.x)
+    ties = footway_ties(pieces, "new")
+    expect not ties.any(x => left + 450.0 < x < right - 450.0)
+    for x in List.filled_by(153, i => 2_200.0 + 50.0 * F64(i)) {
+      expect left < x < right or ties.any(tie => tie.is_near(x, 150.0))
+    }
+  }
 }
