@@ -9,6 +9,22 @@ communities of Huinchiri, Chaupibanda, Choccayhua and Ccollana Quehue renew each
 shows only work: twisting cord, carrying, hauling, tying and cutting. It isn't a record of how they
 do it. The banks' two levels, for one, are there so that both phrases can be read at once.
 
+## Questions for the owner
+
+- **Are the communities' names right?** Nobody has checked them against a source, and every poster
+  carries them. Do that before publishing.
+- **Should more letters have tiles?** Ł, Ø, Æ, Œ, Ğ, Ș, Ő and Ĩ are refused by name, and so are „ and «.
+- **Are the accents clear enough?** A cedilla or an ogonek is one shallow row by the footway, so Ş can
+  pass for S at a glance. Ü and Ż are tied to the handrail by their dots alone. More room for accents
+  would take shorter letters or a higher rail.
+- **Should the ropes part under the blade?** The cutters stand up and put their blades away in the half
+  second before the old bridge falls.
+- **Should Let this one go next have an undo?** It discards the old phrase, and Back doesn't restore it.
+- **Should a saved poster keep still for someone who asks for less motion?** The page does, but the
+  file always plays.
+- **Is the saved file exact enough?** It's sampled 20 times a second. Between two samples, whatever hits
+  the river can lag by up to 65 units of 12,000, and a quick arm by 40. Finer samples would slow saving.
+
 ## Using it
 
     stet run --watch    # serves it at http://127.0.0.1:8080
@@ -16,13 +32,14 @@ do it. The banks' two levels, for one, are there so that both phrases can be rea
 
 - Type the two phrases, and press **Weave it across**. Each can have 24 characters: A to Z, most
   accents, digits, common punctuation and ♥. Other scripts have no tiles, and the page says so.
+  Invisible characters, which come with pasted text, are ignored.
 - Set the wind, the slack and the light. You can pause, move along the timeline and zoom in.
 - **Save the animated poster** downloads an SVG of about 2 MB, which plays in a browser with no script.
   Like the page, it ends with the new words swaying, unless you've set the story to repeat.
 - **Let this one go next** makes the new phrase the old one, ready for another.
 - The address holds the phrases and all the settings, so you can send it to a friend. That also puts
   the phrases in your browser's history, and the site's host sees them when that address is loaded.
-  If a field has over 200 bytes in it, the address holds just the phrase on its bridge.
+  It follows a change within 400 ms. Of a field with over 200 bytes, it holds just the bridge's phrase.
 
 It's written in Stet, whose pages are experimental. The page and its saved files have been tried only
 in Chromium.
@@ -36,7 +53,7 @@ slack, and every phrase.
 
 - **The banks are always joined.** The old bridge stands until the new cables are tight and woven from
   end to end. The weaving grows from the banks and never comes undone. By the story's end the old
-  bridge has been cut, and the new one is whole.
+  bridge has been cut, and the new one is whole. The courier is across before the cables start over.
 - **Letters stay readable.** They run in order between the banks, with gaps, in columns no narrower
   than 1/240 of the poster. Between any two of its points, a hanging bridge is no steeper than 31
   degrees, give or take a unit of rounding in a poster 12,000 wide. The slope that a letter is given
@@ -44,10 +61,11 @@ slack, and every phrase.
   the new footway is clear above the old handrail.
 - **The letters spell the phrase.** Once it's been tidied, a phrase is accepted exactly when it has 1
   to 24 characters that all have tiles, and each gets its own letter, in order. The tidying (capitals,
-  spaces and curly quotes), and which tiles a character has, are only tested.
+  spaces, curly quotes and invisible characters), and which tiles a character has, are only tested.
 - **No person ever falls.** Everyone stands on their own level of a bank, or on that level's bridge:
   the old footway before the cut, or a woven part of the new one. Nobody leaps along the way, and nobody
   is on the old bridge once the cutting starts. The weavers meet, and never pass each other.
+  That a footway doesn't lurch under them is only tested.
 
 The proofs stop at the model. They say nothing of how it's drawn or saved, and don't rule out a panic:
 an index or a sum that the compiler can't prove safe is checked at run time.
@@ -60,12 +78,14 @@ an index or a sum that the compiler can't prove safe is checked at run time.
 | There's stone where people stand | scene/banks.tests | At dawn |
 | The tiles read as what was typed | scene/spelling.tests | Every character and accent, and generated phrases |
 | Letters are knotted to both cables | scene/knots.tests | The same |
+| The drawn bridge is tied from bank to bank before the cut, and its netting keeps up with the weavers | scene/knots.tests | Generated phrases, and through the weaving |
 | Nothing hides a hanging letter | scene/covering.tests | Each second, more often after the cut, and generated frames |
 | The old words are gray and the new golden. Their contrast is at least 7 with their grout, and 3 with the landscape | scene/coloring.tests | Every character, in every light |
-| The courier holds the cord, and letters appear at the weavers' hands | scene/work.tests | Through the crossing and the weaving |
+| The courier holds the cord, the teams hold the ropes, letters appear at the weavers' hands, and the blades reach the cables | scene/work.tests | Through each job |
 | The credit names the communities, fits the poster and stands out | scene/caption.tests | Every light |
 | The saved file keeps the first row's rules, to within about a pixel | saving/svg_file.tests | Every 23 ms, every millisecond around the cut and the loops, and generated posters |
-| In Chromium, the file shows what the page does | test/saved_poster.mjs | Two posters, in each phase, between samples and around the cut |
+| The address opens the same page | studio.tests and rules/draft.tests | After each control is used, and generated text |
+| In Chromium, the file shows what the page does | test/saved_poster.mjs | Two posters, in each phase, between samples, and around the cut and the turns |
 | The letters, people and credit show in screenshots of both | test/on_screen.mjs | One poster, as the weavers meet |
 
 Also only tested are smooth movement, the fraying, the dip and shudder, and the controls. Nothing checks
