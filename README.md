@@ -23,7 +23,7 @@ do it. The banks' two levels, for one, are there so that both phrases can be rea
 - **Should a saved poster keep still for someone who asks for less motion?** The page does, but the
   file always plays.
 - **Is the saved file exact enough?** It's sampled 20 times a second. Between two samples, whatever hits
-  the river can lag by up to 65 units of 12,000, and a quick arm by 40. Finer samples would slow saving.
+  the river can lag by about 65 units of 12,000, and a quick arm by 40. Finer samples would slow saving.
 
 ## Using it
 

@@ -22,8 +22,7 @@ pub fn Draft.retyped(self, typed: Str) -> Draft {
   Draft { typed, phrase: woven, problem: none }
 }
 
-// What a link holds of a draft. `kept` is the phrase on the bridge, or is empty if `typed` gives
-// it.
+// What a link holds of a draft. `kept` is the phrase on the bridge, unless `typed` gives it.
 pub data Linked { typed: Text, kept: Text = "" }
 
 // A server refuses a long address. So a text of more bytes than this, which is several times what a
