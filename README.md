@@ -9,40 +9,45 @@ communities of Huinchiri, Chaupibanda, Choccayhua and Ccollana Quehue renew each
 shows only work: twisting cord, carrying, hauling, tying and cutting. It isn't a record of how they
 do it. The banks' two levels, for one, are there so that both phrases can be read at once.
 
-## Questions for the owner
-
-- **Are the communities' names right?** Nobody has checked them against a source, and every poster
-  carries them. Do that before publishing.
-- **Should more letters have tiles?** Ł, Ø, Æ, Œ, Ğ, Ș, Ő and Ĩ are refused by name, and so are „ and «.
-- **Are the accents clear enough?** A cedilla or an ogonek is one shallow row by the footway, so Ş can
-  pass for S at a glance. Ü and Ż are tied to the handrail by their dots alone. More room for accents
-  would take shorter letters or a higher rail.
-- **Should the ropes part under the blade?** The cutters stand up and put their blades away in the half
-  second before the old bridge falls.
-- **Should Let this one go next have an undo?** It discards the old phrase, and Back doesn't restore it.
-- **Should a saved poster keep still for someone who asks for less motion?** The page does, but the
-  file always plays.
-- **Is the saved file exact enough?** It's sampled 20 times a second. Between two samples, whatever hits
-  the river can lag by about 65 units of 12,000, and a quick arm by 40. Finer samples would slow saving.
+Nobody has checked the communities' names against a source, and every poster carries them.
 
 ## Using it
 
     stet run --watch    # serves it at http://127.0.0.1:8080
     stet release        # writes the site to site/dist
 
-- Type the two phrases, and press **Weave it across**. Each can have 24 characters: A to Z, most
-  accents, digits, common punctuation and ♥. Other scripts have no tiles, and the page says so.
-  Invisible characters, which come with pasted text, are ignored.
+- Type the two phrases, and press **Weave it across**. Each can have 24 characters of the alphabet below.
 - Set the wind, the slack and the light. You can pause, move along the timeline and zoom in.
 - **Save the animated poster** downloads an SVG of about 2 MB, which plays in a browser with no script.
-  Like the page, it ends with the new words swaying, unless you've set the story to repeat.
-- **Let this one go next** makes the new phrase the old one, ready for another.
+  Like the page, it ends with the new words swaying, unless you've set the story to repeat. In a browser
+  that asks for less motion, either kind shows the finished poster, wholly still.
+- **Let this one go next** makes the new phrase the old one, ready for another. **Undo** is then offered
+  until you edit either field or reload. It restores both fields as typed, with their bridges and the
+  address, and leaves the settings as they are.
 - The address holds the phrases and all the settings, so you can send it to a friend. That also puts
   the phrases in your browser's history, and the site's host sees them when that address is loaded.
   It follows a change within 400 ms. Of a field with over 200 bytes, it holds just the bridge's phrase.
 
 It's written in Stet, whose pages are experimental. The page and its saved files have been tried only
 in Chromium.
+
+## The alphabet
+
+Every visible character is either woven, accent and all, or the phrase is refused with the reason.
+
+| What | Which |
+|-|-|
+| Letters, woven as capitals | A to Z, Ł and Ø |
+| Accents above, one on any of A to Z | grave À, acute É, circumflex Ô, tilde Ñ, macron Ū, breve Ă Ğ, dot Ż, diaeresis Ü, ring Å, double acute Ő Ű, caron Š |
+| Or one tail below | cedilla Ç, ogonek Ę, comma Ș Ț |
+| Digits | 0 to 9 |
+| Signs | `. , ' " ! ¡ ? ¿ : ; - + / ( ) & % ♥` and the space |
+| Woven as several characters, which all count | Æ as AE, Œ as OE, … as three dots, and any letter whose capital is several of the above, such as ß as SS and ﬁ as FI |
+| Woven as a plain sign | ‘ ’ ʼ ´ and \` as the apostrophe, “ ” „ « and » as the double quote, – and — as the hyphen, and ❤ as ♥ |
+
+Anything else is refused by name. That includes a letter with two accents, such as Ệ, an accent on Ł, Ø,
+Æ or Œ, and an accent that's wider than its letter, as in Ĩ and Ĭ. Invisible characters, which come with
+pasted text, are ignored, and a run of spaces counts as one.
 
 ## The rules
 
@@ -92,7 +97,8 @@ Also only tested are smooth movement, the fraying, the dip and shudder, and the 
 that the work is shown without ceremony, or that the communities' names are rightly spelled.
 
 The old letters tumble once they're cut loose, and aren't meant to be read after that. The saved file is
-sampled 20 times a second and thinned to keyframes, so it smooths over anything quicker. The two scripts
+sampled 20 times a second and thinned to keyframes, so it smooths over anything quicker. Between two
+samples, whatever hits the river can lag by about 65 units of 12,000, and a quick arm by 40. The scripts
 are skipped where there's no Chromium.
 
     stet prove --thorough
