@@ -9,6 +9,23 @@ pub const alphabet: List<Text> = unicode.graphemes(
   .list()
   .map(character => Text(character))
 
+// Each of A to Z, with each combining mark that it can be woven with.
+pub fn marked_letters() -> List<(Text, Text)> {
+  var found = List<(Text, Text)>()
+  for letter in "ABCDEFGHIJKLMNOPQRSTUVWXYZ".chars {
+    for code in 0x300..0x370 {
+      mark = Char.of(code) else continue
+
+      // One of these codes is invisible, and a few are other spellings of an accent.
+      if unicode.is_default_ignorable(mark) or unicode.nfd("{mark}") != "{mark}" { continue }
+      marked = Phrase("{letter}{mark}") catch _ { continue }
+      found.push(("{letter}", marked.text))
+    }
+  }
+
+  found
+}
+
 // Each number picks a character, or a space.
 pub type Keystrokes = List<u8> where 1 <= it.size <= 24
 
