@@ -13,7 +13,7 @@ pub data Leeway { length: F64 = 0.0, angle: F64 = 0.0 }
 // Each level of the banks, with the bridge that's tied there and how many people work on it.
 pub table Tier | age: Str | y: F64  | people: Int {
   terrace      | "new"    | 3_700.0 | 8
-  landing      | "old"    | 5_050.0 | 6
+  landing      | "old"    | 5_200.0 | 6
 }
 
 // This tier's footway, if its ends are on both banks.
@@ -98,7 +98,7 @@ pub fn expect_letters_hanging(pieces: [Piece], old_letters: Int, leeway: Leeway 
     for pose in poses {
       expect last_x < pose.at.x < right_edge
       expect depth_below(footway, pose.at).abs() <= 2.0 + leeway.length
-      expect depth_below(rail, pose.at).is_near(800.0, 2.0 + leeway.length)
+      expect depth_below(rail, pose.at).is_near(1_000.0, 2.0 + leeway.length)
       expect pose.turn == 0.0 and pose.scale == Point(1.0, 1.0) and pose.shear.abs() <= 31.0
       slope = depth_below(footway, pose.at) - depth_below(footway, pose.at + Point(1.0, 0.0))
       expect pose.shear.is_near(slope.atan().to_degrees(), 0.2 + leeway.angle)

@@ -59,7 +59,7 @@ test "strands part and tiles drop as the courier passes" {
   tab = open_page()
   seek(tab, 0)
   expect read(tab, "strand", "d")[6..] == read(tab, "strand", "d", index: 1)[6..]
-  expect read(tab, "loose-tile", "transform")[1] < 5_400.0
+  expect read(tab, "loose-tile", "transform")[1] < 5_550.0
   seek(tab, 3_700)
   expect read(tab, "strand", "d", index: 1)[6] - read(tab, "strand", "d")[6] > 300.0
   expect read(tab, "loose-tile", "transform")[1] > 7_000.0

@@ -48,7 +48,7 @@ pub fn expect_bridge(tab: BrowserTab, age: Str, letters: Int) {
     [x, y, turn, shear, width, height] =
       read(tab, "{age}-letter", "transform", index: index) else panic("not a pose")
     expect x > last_x and y.is_near(height_at(footway, x), 2.0)
-    expect (y - height_at(rail, x)).is_near(800.0, 2.0)
+    expect (y - height_at(rail, x)).is_near(1_000.0, 2.0)
     expect turn == 0.0 and shear.abs() <= 31.0 and width == 1.0 and height == 1.0
     slope = height_at(footway, x + 0.5) - height_at(footway, x - 0.5)
     expect shear.is_near(slope.atan().to_degrees(), 0.2)

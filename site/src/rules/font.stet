@@ -47,7 +47,7 @@ const signs = """
 pub const rows = 7
 pub type Columns = Int where 1 <= it <= 5
 
-// Row 0 is the top of a capital. Accents are in rows -2 and -1, and a cedilla is in row 7.
+// Row 0 is the top of a capital. Accents are in rows -2 and -1, and tails in rows 7 and 8.
 pub data Cell { column: Int, row: Int }
 pub data Glyph { columns: Columns, cells: List<Cell> }
 
@@ -69,8 +69,8 @@ table mark_picture(mark: Char) -> (Int, Str)? {
   '\u{308}' => (-2, "#.#")
   '\u{30a}' => (-2, "### #.#")
   '\u{30c}' => (-2, "#.# .#.")
-  '\u{327}' => (7, "##.")
-  '\u{328}' => (7, "..#")
+  '\u{327}' => (7, "..# ###")
+  '\u{328}' => (7, ".#. .##")
   else      => none
 }
 
@@ -83,8 +83,9 @@ pub fn Glyph.with_mark(self, mark: Char) -> Glyph? {
     return none
   }
 
-  added =
-    read_cells(lines).map(cell => Cell { column: cell.column + spare / 2, row: cell.row + top })
+  // An ogonek hangs from a letter's right foot, and the other marks are centered.
+  left = if mark == '\u{328}' { spare } else { spare / 2 }
+  added = read_cells(lines).map(cell => Cell { column: cell.column + left, row: cell.row + top })
   Glyph { columns: @columns, cells: @cells + added }
 }
 

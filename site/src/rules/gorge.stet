@@ -12,10 +12,11 @@ pub const span = 7_600
 // bridge is tied at the terraces, and the old one at the landings below them.
 pub table Level | y: Int {
   terrace       | 3_700
-  landing       | 5_050
+  landing       | 5_200
 }
 
-pub const rail_height = 800
+// There's room under the handrail for a letter, with an accent above it or a tail below.
+pub const rail_height = 1_000
 
 // A distance from the left bank's edge, toward the right bank's.
 pub type Along = Int where 0 <= it <= span

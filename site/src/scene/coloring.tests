@@ -93,14 +93,14 @@ test "in every light, the landscape is darker than the letters wherever they can
   shades = Set.of(tile_colors(name))
   area = Bounds {
     left: 2_400.0,
-    top: F64(level.y - 750),
+    top: F64(level.y - 920),
     right: 9_600.0,
     bottom: F64(level.y + max_pull),
   }
 
   for (point, behind) in seen_within(backdrop(daylight), area, 30) {
-    // The lowest tiles, those of a cedilla, end 80 above the footway.
-    lowest = level.y - 80 + Curve(max_pull, max_pull).sag(rounded(point.x) - bank_width)
+    // The lowest tiles, those of a tail, end 160 above the footway.
+    lowest = level.y - 160 + Curve(max_pull, max_pull).sag(rounded(point.x) - bank_width)
     if point.y > F64(lowest) { continue }
     for shade in shades { expect contrast(shade, behind) >= least_contrast }
   }

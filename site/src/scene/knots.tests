@@ -70,7 +70,7 @@ fn footway_ties(pieces: [Piece], age: Str) -> List<F64> {
   ties.filter(tie => depth_below(footway, tie).abs() <= footway_radius).map(it => it.x).sorted()
 }
 
-// A space has no cords. The longest gap across one is 1,146, between the feet of "P Ę".
+// A space has no cords. The longest gap across one is 1,146, between the feet of "P 4".
 test "both bridges are tied from bank to bank when the cutting starts" (keystrokes: Keystrokes) {
   words = phrase_of(keystrokes)
   pieces = frame(Lettering(words, words), Conditions { wind: 0, slack: 0 }, Phase.cutting.start)

@@ -97,7 +97,7 @@ fn ridge(ramp: Ramp) -> Region {
     36,
     ramp.at(0.25),
     (column, row) => {
-      notch = 750.0 * (-((column - 40.0) / 17.0).powi(2)).exp()
+      notch = 500.0 * (-((column - 40.0) / 17.0).powi(2)).exp()
       Point(column * tile, 2_300.0 + notch + 100.0 * crags(column / 5.0, 3) + row * tile)
     },
     (row, center, grain) => ramp.at(
@@ -107,7 +107,7 @@ fn ridge(ramp: Ramp) -> Region {
 }
 
 // Mist lightens the depths of the gorge, below where any letter hangs.
-fn mist(point: Point) -> F64 { 0.5 * between(point.y, 5_700.0, 7_600.0) }
+fn mist(point: Point) -> F64 { 0.5 * between(point.y, 5_850.0, 7_600.0) }
 
 fn river(ramp: Ramp) -> Region {
   lay(

@@ -3,7 +3,7 @@ import ../drawing/geometry { Point, noise, rectangle }
 import ../drawing/mosaic { Tile, by_color }
 import ../drawing/paint { Patch, Ramp }
 import ../drawing/piece { Art, Layer, Pose }
-import ../rules/font { Cell }
+import ../rules/font { Cell, Glyph }
 import ../rules/gorge { Along, Curve, Level, rail_height, span }
 import ../rules/phrase { Letter, Phrase }
 import ./rope { grout }
@@ -52,15 +52,19 @@ fn netting(length: Int, grass: Ramp) -> List<Panel> {
 fn letter_art(letter: Letter, tile_width: Int, grass: Ramp) -> Art {
   var beds = List<Layer>(), faces = List<Layer>()
   width = F64(tile_width)
+  tied = Cable.all.flat_map(cable => tied_cells(letter.glyph, cable).map(cell => (cell, cable)))
   for column in 0..letter.glyph.columns {
     x = letter.left + column * tile_width + tile_width / 2
     center = F64(x - (letter.left + letter.right) / 2)
     cells = letter.glyph.cells.filter(cell => cell.column == column)
-    ties = cells.flat_map(cell => ties_for(cell, letter.glyph.cells, center, grass))
+    ties = tied.filter(((cell, _)) => cell.column == column).flat_map(((cell, cable)) => {
+      tie(Point(center, row_extent(cell.row).0), Point(center, cable.knot_y), grass)
+    })
+
     bed = cells.map(cell => Tile { corners: square(center, cell.row, width, 20.0), color: grout })
     face = cells.map(cell => Tile {
       corners: square(center, cell.row, width, -3.0),
-      color: grass.at(0.78 - 0.04 * F64(cell.row) + 0.24 * noise(x, cell.row)),
+      color: grass.at(paleness(cell.row) + 0.24 * noise(x, cell.row)),
     })
 
     beds.push(Layer { patches: ties + by_color(bed), appears_at: from_nearest_bank(x) })
@@ -70,10 +74,15 @@ fn letter_art(letter: Letter, tile_width: Int, grass: Ramp) -> Art {
   Frozen.of(beds + faces)
 }
 
-// The top and the height of a row of tiles. Accents and cedillas get shallower rows.
+// The top and the height of a row of tiles. Accents get shallower rows.
 fn row_extent(row: Int) -> (F64, F64) {
-  if row < 0 { return (-650.0 + 50.0 * F64(row), 50.0) }
-  (-620.0 + 70.0 * F64(row), if row < font.rows { 70.0 } else { 50.0 })
+  if row < 0 { return (-820.0 + 50.0 * F64(row), 50.0) }
+  (-790.0 + 70.0 * F64(row), 70.0)
+}
+
+// A letter darkens toward its foot, but a tail is pale, which sets it off from the cords.
+fn paleness(row: Int) -> F64 {
+  if row < font.rows { 0.78 - 0.04 * F64(row) } else { 0.82 }
 }
 
 fn square(center: F64, row: Int, width: F64, margin: F64) -> List<Point> {
@@ -86,22 +95,30 @@ fn square(center: F64, row: Int, width: F64, margin: F64) -> List<Point> {
   )
 }
 
-// The outer tiles of a letter's top row are tied to the handrail, and those of its bottom row to
-// the footway.
-fn ties_for(cell: Cell, cells: [Cell], center: F64, grass: Ramp) -> List<Patch> {
-  row = cells.filter(other => other.row == cell.row)
-  var patches = List<Patch>()
-  if row.first() != cell and row.last() != cell { return patches }
-  start = Point(center, row_extent(cell.row).0)
-  if cells.all(other => other.row >= cell.row) {
-    patches.append(tie(start, Point(center, -F64(rail_height)), grass))
-  }
+// `direction` is the way that rows run toward the cable.
+table Cable | direction: Int | knot_y: F64 {
+  rail      | -1             | -F64(rail_height)
+  footway   | 1              | -30.0
+}
 
-  if cells.all(other => other.row <= cell.row) {
-    patches.append(tie(start, Point(center, -30.0), grass))
-  }
+// A letter is tied by its own tiles, and never by its mark. Of those whose cords would keep
+// clearest of the mark, it's the outer ones in the row nearest the cable.
+fn tied_cells(glyph: Glyph, cable: Cable) -> List<Cell> {
+  own = glyph.cells.filter(cell => 0 <= cell.row < font.rows)
+  mark = glyph.cells.filter(cell => not own.has(cell) and cell.row * cable.direction > 0)
+  ranked = own.map(cell => ((clearance(cell.column, mark), cell.row * cable.direction), cell))
+  top_rank = ranked.map(((rank, _)) => rank).max()
+  best = ranked.filter(((rank, _)) => rank == top_rank).map(((_, cell)) => cell)
+  best.filter(cell => cell == best.first() or cell == best.last())
+}
 
-  patches
+// From worst to best, a cord in this column runs behind the mark, between its tiles, right beside
+// it or well clear of it.
+fn clearance(column: Int, mark: [Cell]) -> Int {
+  offsets = mark.map(cell => cell.column - column)
+  if offsets.has(0) { return 0 }
+  if offsets.has(-1) and offsets.has(1) { return 1 }
+  if offsets.has(-1) or offsets.has(1) { 2 } else { 3 }
 }
 
 // A thin cord with a knot at its end. It's kept dark, so that it isn't read as part of a letter.
@@ -109,7 +126,7 @@ fn tie(from: Point, to: Point, grass: Ramp) -> List<Patch> {
   half = Point(12.0, 0.0)
   knot = [Point(-34.0, 0.0), Point(0.0, -48.0), Point(34.0, 0.0), Point(0.0, 48.0)]
   [
-    Patch([from - half, from + half, to + half, to - half], grass.at(0.12)),
+    Patch([from - half, from + half, to + half, to - half], grass.at(0.06)),
     Patch(knot.map(corner => to + corner), grass.at(0.62)),
   ]
 }

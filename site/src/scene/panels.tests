@@ -6,7 +6,7 @@ fn picture(panel: Panel) -> Text {
   for patch in panel.art.value[5..].flat_map(layer => layer.patches) {
     for corners in numbers(patch.path).chunks(8) {
       column = paint.rounded((corners[0] + 225.0) / 90.0)
-      rows[paint.rounded((corners[1] + 620.0) / 70.0)][column] = '#'
+      rows[paint.rounded((corners[1] + 790.0) / 70.0)][column] = '#'
     }
   }
 
@@ -21,7 +21,7 @@ test "the tiles spell the phrase" {
 }
 
 test "every row of tiles is clear of both cables" {
-  (top, height) = row_extent(each(-2..=7))
+  (top, height) = row_extent(each(-2..=8))
   expect top >= F64(rope.rail_width / 2 - rail_height)
   expect top + height <= F64(-rope.footway_width / 2)
 }

@@ -93,13 +93,14 @@ const specimens = [
       |#   # #     #   # #  ## #   #  #    #   # #   #     # #     #      #
       |#   # #     #   # #  ## #   # #     #   # #   #     # #   # #      #
       |#   # #####  ###  #   #  ###  #####  ###  #   # ####   ###  ##### ###
-      |                                                       ##      #
+      |                                                         #     #
+      |                                                       ###     ##
       """,
   ),
 ]
 
-// The middle of each row above the footway: two for an accent, seven, and one for a cedilla.
-const row_heights = [725, 675, 585, 515, 445, 375, 305, 235, 165, 105]
+// The middle of each row above the footway: two for an accent, seven, and two for a tail.
+const row_heights = [895, 845, 755, 685, 615, 545, 475, 405, 335, 265, 195]
 
 // Looks at a level bridge on a grid, and writes a # wherever there's a tile.
 fn woven_rows(words: Phrase) -> List<Text> {

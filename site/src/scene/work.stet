@@ -3,6 +3,7 @@ import math { pi }
 import ../drawing/geometry { Point, between, ease, mix }
 import ../rules/bridges { heaves, wave }
 import ../rules/crew { Person, Role, Side }
+import ../rules/gorge { rail_height }
 import ../rules/story { Phase, Time, phase_at }
 
 type Job =
@@ -51,6 +52,8 @@ Posture is vector
 // The height at which a standing person holds a rope.
 pub const grip_height = 520.0
 
+const rail_y = -F64(rail_height)
+
 // People ease into a phase's jobs just before it starts, as this goes from 0 to 1.
 pub fn readiness(phase: Phase, time: Time) -> F64 {
   ease(between(F64(time), F64(phase.start - 450), F64(phase.start)))
@@ -87,13 +90,13 @@ const carrying = Posture {
   hip: Point(0.0, -415.0),
   lean: 11.0,
   near_hand: Point(-210.0, -930.0),
-  far_hand: Point(340.0, -800.0),
+  far_hand: Point(240.0, rail_y),
 }
 
 const holding_rail = Posture {
   hip: Point(0.0, -425.0),
-  near_hand: Point(-230.0, -800.0),
-  far_hand: Point(240.0, -800.0),
+  near_hand: Point(-220.0, rail_y),
+  far_hand: Point(230.0, rail_y),
 }
 
 // The feet move with the distance walked and not with the time, so they don't slide.
@@ -161,21 +164,22 @@ fn heaving(time: Time) -> Posture {
   }
 }
 
-// One hand steadies the rail, and the other takes the cord down to the footway and back.
+// One hand steadies the side, and the other takes the cord from the rail to the footway and back.
 fn tying(time: Time, offset: F64) -> Posture {
   stoop = 0.5 + 0.5 * wave(time, 5, offset)
+  cord = Point(210.0, rail_y - 40.0).toward(Point(370.0, -250.0), stoop)
   Posture {
     hip: Point(0.0, mix(-440.0, -330.0, stoop)),
     lean: mix(8.0, 34.0, stoop),
-    near_hand: Point(370.0 + 60.0 * wave(time, 5, offset + pi / 2.0), mix(-840.0, -250.0, stoop)),
-    far_hand: Point(390.0, -800.0),
+    near_hand: cord + Point(60.0 * wave(time, 5, offset + pi / 2.0), 0.0),
+    far_hand: Point(290.0, mix(rail_y, -850.0, stoop)),
   }
 }
 
 // The cutters saw at the handrail, and then kneel to the footway.
 fn cutting(time: Time) -> Posture {
   blade = 330.0 + 50.0 * wave(time, 18, 0.0)
-  standing = Posture { lean: 10.0, near_hand: Point(blade, -800.0) }
+  standing = Posture { lean: 10.0, near_hand: Point(blade - 80.0, rail_y - 30.0) }
   lowered = ease(between(Phase.cutting.fraction(time), 0.3, 0.48))
   standing + (kneeling(Point(blade, -90.0)) - standing) * lowered
 }

@@ -45,6 +45,13 @@ test "each weaver keeps taking the cord from the handrail down toward the footwa
   expect depths.any(depth => depth < 0.0) and depths.any(depth => depth > 500.0)
 }
 
+test "the courier keeps a hand on the old rail, and the weavers both of theirs on the new" {
+  (time, rail, count) = each((7_000, "old-rail", 1), (34_000, "new-rail", 4))
+  pieces = frame(sample, Conditions { wind: 0, slack: 0 }, time)
+  cable = strokes(pieces, rail)[0]
+  expect hands_over_the_gorge(pieces).count(hand => depth_below(cable, hand).abs() < 29.0) == count
+}
+
 test "all four of each team hold a rope that runs to the new cables, as they haul" {
   for time in Phase.hauling.start..Phase.hauling.end - 500 by 100 {
     pieces = frame(sample, Conditions { wind: 50, slack: 50 }, time)
