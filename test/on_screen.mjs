@@ -2,10 +2,19 @@
 // Looks at the pixels of the built page and of a saved file. The other tests read shapes, which a
 // style, a clip or another layer could hide.
 import assert from "node:assert/strict";
-import { seekFile, setField, withPage } from "./support/poster.mjs";
+import { screenshot, seekFile, setField, withPage } from "./support/poster.mjs";
 
 // The weavers have just met, and both phrases hang.
 const bothPhrases = 33000;
+
+const largeWindow = { width: 2000, height: 1600 };
+const laptop = { width: 1280, height: 800 };
+
+// The tiles in each letter, counted by hand.
+const tileCounts = {
+  A: 18, Ą: 21, E: 18, Ę: 21, F: 14, I: 11, L: 11, O: 16, R: 18, S: 15, Ş: 19, U: 15, V: 13,
+};
+const tilesIn = (words) => [...words.replaceAll(" ", "")].map((letter) => tileCounts[letter]);
 
 // Runs in the browser, and measures what a screenshot of it shows.
 async function measure(screenshot) {
@@ -57,17 +66,15 @@ async function measure(screenshot) {
   };
 }
 
-async function checkPixels(browser, tab) {
-  const screen = { width: 2000, height: 1600, deviceScaleFactor: 1, mobile: false };
-  await browser.send("Emulation.setDeviceMetricsOverride", screen, tab.sessionId);
-  const nextFrame = () => new Promise(requestAnimationFrame);
-  for (let frames = 0; frames < 3; frames++) await tab.run(nextFrame);
-  const { data } = await browser.send("Page.captureScreenshot", {}, tab.sessionId);
-  const seen = await tab.run(measure, data);
+function checkLetters(seen, oldWords, newWords) {
+  assert.deepEqual(seen.oldLetters, tilesIn(oldWords));
+  assert.deepEqual(seen.newLetters, tilesIn(newWords));
+}
 
-  // These are the tiles in FEAR and LOVE, counted by hand.
-  assert.deepEqual(seen.oldLetters, [14, 18, 18, 18]);
-  assert.deepEqual(seen.newLetters, [11, 16, 13, 18]);
+// It takes a large window for the credit's strokes to fill whole pixels.
+async function checkPixels(browser, tab, oldWords, newWords) {
+  const seen = await tab.run(measure, await screenshot(browser, tab, largeWindow));
+  checkLetters(seen, oldWords, newWords);
 
   // A standing body has 61 tiles, and an arm, a rope or a letter can be in front of some.
   assert.equal(seen.people.filter((tiles) => tiles >= 20).length, 14);
@@ -83,9 +90,24 @@ await withPage(async ({ browser, page, save }) => {
   await page.run(setField, "#old-phrase", "Fear");
   await page.run(setField, "#new-phrase", "Love");
   await page.run(setField, ".transport input", bothPhrases);
-  await checkPixels(browser, page);
+  await checkPixels(browser, page, "FEAR", "LOVE");
 
   const file = await save("love-bridge.svg");
   await file.run(seekFile, bothPhrases);
-  await checkPixels(browser, file);
+  await checkPixels(browser, file, "FEAR", "LOVE");
+
+  // Every tile of a tail shows without zooming.
+  const tails = "SĄ SA SIĘ SIE ŞU SU";
+  await page.run(setField, "#old-phrase", tails.toLowerCase());
+  await page.run(setField, "#new-phrase", tails.toLowerCase());
+  await page.run(setField, ".transport input", 34000);
+  for (const amount of [0, 100]) {
+    await page.run(setField, "[aria-label=Wind]", amount);
+    await page.run(setField, "[aria-label=Slack]", amount);
+    const saved = await save("są-sa-się-sie-şu-su-bridge.svg");
+    await saved.run(seekFile, 34000);
+    for (const tab of [page, saved]) {
+      checkLetters(await tab.run(measure, await screenshot(browser, tab, laptop)), tails, tails);
+    }
+  }
 });

@@ -22,6 +22,15 @@ export async function seekFile(time) {
   await new Promise((resolve) => requestAnimationFrame(() => setTimeout(resolve)));
 }
 
+// A PNG, in base64, of the tab in a window of this size.
+export async function screenshot(browser, tab, size) {
+  const screen = { ...size, deviceScaleFactor: 1, mobile: false };
+  await browser.send("Emulation.setDeviceMetricsOverride", screen, tab.sessionId);
+  const nextFrame = () => new Promise(requestAnimationFrame);
+  for (let frames = 0; frames < 3; frames++) await tab.run(nextFrame);
+  return (await browser.send("Page.captureScreenshot", {}, tab.sessionId)).data;
+}
+
 // Calls `check` with the browser, the page, and a function that saves the poster and opens it.
 export async function withPage(check) {
   if (!executable) {
