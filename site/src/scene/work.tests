@@ -73,3 +73,10 @@ test "a blade reaches each end of both old cables" {
 
   expect distances.any(both => both.any(distance => distance < 70.0))
 }
+
+test "both blades are on the old footway a millisecond before it parts" {
+  lettering = Lettering(known("I must do it alone"), known("We hold each other"))
+  pieces = frame(lettering, Conditions { wind: 35, slack: 60 }, 35_499)
+  footway = strokes(pieces, "old-footway")[0]
+  expect strokes(pieces, "blade").count(blade => depth_below(footway, blade[1]).abs() <= 52.0) == 2
+}
