@@ -106,3 +106,23 @@ pub fn expect_letters_hanging(pieces: [Piece], old_letters: Int, leeway: Leeway 
     }
   }
 }
+
+// Given frames that are a millisecond apart, this expects the old footway to leave the banks once.
+// Just before that, each of its ends has a blade in it, in the hand of someone on that bank.
+pub fn expect_cut_by_hand(frames: [List<Piece>], leeway: Leeway = Leeway {}) {
+  hanging = frames.count(pieces => Tier.landing.footway(pieces) is not none)
+  expect 0 < hanging < frames.size
+  expect frames[hanging..].all(pieces => Tier.landing.footway(pieces) is none)
+
+  last = frames[hanging - 1]
+  (footway, blades) = (strokes(last, "old-footway")[0], strokes(last, "blade"))
+  expect blades.size == 2
+  for i, end in [footway[0], footway[3]] {
+    (handle, tip) = (blades[i][0], blades[i][1])
+    expect left_edge < tip.x < right_edge and (tip - end).length() <= 200.0
+    expect depth_below(footway, tip).abs() <= 52.0
+    expect strokes(last, "arm").any(arm => {
+      (arm[2] - handle).length() <= leeway.length and not (left_edge < arm[0].x < right_edge)
+    })
+  }
+}

@@ -1,4 +1,6 @@
-import ../frame_rules { Leeway, expect_banks_joined, expect_letters_hanging, expect_nobody_falling }
+import ../frame_rules {
+  Leeway, expect_banks_joined, expect_cut_by_hand, expect_letters_hanging, expect_nobody_falling,
+}
 import ../measuring { sprites }
 import ../rules/bridges { cut_time }
 import ../samples { Keystrokes, phrase_of }
@@ -17,6 +19,9 @@ fn expect_rules_kept(design: Design, times: [Int]) {
     expect_letters_hanging(pieces, letter_count(design.old_phrase), leeway: thinning)
     expect_nobody_falling(pieces, leeway: thinning)
   }
+
+  around_the_cut = List.filled_by(60, i => saved.map(item => item.at(cut_time - 30 + i)))
+  expect_cut_by_hand(around_the_cut, leeway: thinning)
 }
 
 test "the saved file keeps the rules between its samples, at the cut and as it loops" {

@@ -1,6 +1,8 @@
 import ../drawing/geometry { Point }
 import ../drawing/piece { Pose, Shape, Sprite, Stroke }
-import ../frame_rules { expect_banks_joined, expect_letters_hanging, expect_nobody_falling }
+import ../frame_rules {
+  expect_banks_joined, expect_cut_by_hand, expect_letters_hanging, expect_nobody_falling,
+}
 import ../rules/phrase { known }
 import ../rules/story { Phase }
 
@@ -61,4 +63,14 @@ test "the rules hold in any frame" (conditions: Conditions, time: Time) {
   expect_banks_joined(pieces, 8)
   expect_letters_hanging(pieces, 3)
   expect_nobody_falling(pieces)
+}
+
+test "the old bridge comes loose only under the blades, at any wind and slack" {
+  for amount in 0..=100 by 5 {
+    for (wind, slack) in [(amount, 0), (amount, 100), (0, amount), (100, amount)] {
+      expect_cut_by_hand(List.filled_by(4, i => {
+        frame(sample, Conditions { wind, slack }, bridges.cut_time - 1 + i)
+      }))
+    }
+  }
 }
