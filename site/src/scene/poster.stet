@@ -50,4 +50,5 @@ pub fn frame(lettering: Lettering, conditions: Conditions, time: Time) -> List<P
     + rigging.tails(conditions, time)
     + new_bridge.pieces(lettering.new_side, conditions, time)
     + old_bridge.pieces(lettering.old_side, conditions, time)
+    + Side.all.map(side => tools.blade(side, conditions, time))
 }

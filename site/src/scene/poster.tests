@@ -40,11 +40,11 @@ test "every frame has the same pieces in the same order" (conditions: Conditions
   expect frame(sample, conditions, time).map(unmoved) == frame(sample, conditions, 0).map(unmoved)
 }
 
-test "blades are out only for the cutting" {
+test "blades are out only for the cutting, and as the fall starts" {
   for phase in Phase.all {
     blades =
       drawn(Conditions { wind: 0, slack: 0 }, phase.start).count(line => line.starts_with("blade"))
-    expect blades == if phase == :cutting { 2 } else { 0 }
+    expect blades == if phase is :cutting | :falling { 2 } else { 0 }
   }
 }
 

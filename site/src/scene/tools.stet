@@ -3,21 +3,20 @@ import ../drawing/geometry { Point }
 import ../drawing/paint { hex }
 import ../drawing/piece { Pen, Piece, Stroke }
 import ../rules/bridges { Conditions }
-import ../rules/crew { Person }
+import ../rules/crew { Person, Side }
 import ../rules/story { Phase, Time }
 import ./banks { on_bank }
 import ./people { Figure }
 import ./rigging { golden_cord }
 import ./rope { grout, hang }
-import ./work { readiness }
+import ./work { readiness, risen }
 
 pub fn pieces(person: Person, conditions: Conditions, time: Time) -> List<Piece> {
   figure = Figure(person, conditions, time)
   match person.role {
     :first_twister | :second_twister => [twisted_cord(person, figure)]
     :weaver => [Piece { ..side_cord(figure), opacity: in_use(:weaving, :cutting, time) }]
-    :cutter => [Piece { ..blade(figure), opacity: in_use(:cutting, :falling, time) }]
-    :first_hauler | :second_hauler | :third_hauler => []
+    :cutter | :first_hauler | :second_hauler | :third_hauler => []
   }
 }
 
@@ -44,8 +43,14 @@ fn side_cord(figure: Figure) -> Piece {
   }
 }
 
-fn blade(figure: Figure) -> Piece {
+// This isn't among `pieces`, since it's drawn in front of the rope that it cuts.
+pub fn blade(side: Side, conditions: Conditions, time: Time) -> Piece {
+  figure = Figure(Person { role: :cutter, side }, conditions, time)
   points: List<Point> = [figure.near_hand, figure.near_hand + Point(130.0 * figure.facing, 70.0)]
   pens: List<Pen> = [Pen { color: grout, width: 64 }, Pen { color: hex("#eef6ff"), width: 38 }]
-  Piece { name: "blade", shape: :stroke(Stroke { course: :straight, points, pens }) }
+  Piece {
+    name: "blade",
+    shape: :stroke(Stroke { course: :straight, points, pens }),
+    opacity: readiness(:cutting, time) - risen(time),
+  }
 }

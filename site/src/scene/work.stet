@@ -1,7 +1,7 @@
 // What each person is doing, and how they hold themselves to do it.
 import math { pi }
 import ../drawing/geometry { Point, between, ease, mix }
-import ../rules/bridges { heaves, wave }
+import ../rules/bridges { cut_time, heaves, wave }
 import ../rules/crew { Person, Role, Side }
 import ../rules/gorge { rail_height }
 import ../rules/story { Phase, Time, phase_at }
@@ -23,7 +23,7 @@ table job(role: Role, side: Side, phase: Phase) -> Job {
   :first_twister or :second_twister | _      | _                                    => :twist
   :cutter                           | :right | :fraying or :crossing                => :carry
   :cutter                           | :right | :handing_up                          => :hand_up
-  :cutter                           | _      | :cutting                             => :cut
+  :cutter                           | _      | :cutting or :falling                 => :cut
   :cutter                           | _      | _                                    => :wait
   _                                 | _      | :drawing                             => :pass_rope
   _                                 | _      | :hauling                             => :heave
@@ -49,6 +49,8 @@ pub data Posture {
 
 Posture is vector
 
+fn Posture.toward(self, other: Posture, share: F64) -> Posture { self + (other - self) * share }
+
 // The height at which a standing person holds a rope.
 pub const grip_height = 520.0
 
@@ -59,12 +61,15 @@ pub fn readiness(phase: Phase, time: Time) -> F64 {
   ease(between(F64(time), F64(phase.start - 450), F64(phase.start)))
 }
 
+// The cutters stay down until the old bridge has dropped away, and stand as this goes from 0 to 1.
+pub fn risen(time: Time) -> F64 { ease(between(F64(time - cut_time), 700.0, 1_300.0)) }
+
 pub fn posture(person: Person, x: Int, time: Time) -> Posture {
   phase = phase_at(time)
   next_phase = Phase.all.get(Int(phase) + 1) else phase
   now = job(person.role, person.side, phase).posture(person, x, time)
   next = job(person.role, person.side, next_phase).posture(person, x, time)
-  now + (next - now) * readiness(next_phase, time)
+  now.toward(next, readiness(next_phase, time))
 }
 
 fn Job.posture(self, person: Person, x: Int, time: Time) -> Posture {
@@ -72,7 +77,7 @@ fn Job.posture(self, person: Person, x: Int, time: Time) -> Posture {
   offset = F64(Int(person.role)) * 1.9 + F64(Int(person.side)) * 2.6
   walked = F64(x) * person.side.toward_gorge
   match self {
-    :wait => Posture { lean: 2.0 * wave(time, 1, offset) }
+    :wait => waiting(time, offset)
     :twist => twisting(wave(time, 7, offset))
     :carry => stepping(carrying, -walked, 640.0).turned_around()
     :hand_up => Posture { lean: 10.0, near_hand: Point(240.0, -1_030.0) }
@@ -82,9 +87,11 @@ fn Job.posture(self, person: Person, x: Int, time: Time) -> Posture {
     :tie => stepping(tying(time, offset), walked, 440.0)
     :hold_rail => holding_rail
     :walk_off => stepping(holding_rail, -walked, 760.0).turned_around()
-    :cut => cutting(time)
+    :cut => cutting(time).toward(waiting(time, offset), risen(time))
   }
 }
+
+fn waiting(time: Time, offset: F64) -> Posture { Posture { lean: 2.0 * wave(time, 1, offset) } }
 
 const carrying = Posture {
   hip: Point(0.0, -415.0),
@@ -176,10 +183,10 @@ fn tying(time: Time, offset: F64) -> Posture {
   }
 }
 
-// The cutters saw at the handrail, and then kneel to the footway.
+// The cutters saw at the handrail, and then kneel and saw at the footway until it parts.
 fn cutting(time: Time) -> Posture {
-  blade = 330.0 + 50.0 * wave(time, 18, 0.0)
-  standing = Posture { lean: 10.0, near_hand: Point(blade - 80.0, rail_y - 30.0) }
+  blade = 260.0 + 50.0 * wave(min(time, cut_time), 18, 0.0)
+  standing = Posture { lean: 10.0, near_hand: Point(blade, rail_y - 30.0) }
   lowered = ease(between(Phase.cutting.fraction(time), 0.3, 0.48))
-  standing + (kneeling(Point(blade, -90.0)) - standing) * lowered
+  standing.toward(kneeling(Point(blade, -60.0)), lowered)
 }
