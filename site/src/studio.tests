@@ -100,3 +100,27 @@ test "while any control is kept busy, the address follows it every 300 to 500 ms
     age = 0ms
   }
 }
+
+fn fields(tab: BrowserTab) -> (Text, Text) { (tab.value(old_field), tab.value(new_field)) }
+
+test "Undo brings back both phrases, until a field is edited" {
+  tab = open_page()
+  tab.type(old_field, "I am not good enough")
+  tab.type(new_field, "One day at a time")
+  expect tab.value("Wind") == "35" and not tab.is_visible("Undo")
+  tab.click("Let this one go next")
+  tab.type("Wind", "80")
+  tab.click("Undo")
+  expect tab.is_focused(new_field)
+  for _ in 0..2 {
+    expect fields(tab) == ("I am not good enough", "One day at a time")
+    expect tab.value("Wind") == "80" and not tab.is_visible("Undo")
+    wait(1s)
+    tab.reload()
+  }
+
+  tab.click("Let this one go next")
+  expect tab.is_visible("Undo")
+  tab.type(new_field, "x")
+  expect not tab.is_visible("Undo")
+}
