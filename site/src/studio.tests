@@ -124,3 +124,65 @@ test "Undo brings back both phrases, until a field is edited" {
   tab.type(new_field, "x")
   expect not tab.is_visible("Undo")
 }
+
+// Fields that are good, untidy, refused, blank, and too long for the address.
+const entries: List<(Text, Text)> = [
+  ("Fear", "Love"),
+  ("  mAñana… ", "it’s  ♥ "),
+  ("fear #1", "Love"),
+  ("", "Love"),
+  ("Dear diary. ".repeat(20), "Love"),
+]
+
+fn filled_page(entry: (Text, Text)) -> BrowserTab {
+  tab = open_page(address: "/?old=&old_kept=before&new=")
+  tab.paste(old_field, entry.0)
+  tab.paste(new_field, entry.1)
+  tab
+}
+
+test "no button loses what's in the fields, unless Undo brings it back" {
+  set_time_limit(120s)
+  entry = entries[each(0..entries.size)]
+  tab = filled_page(entry)
+  for button in tab.texts(css(".controls button:not(.save):enabled")) {
+    tab.click(button)
+    if fields(tab) != entry { tab.click("Undo") }
+    expect fields(tab) == entry
+  }
+}
+
+test "after Undo, the page and its address are as if only the settings had been changed" {
+  set_time_limit(120s)
+  entry = entries[each(0..entries.size)]
+  (tab, untouched) = (filled_page(entry), filled_page(entry))
+  tab.click("Let this one go next")
+  for page in [tab, untouched] {
+    page.type("Wind", "80")
+    page.type("Slack", "5")
+    page.click("Dusk")
+    page.click(repeat_switch)
+  }
+
+  wait(1s)
+  expect tab.address() != untouched.address()
+  tab.click("Undo")
+  wait(1s)
+  expect tab.address() == untouched.address()
+  expect tab.name_of(css(".poster")) == untouched.name_of(css(".poster"))
+  expect shown(tab) == shown(untouched)
+}
+
+test "Undo is offered for as long as it takes, until an edit or a reload" {
+  tab = open_page()
+  tab.click("Pause")
+  tab.click("Let this one go next")
+  wait(1h)
+  expect tab.is_visible("Undo")
+  match each(old_field, new_field, "reload") {
+    "reload" => tab.reload()
+    field => tab.type(field, "#")
+  }
+
+  expect not tab.is_visible("Undo")
+}
