@@ -118,4 +118,5 @@ are both made from those frames.
 | the rest | The page's state and views |
 
 The page uses Stet's look, icons, toasts and extra/zoomable. It leaves widgets/range_slider, which is
-for two thumbs, and uses the browser's own sliders.
+for two thumbs, and uses the browser's own sliders. Undo is a plain button, since a toast's could be
+dismissed while it still has to be offered.

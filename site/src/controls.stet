@@ -65,6 +65,11 @@ view Phrases() {
     Window.focus("new-phrase")
   }
 
+  fn undo() {
+    studio.undo_next_year()
+    Window.focus("new-phrase")
+  }
+
   <form on.submit={weave()}>
     <PhraseField
       id="old-phrase"
@@ -80,6 +85,8 @@ view Phrases() {
     />
     <div class="row">
       <button class="primary" disabled={not studio.is_ready}>"Weave it across"</button>
+      // It comes before the button that it undoes, so as not to take its place under the pointer.
+      if studio.can_undo { <button type="button" on.click={undo()}>"Undo"</button> }
       <button
         type="button"
         class="ghost"

@@ -15,6 +15,9 @@ import ./scene/poster { Lettering }
 pub var old_draft = linked_draft("old", "I must do it alone")
 pub var new_draft = linked_draft("new", "We hold each other")
 
+// Both drafts as `start_next_year` found them, until either is edited.
+var last_year: (Draft, Draft)? = none
+
 pub var conditions = Conditions {
   wind: linked_percent("wind") else 35,
   slack: linked_percent("slack") else 60,
@@ -25,6 +28,7 @@ pub var ending = Ending.from_name(router.query("ending") else "") else Ending.ho
 
 pub live lettering = Lettering(@old_draft.phrase, @new_draft.phrase)
 pub live is_ready = @old_draft.problem is none and @new_draft.problem is none
+pub live can_undo = @last_year is not none
 
 fn linked_draft(name: Str, example: Str) -> Draft {
   typed = router.query(name) else example
@@ -48,20 +52,31 @@ action update_address() {
 
 pub fn type_old(text: Str) {
   @old_draft = @old_draft.retyped(text)
+  @last_year = none
   player.show_old_phrase()
   update_address()
 }
 
 pub fn type_new(text: Str) {
   @new_draft = @new_draft.retyped(text)
+  @last_year = none
   player.show_new_phrase()
   update_address()
 }
 
 // This year's bridge is the one that next year's is carried over.
 pub fn start_next_year() {
+  drafts = (@old_draft, @new_draft)
   type_old(copy @new_draft.typed)
   @new_draft = @new_draft.retyped("")
+  @last_year = drafts
+}
+
+pub fn undo_next_year() {
+  drafts = @last_year.take() else return
+  @old_draft = drafts.0
+  @new_draft = drafts.1
+  update_address()
 }
 
 pub fn set_wind(wind: Percent) {

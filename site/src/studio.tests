@@ -74,13 +74,13 @@ fn shown(tab: BrowserTab) -> Text {
   tab.screen()
 }
 
-test "after each choice, the address opens the same page" {
+test "after each choice, the address opens the same page, but with nothing to undo" {
   set_time_limit(120s)
   tab = open_page()
   for (control, entry) in choices {
     if entry is some(text) { tab.type(control, text) } else { tab.click(control) }
     wait(1s)
-    expect shown(open_page(address: tab.address())) == shown(tab)
+    expect shown(open_page(address: tab.address())) == shown(tab).replace("[Undo] ", "")
   }
 }
 
