@@ -2,6 +2,7 @@
 // Looks at the pixels of the built page and of a saved file. The other tests read shapes, which a
 // style, a clip or another layer could hide.
 import assert from "node:assert/strict";
+import { setTimeout as sleep } from "node:timers/promises";
 import { screenshot, seekFile, setField, withPage } from "./support/poster.mjs";
 
 // The weavers have just met, and both phrases hang.
@@ -12,7 +13,8 @@ const laptop = { width: 1280, height: 800 };
 
 // The tiles in each letter, counted by hand.
 const tileCounts = {
-  A: 18, Ą: 21, E: 18, Ę: 21, F: 14, I: 11, L: 11, O: 16, R: 18, S: 15, Ş: 19, U: 15, V: 13,
+  A: 18, Ą: 21, C: 13, D: 18, E: 18, Ę: 21, F: 14, H: 17, I: 11, L: 11,
+  M: 18, N: 19, O: 16, R: 18, S: 15, Ş: 19, T: 11, U: 15, V: 13, W: 18,
 };
 const tilesIn = (words) => [...words.replaceAll(" ", "")].map((letter) => tileCounts[letter]);
 
@@ -57,7 +59,13 @@ async function measure(screenshot) {
     };
   };
 
-  const all = (selector) => [...document.querySelectorAll(selector)];
+  const isDrawn = (element) => {
+    if (!element) return true;
+    const { display, opacity } = getComputedStyle(element);
+    return display !== "none" && opacity > 0 && isDrawn(element.parentElement);
+  };
+
+  const all = (selector) => [...document.querySelectorAll(selector)].filter(isDrawn);
   return {
     oldLetters: all(".old-letter").map(tilesSeen),
     newLetters: all(".new-letter").map(tilesSeen),
@@ -87,6 +95,21 @@ async function checkPixels(browser, tab, oldWords, newWords) {
 }
 
 await withPage(async ({ browser, page, save }) => {
+  // The example is saved once holding, and once repeating.
+  for (let saves = 0; saves < 2; saves++) {
+    const playing = await save("we-hold-each-other-bridge.svg");
+    await playing.run(seekFile, 0);
+    const start = await playing.run(measure, await screenshot(browser, playing, laptop));
+    checkLetters(start, "I MUST DO IT ALONE", "");
+
+    const still = await save("we-hold-each-other-bridge.svg", { lessMotion: true });
+    const onOpening = await screenshot(browser, still, laptop);
+    await sleep(5000);
+    assert.ok(await screenshot(browser, still, laptop) === onOpening, "the poster moved");
+    await checkPixels(browser, still, "", "WE HOLD EACH OTHER");
+    await page.run(() => document.querySelector("[role=switch]").click());
+  }
+
   await page.run(setField, "#old-phrase", "Fear");
   await page.run(setField, "#new-phrase", "Love");
   await page.run(setField, ".transport input", bothPhrases);

@@ -52,7 +52,7 @@ export function launch(profile) {
   }
 
   // Opens a window, and waits for an element in it. The result's `run` calls a function there.
-  async function open(url, selector) {
+  async function open(url, selector, { lessMotion = false } = {}) {
     const { targetId } = await send("Target.createTarget", { url: "about:blank", newWindow: true });
     const { sessionId } = await send("Target.attachToTarget", { targetId, flatten: true });
     const run = async (code, ...values) => {
@@ -60,6 +60,8 @@ export function launch(profile) {
       const options = { expression, awaitPromise: true, returnByValue: true };
       return (await send("Runtime.evaluate", options, sessionId)).result.value;
     };
+    const wish = { name: "prefers-reduced-motion", value: lessMotion ? "reduce" : "no-preference" };
+    await send("Emulation.setEmulatedMedia", { features: [wish] }, sessionId);
     await send("Page.navigate", { url }, sessionId);
     const isReady = (wanted) => document.readyState === "complete" && !!document.querySelector(wanted);
     await until(() => run(isReady, selector));

@@ -42,14 +42,14 @@ export async function withPage(check) {
   const browser = launch(join(folder, "profile"));
   try {
     const page = await browser.open(await serve(process.env.SITE), ".person");
-    const save = async (fileName) => {
+    const save = async (fileName, wishes) => {
       const downloadPath = mkdtempSync(join(folder, "saved-"));
       await browser.send("Browser.setDownloadBehavior", { behavior: "allow", downloadPath });
       await page.run(() => document.querySelector(".save").click());
       const path = join(downloadPath, fileName);
       await until(() => existsSync(path));
       assert.ok(statSync(path).size < 3_000_000);
-      return browser.open(`file://${path}`, ".person");
+      return browser.open(`file://${path}`, ".person", wishes);
     };
     await check({ browser, page, save });
   } finally {
