@@ -13,10 +13,17 @@ const aroundTheCut = [35450, 35499, 35500, 35501, 35525, 35550, 35575, 35600];
 // The courier and the weavers turn around at 12,275, 39,775 and 43,775.
 const aroundTheTurns = [12270, 12280, 39770, 39780, 43770, 43780];
 
-// The next two run in the browser.
+// The next three run in the browser.
 function readBackdrop() {
   const paths = document.querySelector("text").parentNode.parentNode.querySelectorAll("path");
   return [...paths].map((path) => `${getComputedStyle(path).fill} ${path.getAttribute("d")}`);
+}
+
+function countAnimations() {
+  const isDisplayed = (element) =>
+    !element || (getComputedStyle(element).display !== "none" && isDisplayed(element.parentElement));
+  return [...document.querySelectorAll("*")]
+    .filter((it) => it instanceof SVGAnimationElement && isDisplayed(it.targetElement)).length;
 }
 
 function readShapes() {
@@ -30,7 +37,8 @@ function readShapes() {
       .flatMap((corner) => [corner.x, corner.y]);
     let opacity = 1;
     for (let node = shape; node !== svg; node = node.parentNode) {
-      opacity *= getComputedStyle(node).opacity;
+      const style = getComputedStyle(node);
+      opacity *= style.display === "none" ? 0 : style.opacity;
     }
     const { fill, stroke, strokeWidth, strokeDasharray } = getComputedStyle(shape);
     const name = shape.closest("[class]").getAttribute("class");
@@ -66,6 +74,14 @@ async function compare(page, pageTime, file, fileTime) {
   assert.deepEqual(missingFrom(onPage, inFile, fileTime), [], `shapes are added at ${fileTime}`);
 }
 
+// With less motion asked for, the file shows the story's end at any time, and animates none of it.
+async function compareStill(page, save, fileName) {
+  const still = await save(fileName, { lessMotion: true });
+  for (const time of [0, 27300, 36400, 58000]) await compare(page, 50000, still, time);
+  assert.deepEqual(await still.run(readBackdrop), await page.run(readBackdrop));
+  assert.equal(await still.run(countAnimations), 0);
+}
+
 await withPage(async ({ page, save }) => {
   await page.run(setField, "#old-phrase", "ñ&".repeat(12));
   await page.run(setField, "#new-phrase", "abcdefghijklmnopqrstuvwx");
@@ -77,10 +93,14 @@ await withPage(async ({ page, save }) => {
   assert.deepEqual(await largest.run(readBackdrop), await page.run(readBackdrop));
   for (const time of times) await compare(page, time, largest, time);
   await compare(page, 46000, largest, 58000);
+  assert.ok(await largest.run(countAnimations) > 0);
+  assert.equal(await largest.run(() => document.querySelectorAll("script").length), 0);
+  await compareStill(page, save, "abcdefghijklmnopqrstuvwx-bridge.svg");
 
   await page.run(() => document.querySelector("[role=switch]").click());
   const repeating = await save("abcdefghijklmnopqrstuvwx-bridge.svg");
   await compare(page, 8000, repeating, 58000);
+  await compareStill(page, save, "abcdefghijklmnopqrstuvwx-bridge.svg");
 
   // In still air the most is thinned away, and short phrases leave the most netting.
   await page.run(setField, "#old-phrase", "No");
@@ -89,4 +109,5 @@ await withPage(async ({ page, save }) => {
   await page.run(setField, "[aria-label=Slack]", 0);
   const calm = await save("yes-bridge.svg");
   for (const time of times) await compare(page, time, calm, time);
+  await compareStill(page, save, "yes-bridge.svg");
 });
