@@ -56,9 +56,10 @@ const names: List<Literal> = [
   "new-letter", "netting", "blade",
 ]
 
-// Each piece has a line of its own.
+// Each piece has a line of its own. The still, which comes last, is hidden while the story plays.
 pub fn read_pieces(svg: Str) -> List<SavedPiece> {
-  svg.lines().filter_map(line => {
+  (playing, _) = svg.cut_text("<g id='still' display='none'>")
+  playing.lines().filter_map(line => {
     name = try names.first_where(it => line.contains("class='{it}'"))
     SavedPiece { name, attributes: read_attributes(line) }
   })

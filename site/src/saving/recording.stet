@@ -15,15 +15,19 @@ pub type Channel = opacity | translate | rotate | shear | scale | path(Course)
 pub data Recorded { first: Piece, tracks: List<(Channel, Track)> }
 pub const pose_tracks = 4
 
-// `frame` has to give the same pieces in the same order at every time.
-pub fn record(ending: Ending, frame: fn(Time) -> List<Piece>) -> List<Recorded> {
-  var recorded = frame(0).map(first => Recorded {
+// A piece that hasn't moved.
+pub fn Recorded.new(first: Piece) -> Recorded {
+  Recorded {
     first,
     tracks: sample(first).map(
       ((channel, values)) => (channel, Track(tolerance(channel), Keyframe { time: 0, values }))
     ),
-  })
+  }
+}
 
+// `frame` has to give the same pieces in the same order at every time.
+pub fn record(ending: Ending, frame: fn(Time) -> List<Piece>) -> List<Recorded> {
+  var recorded = frame(0).map(first => Recorded(first))
   for time in step..=story.length by step {
     for i, item in frame(time) {
       for j, (channel, values) in sample(item) {

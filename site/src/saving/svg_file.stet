@@ -31,6 +31,10 @@ pub fn Design.file_name(self) -> Text {
   (words.filter(word => not word.is_empty()) + ["bridge.svg"]).join("-")
 }
 
+// A style can't stop SVG's own animations, so this swaps the story for a still of its end.
+const less_motion_style = "<style>@media (prefers-reduced-motion: reduce) "
+  + `{ #story { display: none } #still { display: inline } }</style>`
+
 // An Html can't take data in an <animate>, so the file is built as text. The title is the only part
 // that holds anything typed, and it goes through an Html to be escaped.
 pub fn Design.svg(self) -> Text {
@@ -40,16 +44,21 @@ pub fn Design.svg(self) -> Text {
     "<svg xmlns='http://www.w3.org/2000/svg' viewBox='0 0 {poster_size} {poster_size}' role='img'",
     "  style='background:{grout}'>",
     title.xml(),
+    less_motion_style,
     // Tiles run over the edge, and would show in a window that isn't square.
     "<clipPath id='edge'><rect width='{poster_size}' height='{poster_size}'/></clipPath>",
     "<g clip-path='url(#edge)' stroke-linejoin='round'>",
     "<g style='will-change:transform'>{paths(poster.backdrop(@light))}{credit()}</g>",
   ]
-  for index, item in record(@ending, time => poster.frame(lettering, @conditions, time)) {
-    lines.push(element(item, index, @ending))
-  }
+  moving = record(@ending, time => poster.frame(lettering, @conditions, time))
+  lines.push("<g id='story'>")
+  for index, item in moving { lines.push(element(item, "line{index}", @ending)) }
 
-  lines.push("</g></svg>\n")
+  finished = poster.frame(lettering, @conditions, story.length).filter(item => item.opacity > 0.0)
+  lines.push("</g><g id='still' display='none'>")
+  for index, item in finished { lines.push(element(Recorded(item), "still{index}", @ending)) }
+
+  lines.push("</g></g></svg>\n")
   lines.join("\n")
 }
 
@@ -66,10 +75,10 @@ fn credit() -> Text {
     + "text-anchor='middle'>{lines.join("")}</g>"
 }
 
-fn element(item: Recorded, index: Int, ending: Ending) -> Text {
+fn element(item: Recorded, id: Str, ending: Ending) -> Text {
   shape = match item.first.shape {
     :sprite(sprite) => moving_sprite(sprite, item.tracks[1..], ending)
-    :stroke(stroke) => moving_stroke(stroke, item.tracks[1], "line{index}", ending)
+    :stroke(stroke) => moving_stroke(stroke, item.tracks[1], id, ending)
   }
 
   smil.group(:opacity, item.tracks[0].1, ending, "<g class='{item.first.name}'>{shape}</g>")
