@@ -60,8 +60,21 @@ fn outcome(typed: Str) -> Outcome {
   :woven(words.text, words.letters.size)
 }
 
-expect outcome("q\u{2bc}eswa") == :woven("Q'ESWA", 6)
-expect outcome("a~b") == :refused(:no_tiles("~"))
+test outcome {
+  "q\u{2bc}eswa" => :woven("Q'ESWA", 6)
+  "a~b"          => :refused(:no_tiles("~"))
+  "miłość"       => :woven("MIŁOŚĆ", 6)
+  "søren"        => :woven("SØREN", 5)
+  "dağ"          => :woven("DAĞ", 3)
+  "și țară"      => :woven("ȘI ȚARĂ", 7)
+  "erő, hű"      => :woven("ERŐ, HŰ", 7)
+  "«cœur»"       => :woven("\"COEUR\"", 7)
+  "don´t"        => :woven("DON'T", 5)
+  "Việt"         => :refused(:no_tiles("Ệ"))
+}
+
+expect outcome("æ".repeat(12)) == :woven("AE".repeat(12), 24)
+expect outcome("æ".repeat(13)) == :refused(:too_long(26))
 
 test "every character in Unicode is woven, refused or ignored, as the alphabet says" {
   plane = each(0..=16)
