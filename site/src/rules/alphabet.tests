@@ -4,17 +4,19 @@ import unicode
 import ./phrase { Phrase, Problem, known }
 
 const letters = "ABCDEFGHIJKLMNOPQRSTUVWXYZ"
-const others = `0123456789.,'"!¡?¿:;-+/()&%♥ `
-const accents = unicode.nfd("ÀÉÔÑŪŻÜÅŠÇĘ")
-const too_narrow = "Ĩ"
+const others = `ŁØ0123456789.,'"!¡?¿:;-+/()&%♥ `
+const accents = unicode.nfd("ÀÉÔÑŪĂŻÜÅŐŠÇĘȘ")
+const too_narrow = "ĨĬ"
 
 table stand_in(character: Str) -> Str? {
-  "‘" or "’" or "ʼ" => "'"
-  "“" or "”"        => "\""
-  "–" or "—"        => "-"
-  "…"               => "..."
-  "❤"               => "♥"
-  else              => none
+  "‘" or "’" or "ʼ" or "´" or "`" => "'"
+  "“" or "”" or "„" or "«" or "»" => "\""
+  "–" or "—"                      => "-"
+  "…"                             => "..."
+  "Æ"                             => "AE"
+  "Œ"                             => "OE"
+  "❤"                             => "♥"
+  else                            => none
 }
 
 fn has_tiles(character: Str) -> Bool {
@@ -85,8 +87,37 @@ test "every character in Unicode is woven, refused or ignored, as the alphabet s
 }
 
 const keys: List<Str> = [
-  "a", "Z", "7", ".", "'", "\"", "-", "ñ", "n\u{303}", "ą", "ß", "ʼ", "’", "“", "—", "…", "❤️",
-  " ", " ", "\u{a0}", "\n", "\u{200b}", "\u{ad}", "~", "ĩ",
+  "a",
+  "Z",
+  "7",
+  ".",
+  "'",
+  "\"",
+  "-",
+  "ñ",
+  "n\u{303}",
+  "ą",
+  "ß",
+  "ł",
+  "ș",
+  "æ",
+  "Œ",
+  "«",
+  "`",
+  "ʼ",
+  "’",
+  "“",
+  "—",
+  "…",
+  "❤️",
+  " ",
+  " ",
+  "\u{a0}",
+  "\n",
+  "\u{200b}",
+  "\u{ad}",
+  "~",
+  "ĩ",
 ]
 
 test "no character is lost to its neighbors, or at either end" (presses: List<u8>) {
@@ -107,7 +138,7 @@ test "no character is lost from any short run" {
 fn tile_count(words: Phrase) -> Int { words.letters.sum(letter => letter.glyph.cells.size) }
 
 test "an accent on any character adds tiles, or else is refused" {
-  for base in unicode.graphemes("{letters}{others}ÉĘ’…") {
+  for base in unicode.graphemes("{letters}{others}ÉĘÆŒ’…") {
     plain = tile_count(known("a{base}"))
     for code in 0x300..0x370 {
       accent = Char.of(code) else continue
@@ -115,4 +146,9 @@ test "an accent on any character adds tiles, or else is refused" {
       expect unicode.is_default_ignorable(accent) or tile_count(marked) > plain
     }
   }
+}
+
+test "an accent on Ł, Ø, Æ or Œ is refused by name" {
+  accented = "{each("Ł", "Ø", "Æ", "Œ")}{each("\u{301}", "\u{328}")}"
+  expect outcome(unicode.lower(accented)) == :refused(:no_tiles(accented))
 }
