@@ -38,6 +38,16 @@ test "a phrase that can't be woven is explained, and the last good one stays up"
   expect tab.is_disabled("Weave it across") and tab.is_disabled("Save the animated poster")
 }
 
+test "a ligature is woven as two letters, and counts as two" {
+  tab = open_page()
+  tab.type(new_field, "«cœur»")
+  expect_bridge(tab, "new", 7)
+  tab.type(new_field, "æ".repeat(12))
+  expect_bridge(tab, "new", 24)
+  tab.type(new_field, "æ".repeat(13))
+  expect tab.is_visible("The span holds 24 characters, and this is 26.")
+}
+
 test "a pasted phrase isn't refused for a mark that nobody can see" {
   tab = open_page()
   tab.type(new_field, "\u{200e}to\u{ad}gether\u{200b}")

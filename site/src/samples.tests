@@ -4,7 +4,7 @@ import ./rules/phrase { Phrase, known }
 
 // Every character that has tiles, and a letter with each accent.
 pub const alphabet: List<Text> = unicode.graphemes(
-  `ABCDEFGHIJKLMNOPQRSTUVWXYZ0123456789.,'"!¡?¿:;-+/()&%♥ÀÉÔÑŪŻÜÅŠÇĘÍ`
+  `ABCDEFGHIJKLMNOPQRSTUVWXYZ0123456789.,'"!¡?¿:;-+/()&%♥ÀÉÔÑŪŻÜÅŠÇĘÍŁØĞĂȘȚŐŰĄŞ`
 )
   .list()
   .map(character => Text(character))

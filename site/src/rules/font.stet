@@ -22,6 +22,17 @@ const n_to_z = """
   #...# .###. #.... .##.# #...# ####. ..#.. .###. ..#.. #...# #...# ..#.. #####
   """
 
+const stroked = """
+  Ł     Ø
+  .#... ....#
+  .#.#. .###.
+  .##.. #..##
+  .#... #.#.#
+  ##... ##..#
+  .#... .###.
+  .#### #....
+  """
+
 const digits = """
   0     1   2     3     4     5     6     7     8     9
   .###. .#. .###. ####. ...#. ##### .###. ##### .###. .###.
@@ -51,7 +62,8 @@ pub type Columns = Int where 1 <= it <= 5
 pub data Cell { column: Int, row: Int }
 pub data Glyph { columns: Columns, cells: List<Cell> }
 
-const glyphs = Map.of([a_to_m, n_to_z, digits, signs].flat_map(read_sheet), entry => entry)
+const glyphs = Map.of([a_to_m, n_to_z, stroked, digits, signs].flat_map(read_sheet), entry => entry)
+const stroked_glyphs = read_sheet(stroked).map(((_, shape)) => shape)
 
 pub fn glyph(character: Char) -> Glyph? {
   if character == ' ' { return Glyph { columns: 3, cells: [] } }
@@ -65,10 +77,13 @@ table mark_picture(mark: Char) -> (Int, Str)? {
   '\u{302}' => (-2, ".#. #.#")
   '\u{303}' => (-2, ".##.# #.##.")
   '\u{304}' => (-2, "###")
+  '\u{306}' => (-2, "#...# .###.")
   '\u{307}' => (-2, "#")
   '\u{308}' => (-2, "#.#")
   '\u{30a}' => (-2, "### #.#")
+  '\u{30b}' => (-2, "..#.# .#.#.")
   '\u{30c}' => (-2, "#.# .#.")
+  '\u{326}' => (7, "..# .##")
   '\u{327}' => (7, "..# ###")
   '\u{328}' => (7, ".#. .##")
   else      => none
@@ -79,14 +94,17 @@ pub fn Glyph.with_mark(self, mark: Char) -> Glyph? {
   (top, picture) = try mark_picture(mark)
   lines = picture.words().list()
   spare = @columns - lines[0].size
-  if spare < 0 or @cells.is_empty() or @cells.any(cell => not (0 <= cell.row < rows)) {
-    return none
-  }
+  if spare < 0 or @cells.is_empty() or @is_marked() { return none }
 
   // An ogonek hangs from a letter's right foot, and the other marks are centered.
   left = if mark == '\u{328}' { spare } else { spare / 2 }
   added = read_cells(lines).map(cell => Cell { column: cell.column + left, row: cell.row + top })
   Glyph { columns: @columns, cells: @cells + added }
+}
+
+// A stroke counts as a mark.
+fn Glyph.is_marked(self) -> Bool {
+  @cells.any(cell => not (0 <= cell.row < rows)) or stroked_glyphs.has(self)
 }
 
 fn read_sheet(sheet: Str) -> List<(Char, Glyph)> {

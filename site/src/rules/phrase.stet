@@ -58,13 +58,18 @@ pub fn known(text: Str) -> Phrase {
   Phrase(text) catch _ { panic("a built-in phrase can't be woven") }
 }
 
-// Phones type curly quotes, dashes and an emoji heart in place of the alphabet's plain ones.
+// People type other quotes and dashes, and an emoji heart, in place of the alphabet's plain ones.
 const lookalikes = [
   ("‘", "'"),
   ("’", "'"),
   ("ʼ", "'"),
+  ("´", "'"),
+  ("`", "'"),
   ("“", "\""),
   ("”", "\""),
+  ("„", "\""),
+  ("«", "\""),
+  ("»", "\""),
   ("–", "-"),
   ("—", "-"),
   ("…", "..."),
@@ -77,9 +82,19 @@ fn is_invisible(character: Char) -> Bool {
   unicode.is_default_ignorable(character) or (is_control and not character.is_space())
 }
 
+// This takes a whole character, so that Ǽ is refused however it's typed, and never becomes AÉ.
+fn spelled_out(character: Str) -> Str {
+  match character {
+    "Æ" => "AE"
+    "Œ" => "OE"
+    else => character
+  }
+}
+
 fn tidy(typed: Str) -> Text {
   var text = unicode.upper(unicode.split_where(typed, is_invisible).join(""))
   for (fancy, plain) in lookalikes { text = text.replace(fancy, plain) }
+  text = characters(text).map(it => spelled_out(it)).join("")
   unicode.words(text).join(" ")
 }
 

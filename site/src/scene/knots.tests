@@ -5,7 +5,7 @@ import ../measuring { Bounds, depth_below, middle_of, parts, placed, sprites, st
 import ../rules/bridges { Conditions }
 import ../rules/phrase { Phrase, known }
 import ../rules/story { Phase, Time }
-import ../samples { Keystrokes, alphabet, phrase_of }
+import ../samples { Keystrokes, alphabet, marked_letters, phrase_of }
 import ./poster { Lettering, frame }
 
 // Half of each cable's thickness.
@@ -71,12 +71,23 @@ fn footway_ties(pieces: [Piece], age: Str) -> List<F64> {
 }
 
 // A space has no cords. The longest gap across one is 1,146, between the feet of "P 4".
-test "both bridges are tied from bank to bank when the cutting starts" (keystrokes: Keystrokes) {
-  words = phrase_of(keystrokes)
+fn expect_tied_across(words: Phrase, longest_gap: F64 = 1_150.0) {
   pieces = frame(Lettering(words, words), Conditions { wind: 0, slack: 0 }, Phase.cutting.start)
   for age in ["old", "new"] {
     stops = [2_200.0] + footway_ties(pieces, age) + [9_800.0]
-    for i in 1..stops.size { expect stops[i] - stops[i - 1] <= 1_150.0 }
+    for i in 1..stops.size { expect stops[i] - stops[i - 1] <= longest_gap }
+  }
+}
+
+test "both bridges are tied from bank to bank when the cutting starts" (keystrokes: Keystrokes) {
+  expect_tied_across(phrase_of(keystrokes))
+}
+
+test "a mark moves a letter's ties, but leaves no hole in the bridge" {
+  for (_, marked) in marked_letters() {
+    // Only the last tile of these two letters' feet is clear of a cedilla.
+    longest_gap = if marked is "G\u{327}" | "Q\u{327}" { 1_240.0 } else { 1_150.0 }
+    expect_tied_across(known("P {marked} 4"), longest_gap: longest_gap)
   }
 }
 

@@ -97,6 +97,22 @@ const specimens = [
       |                                                       ###     ##
       """,
   ),
+  (
+    "łøğășțőűąş",
+    """
+      |            #   # #   #               # #   # #
+      |             ###   ###               # #   # #
+      | #        #  ###   ###   #### #####  ###  #   #  ###   ####
+      | # #   ###  #   # #   # #       #   #   # #   # #   # #
+      | ##   #  ## #     #   # #       #   #   # #   # #   # #
+      | #    # # # # ### #####  ###    #   #   # #   # #####  ###
+      |##    ##  # #   # #   #     #   #   #   # #   # #   #     #
+      | #     ###  #   # #   #     #   #   #   # #   # #   #     #
+      | #### #      #### #   # ####    #    ###   ###  #   # ####
+      |                           #     #                 #     #
+      |                          ##    ##                 ##  ###
+      """,
+  ),
 ]
 
 // The middle of each row above the footway: two for an accent, seven, and two for a tail.
