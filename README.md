@@ -45,6 +45,8 @@ Every visible character is either woven, accent and all, or the phrase is refuse
 | Woven as several characters, which all count | Æ as AE, Œ as OE, … as three dots, and any letter whose capital is several of the above, such as ß as SS and ﬁ as FI |
 | Woven as a plain sign | ‘ ’ ʼ ´ and \` as the apostrophe, “ ” „ « and » as the double quote, – and — as the hyphen, and ❤ as ♥ |
 
+A digit or a sign takes an accent too, if you manage to type one on it.
+
 Anything else is refused by name. That includes a letter with two accents, such as Ệ, an accent on Ł, Ø,
 Æ or Œ, and an accent that's wider than its letter, as in Ĩ and Ĭ. Invisible characters, which come with
 pasted text, are ignored, and a run of spaces counts as one.
@@ -66,7 +68,7 @@ slack, and every phrase.
   the new footway is clear above the old handrail.
 - **The letters spell the phrase.** Once it's been tidied, a phrase is accepted exactly when it has 1
   to 24 characters that all have tiles, and each gets its own letter, in order. The tidying (capitals,
-  spaces, curly quotes and invisible characters), and which tiles a character has, are only tested.
+  spaces, quotes, ligatures and invisible characters), and which tiles a character has, are only tested.
 - **No person ever falls.** Everyone stands on their own level of a bank, or on that level's bridge:
   the old footway before the cut, or a woven part of the new one. Nobody leaps along the way, and nobody
   is on the old bridge once the cutting starts. The weavers meet, and never pass each other.
@@ -81,17 +83,22 @@ an index or a sum that the compiler can't prove safe is checked at run time.
 |-|-|-|
 | A drawn bridge joins the banks, its letters hang upright, and every body stands or sits on something | frame_rules.tests, scene/poster.tests and people.tests | Each tenth of a second at the extremes of wind and slack, and generated frames |
 | There's stone where people stand | scene/banks.tests | At dawn |
+| Nothing visible is dropped: it's woven or refused, as the alphabet above says | rules/alphabet.tests | Every character in Unicode, and generated text |
 | The tiles read as what was typed | scene/spelling.tests | Every character and accent, and generated phrases |
 | Letters are knotted to both cables | scene/knots.tests | The same |
+| In a window of 1280 by 800, a tail is at least 7 pixels deep and 4 above the footway. A letter is tied by its own tiles, and not by its mark | scene/marks.tests | Every mark on each of A to Z |
 | The drawn bridge is tied from bank to bank before the cut, and its netting keeps up with the weavers | scene/knots.tests | Generated phrases, and through the weaving |
 | Nothing hides a hanging letter | scene/covering.tests | Each second, more often after the cut, and generated frames |
 | The old words are gray and the new golden. Their contrast is at least 7 with their grout, and 3 with the landscape | scene/coloring.tests | Every character, in every light |
 | The courier holds the cord, the teams hold the ropes, letters appear at the weavers' hands, and the blades reach the cables | scene/work.tests | Through each job |
+| Both blades are in the old footway as it parts, on the page and in the file. The cutters stand up afterward | scene/poster.tests, work.tests and saving/svg_file.tests | Across the range of wind and slack, and generated posters |
 | The credit names the communities, fits the poster and stands out | scene/caption.tests | Every light |
 | The saved file keeps the first row's rules, to within about a pixel | saving/svg_file.tests | Every 23 ms, every millisecond around the cut and the loops, and generated posters |
 | The address opens the same page | studio.tests and rules/draft.tests | After each control is used, and generated text |
+| Undo restores the fields, the bridges and the address, and leaves the settings | studio.tests | Good, refused, blank and overlong fields |
 | In Chromium, the file shows what the page does | test/saved_poster.mjs | Two posters, in each phase, between samples, and around the cut and the turns |
-| The letters, people and credit show in screenshots of both | test/on_screen.mjs | One poster, as the weavers meet |
+| With less motion asked for, the file shows the story's end, and nothing moves | Both scripts | Holding and repeating posters |
+| The letters, people and credit show in screenshots of the page and the file | test/on_screen.mjs | One poster as the weavers meet, and the letters of one with tails at 1280 by 800 |
 
 Also only tested are smooth movement, the fraying, the dip and shudder, and the controls. Nothing checks
 that the work is shown without ceremony, or that the communities' names are rightly spelled.
