@@ -18,7 +18,7 @@ Nobody has checked the communities' names against a source, and every poster car
 
 - Type the two phrases, and press **Weave it across**. Each can have 24 characters of the alphabet below.
 - Set the wind, the slack and the light. You can pause, move along the timeline and zoom in.
-- **Save the animated poster** downloads an SVG of about 2 MB, which plays in a browser with no script.
+- **Save the animated poster** downloads an SVG of 2 to 3 MB, which plays in a browser with no script.
   Like the page, it ends with the new words swaying, unless you've set the story to repeat. In a browser
   that asks for less motion, either kind shows the finished poster, wholly still.
 - **Let this one go next** makes the new phrase the old one, ready for another. **Undo** is then offered

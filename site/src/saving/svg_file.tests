@@ -1,7 +1,7 @@
 import ../frame_rules {
   Leeway, expect_banks_joined, expect_cut_by_hand, expect_letters_hanging, expect_nobody_falling,
 }
-import ../measuring { sprites }
+import ../measuring { sprites, strokes }
 import ../rules/bridges { cut_time }
 import ../samples { Keystrokes, phrase_of }
 import ./playback { read_pieces }
@@ -56,4 +56,18 @@ test "the weavers keep their bodies as they turn to leave the bridge" {
   design = Design { old_phrase: words, new_phrase: words, conditions, light: :dawn, ending: :hold }
   bodies = sprites(read_pieces(design.svg()).map(item => item.at(39_775)), "person")
   for weaver in [0, 7] { expect bodies[weaver].pose.scale.x.abs().is_near(0.7, 0.01) }
+}
+
+// An elbow would flip in an instant if its hand passed through the shoulder.
+test "no arm is so quick that the saved file strays over 40 from the page" {
+  words = phrase.known("a")
+  conditions = Conditions { wind: 100, slack: 100 }
+  design = Design { old_phrase: words, new_phrase: words, conditions, light: :dawn, ending: :hold }
+  (saved, lettering) = (read_pieces(design.svg()), Lettering(words, words))
+  for time in 25..story.length by 50 {
+    on_page = strokes(poster.frame(lettering, conditions, time), "arm")
+    for i, arm in strokes(saved.map(item => item.at(time)), "arm") {
+      for j, joint in arm { expect (joint - on_page[i][j]).length() <= 40.0 }
+    }
+  }
 }

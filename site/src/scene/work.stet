@@ -102,8 +102,8 @@ const carrying = Posture {
 
 const holding_rail = Posture {
   hip: Point(0.0, -425.0),
-  near_hand: Point(-220.0, rail_y),
-  far_hand: Point(230.0, rail_y),
+  near_hand: Point(230.0, rail_y),
+  far_hand: Point(-220.0, rail_y),
 }
 
 // The feet move with the distance walked and not with the time, so they don't slide.
