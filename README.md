@@ -16,8 +16,10 @@ Nobody has checked the communities' names against a source, and every poster car
     stet run --watch    # serves it at http://127.0.0.1:8080
     stet release        # writes the site to site/dist
 
-- Type the two phrases, and press **Weave it across**. Each can have 24 characters of the alphabet below.
-- Set the wind, the slack and the light. You can pause, move along the timeline and zoom in.
+- Type the two phrases, and press **Weave it across**. Each can have one or two rows of 24 characters,
+  from the alphabet below.
+- Set the wind, the slack and the light. You can pause, move along the timeline and zoom in. No button
+  covers the poster.
 - **Save the animated poster** downloads an SVG of 2 to 3 MB, which plays in a browser with no script.
   Like the page, it ends with the new words swaying, unless you've set the story to repeat. In a browser
   that asks for less motion, either kind shows the finished poster, wholly still.
@@ -30,6 +32,26 @@ Nobody has checked the communities' names against a source, and every poster car
 
 It's written in Stet, whose pages are experimental. The page and its saved files have been tried only
 in Chromium.
+
+## Two rows
+
+- A phrase of up to 24 characters stays on one row, unless it has a bar.
+- A longer one breaks at a space, which belongs to neither row. Of the spaces that let both rows fit, it
+  takes the one that makes their counts closest, and in a tie the top row is the longer. It never breaks
+  inside a word or at a hyphen. If no space will do, it's refused with its count.
+- A bar, `|`, chooses the break, anywhere in a phrase of any length. The bar and any spaces beside it
+  aren't woven or counted.
+- A character with no tiles is refused first. Then come more than one bar, an empty row, and a row of
+  over 24, top first. A refusal keeps the last good bridge, rows and all.
+- The rows carry through the address, **Let this one go next**, **Undo** and the saved poster. Its name,
+  and the descriptions for screen readers, have one space for the break.
+
+Each bridge has its own number of rows. Two hang centered, in tiles of the same size, with a middle cord
+between them, and their capitals are at least 3% of the poster's height. Each letter is knotted to the
+line above it and the line below. Hands reach what they hold, tie or cut, and no arm is stretched.
+
+The weavers tie both rows as they move inward, and then walk back to their banks. Both phrases hang with
+nobody behind them for at least two seconds before the old one falls, with its rows and its middle cord.
 
 ## The alphabet
 
@@ -47,7 +69,7 @@ Every visible character is either woven, accent and all, or the phrase is refuse
 
 A digit or a sign takes an accent too, if you manage to type one on it.
 
-Anything else is refused by name. That includes a letter with two accents, such as Ệ, an accent on Ł, Ø,
+Anything else but the bar is refused by name. That includes a letter with two accents, such as Ệ, an accent on Ł, Ø,
 Æ or Œ, and an accent that's wider than its letter, as in Ĩ and Ĭ. Invisible characters, which come with
 pasted text, are ignored, and a run of spaces counts as one.
 
