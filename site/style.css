@@ -34,8 +34,8 @@ main > footer { color: var(--muted-foreground); font-size: 0.8rem }
 .stage { container-type: inline-size }
 .zoomable-frame { border-radius: 0; box-shadow: 0 0 0 1px #3a2c42 }
 
-/* The zoom buttons go on the cliff, where they cover neither the letters nor the caption. */
-.stage :has(> [aria-label="Zoom in"]) { inset: auto 0.5rem 14% auto }
+/* The zoom buttons go under the poster, where they cover none of it. */
+.stage .zoomable-buttons { position: static; justify-content: end; margin-top: 0.5rem }
 
 .poster {
   position: relative;
@@ -55,6 +55,12 @@ main > footer { color: var(--muted-foreground); font-size: 0.8rem }
 .transport { display: flex; align-items: center; gap: 0.4rem; margin-top: 0.75rem }
 .transport div { flex: 1; min-width: 0; margin-inline-start: 0.4rem }
 .narration { font: italic 1.05rem/1.3 var(--font-heading) }
+
+/* Where there's room, they're beside the timeline, and take no height from the poster. */
+@container (min-width: 40rem) {
+  .stage .zoomable-buttons { position: absolute; inset: 100% 0 auto auto; margin-top: 1.6rem }
+  .transport { margin-right: 7.5rem }
+}
 
 /* Room is kept for two lines, so that the controls below stay put as the narration changes. */
 @media (max-width: 34rem) {

@@ -54,3 +54,27 @@ test "the poster can be enlarged" {
   wait(1s)
   expect tab.bounding_box(css(".poster")).width == 1_376.0
 }
+
+test "no button covers the poster or another control, zoomed in or not" {
+  (width, height) = each((1_280, 800), (390, 844))
+  tab = open_page()
+  tab.click("Pause")
+  tab.resize(width, height)
+  whole = tab.bounding_box(css(".poster")).width
+  for (button, scale) in [
+    ("Zoom in", 2.0),
+    ("Zoom in", 4.0),
+    ("Zoom out", 2.0),
+    ("Show all", 1.0),
+  ] {
+    tab.click(button)
+    wait(1s)
+    expect tab.bounding_box(css(".poster")).width == whole * scale
+    expect not tab.overflows_horizontally(css("html"))
+
+    // The frame is all that shows of an enlarged poster.
+    expect tab.bounding_box(css(".zoomable-frame")).width == whole
+    boxes = tab.bounding_boxes(css(".zoomable-frame, button, .narration, .transport input"))
+    for i, box in boxes { expect not boxes[..i].any(other => other.overlaps(box)) }
+  }
+}
