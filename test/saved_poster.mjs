@@ -4,14 +4,14 @@
 import assert from "node:assert/strict";
 import { seekFile, setField, withPage } from "./support/poster.mjs";
 
-const oneTimeInEachPhase = [0, 6000, 13100, 15500, 19000, 27300, 34000, 36400, 42000, 47000];
+const oneTimeInEachPhase = [0, 6000, 13100, 15500, 19000, 27300, 33200, 35000, 38300, 40700, 47000];
 
-// The file is sampled every 50 ms, and the cut comes at 35,500.
-const betweenSamples = [725, 6025, 13125, 15525, 19025, 34025, 36425, 42025, 47025];
-const aroundTheCut = [35450, 35499, 35500, 35501, 35525, 35550, 35575, 35600];
+// The file is sampled every 50 ms, and the cut comes at 39,800.
+const betweenSamples = [725, 6025, 13125, 15525, 19025, 35025, 38325, 40725, 47025];
+const aroundTheCut = [39750, 39799, 39800, 39801, 39825, 39850, 39875, 39900];
 
-// The courier and the weavers turn around at 12,275, 39,775 and 43,775.
-const aroundTheTurns = [12270, 12280, 39770, 39780, 43770, 43780];
+// The courier and the weavers turn around at 12,275, 33,275 and 37,275.
+const aroundTheTurns = [12270, 12280, 33270, 33280, 37270, 37280];
 
 // The next three run in the browser.
 function readBackdrop() {
@@ -77,7 +77,7 @@ async function compare(page, pageTime, file, fileTime) {
 // With less motion asked for, the file shows the story's end at any time, and animates none of it.
 async function compareStill(page, save, fileName) {
   const still = await save(fileName, { lessMotion: true });
-  for (const time of [0, 27300, 36400, 58000]) await compare(page, 50000, still, time);
+  for (const time of [0, 27300, 40700, 58000]) await compare(page, 50000, still, time);
   assert.deepEqual(await still.run(readBackdrop), await page.run(readBackdrop));
   assert.equal(await still.run(countAnimations), 0);
 }

@@ -84,7 +84,7 @@ test "the longest phrases stay readable in a gale at full slack" {
   for slider in ["Wind", "Slack"] { tab.type(slider, "100") }
   seek(tab, 4_000)
   expect_bridge(tab, "old", 24)
-  seek(tab, 36_300)
+  seek(tab, 40_600)
   expect_bridge(tab, "new", 24)
 }
 

@@ -5,7 +5,7 @@ with test_tabs
 
 test "the old phrase hangs between handrail and footway until it's cut" {
   tab = open_page()
-  for time in [0, 4_000, 35_400] {
+  for time in [0, 4_000, 39_700] {
     seek(tab, time)
     expect_bridge(tab, "old", 14)
   }
@@ -48,7 +48,7 @@ test "the new letters are tied from both ends until they meet" {
 
   seek(tab, 33_000)
   tiles = tab.count(css(".new-letter path"))
-  for time in [33_000, 36_200, 50_000] {
+  for time in [33_000, 40_500, 50_000] {
     seek(tab, time)
     expect_bridge(tab, "new", 15)
     expect tab.count(css(".new-letter path")) == tiles
@@ -67,12 +67,12 @@ test "strands part and tiles drop as the courier passes" {
 
 test "the old words fall to the river, and are gone by the end" {
   tab = open_page()
-  seek(tab, 38_100)
+  seek(tab, 42_400)
   for index in 0..14 {
     expect 9_300.0 < read(tab, "old-letter", "transform", index: index)[1] < 10_000.0
   }
 
-  seek(tab, 40_000)
+  seek(tab, 44_000)
   expect tab.count(css(".old-letter, .old-rail, .old-footway, .strand, .loose-tile, .splash")) == 0
   expect tab.count(css(".person")) == 14
 }

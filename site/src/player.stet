@@ -5,8 +5,8 @@ import ./studio
 
 fn wants_stillness() -> Bool { Window.matches_media("(prefers-reduced-motion: reduce)") }
 
-// Someone who has asked for less motion starts at a still in which both phrases hang.
-pub var time: Time = if wants_stillness() { Phase.weaving.end } else { 0 }
+// Someone who has asked for less motion starts at a still in which both phrases hang clear.
+pub var time: Time = if wants_stillness() { Phase.cutting.start } else { 0 }
 var is_playing = not wants_stillness()
 
 task play {
@@ -36,16 +36,16 @@ pub fn show_old_phrase() {
 pub fn show_new_phrase() { @time = max(@time, Phase.holding.start) }
 
 table narration(phase: Phase) -> Str {
-  :fraying    => "The old words hang gray and frayed."
-  :crossing   => "The old words carry one last load: a golden cord."
-  :handing_up => "The cord is handed up on the far bank."
-  :drawing    => "The cord draws the new cables over."
-  :hauling    => "Teams on both banks haul the cables tight."
-  :weaving    => "Weavers tie the new letters, working in from each end."
-  :cutting    => "The weavers have met, so the old words can be cut loose."
-  :falling    => "The old words fall. The new ones dip and shudder."
-  :leaving    => "The weavers walk back along their work."
-  :holding    => "The new words hold."
+  :fraying             => "The old words hang gray and frayed."
+  :crossing            => "The old words carry one last load: a golden cord."
+  :handing_up          => "The cord is handed up on the far bank."
+  :drawing             => "The cord draws the new cables over."
+  :hauling             => "Teams on both banks haul the cables tight."
+  :weaving             => "Weavers tie the new letters, working in from each end."
+  :meeting or :leaving => "The weavers have met, and walk back along their work."
+  :cutting             => "The new words are tied, so the old ones can be cut loose."
+  :falling             => "The old words fall. The new ones dip and shudder."
+  :holding             => "The new words hold."
 }
 
 pub view Transport() {

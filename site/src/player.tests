@@ -49,6 +49,6 @@ test "someone who asks for less motion gets a still of both phrases" {
   tab.set_reduced_motion(true)
   tab.visit("/")
   wait(1s)
-  expect moment(tab) == 33_000 and tab.is_visible("Play")
+  expect moment(tab) == 37_500 and tab.is_visible("Play")
   expect tab.count(css(".old-letter")) == 14 and tab.count(css(".new-letter")) == 15
 }

@@ -92,6 +92,14 @@ pub proof fn nobody_goes_down_with_it(person: Person, conditions: Conditions, ti
   claim if 0 < place.x < span { person.role.level == :terrace }
 }
 
+// For two seconds before the cut, and ever after, nobody is behind the letters of either bridge.
+pub proof fn both_phrases_hang_clear(person: Person, conditions: Conditions, time: Time) {
+  require time >= bridges.cut_time - 2_000
+
+  spec place = person.place(conditions, time)
+  claim place.x <= -300 or place.x >= span + 300
+}
+
 // The old bridge carries the cord: the courier goes from bank to bank before any cable does.
 pub proof fn the_courier_crosses_first(conditions: Conditions, time: Time) {
   spec place = courier.place(conditions, time)

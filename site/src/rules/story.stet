@@ -17,9 +17,10 @@ pub table Phase | start: Time | end: Time {
   drawing       | 14_000      | 17_000
   hauling       | 17_000      | 22_000
   weaving       | 22_000      | 33_000
-  cutting       | 33_000      | 35_500
-  falling       | 35_500      | 40_000
-  leaving       | 40_000      | 44_000
+  meeting       | 33_000      | 33_500
+  leaving       | 33_500      | 37_500
+  cutting       | 37_500      | 39_800
+  falling       | 39_800      | 44_000
   holding       | 44_000      | 50_000
 }
 

@@ -54,7 +54,7 @@ test "the weavers keep their bodies as they turn to leave the bridge" {
   words = phrase.known("a")
   conditions = Conditions { wind: 0, slack: 0 }
   design = Design { old_phrase: words, new_phrase: words, conditions, light: :dawn, ending: :hold }
-  bodies = sprites(read_pieces(design.svg()).map(item => item.at(39_775)), "person")
+  bodies = sprites(read_pieces(design.svg()).map(item => item.at(33_275)), "person")
   for weaver in [0, 7] { expect bodies[weaver].pose.scale.x.abs().is_near(0.7, 0.01) }
 }
 

@@ -84,3 +84,20 @@ test "a letter's tiles lie on top of its grout and its ties" (keystrokes: Keystr
     }
   }
 }
+
+test "for the two seconds before the old bridge falls, no part of anyone is behind a letter" {
+  words = known("w".repeat(24))
+  conditions = Conditions { wind: each(0, 100), slack: each(0, 100) }
+  for time in cut_time - 2_000..=cut_time by 100 {
+    pieces = frame(Lettering(words, words), conditions, time)
+    letters = sprites(pieces, "old-letter") + sprites(pieces, "new-letter")
+    spots = letters.flat_map(letter => {
+      parts(letter.art, :tile).map(tile => placed(middle_of(tile), letter.pose))
+    })
+
+    expect letters.size == 48
+    for item in pieces.filter(it => it.name is "person" | "arm" | "leg" | "blade") {
+      expect not covers_any(item, spots)
+    }
+  }
+}

@@ -46,7 +46,7 @@ test "every character is tied to both cables and touches neither, where they sag
     // Thirteen wide letters in the largest tiles reach the steep ends of a bridge.
     words = known(character.repeat(13))
     expect_knotted(words, "old", gale, 3_800)
-    expect_knotted(words, "new", gale, 36_300)
+    expect_knotted(words, "new", gale, 40_600)
   }
 }
 

@@ -15,7 +15,7 @@ pub fn pieces(person: Person, conditions: Conditions, time: Time) -> List<Piece>
   figure = Figure(person, conditions, time)
   match person.role {
     :first_twister | :second_twister => [twisted_cord(person, figure)]
-    :weaver => [Piece { ..side_cord(figure), opacity: in_use(:weaving, :cutting, time) }]
+    :weaver => [Piece { ..side_cord(figure), opacity: in_use(:weaving, :meeting, time) }]
     :cutter | :first_hauler | :second_hauler | :third_hauler => []
   }
 }

@@ -30,7 +30,7 @@ table job(role: Role, side: Side, phase: Phase) -> Job {
   :weaver                           | :left  | :fraying or :crossing or :handing_up => :pass_rope
   :weaver                           | :right | :handing_up                          => :reach_down
   :weaver                           | _      | :weaving                             => :tie
-  :weaver                           | _      | :cutting or :falling                 => :hold_rail
+  :weaver                           | _      | :meeting                             => :hold_rail
   :weaver                           | _      | :leaving                             => :walk_off
   _                                 | _      | _                                    => :wait
 }
@@ -185,7 +185,7 @@ fn tying(time: Time, offset: F64) -> Posture {
 
 // The cutters saw at the handrail, and then kneel and saw at the footway until it parts.
 fn cutting(time: Time) -> Posture {
-  blade = 260.0 + 50.0 * wave(min(time, cut_time), 18, 0.0)
+  blade = 260.0 + 50.0 * wave(time.clamp(Phase.cutting.start, cut_time), 18, 0.0)
   standing = Posture { lean: 10.0, near_hand: Point(blade, rail_y - 30.0) }
   lowered = ease(between(Phase.cutting.fraction(time), 0.3, 0.48))
   standing.toward(kneeling(Point(blade, -60.0)), lowered)

@@ -46,7 +46,7 @@ test "each weaver keeps taking the cord from the handrail down toward the footwa
 }
 
 test "the courier keeps a hand on the old rail, and the weavers both of theirs on the new" {
-  (time, rail, count) = each((7_000, "old-rail", 1), (34_000, "new-rail", 4))
+  (time, rail, count) = each((7_000, "old-rail", 1), (33_000, "new-rail", 4))
   pieces = frame(sample, Conditions { wind: 0, slack: 0 }, time)
   cable = strokes(pieces, rail)[0]
   expect hands_over_the_gorge(pieces).count(hand => depth_below(cable, hand).abs() < 29.0) == count
@@ -76,17 +76,17 @@ test "a blade reaches each end of both old cables" {
 
 test "both blades are on the old footway a millisecond before it parts" {
   lettering = Lettering(known("I must do it alone"), known("We hold each other"))
-  pieces = frame(lettering, Conditions { wind: 35, slack: 60 }, 35_499)
+  pieces = frame(lettering, Conditions { wind: 35, slack: 60 }, 39_799)
   footway = strokes(pieces, "old-footway")[0]
   expect strokes(pieces, "blade").count(blade => depth_below(footway, blade[1]).abs() <= 52.0) == 2
 }
 
 test "the cutters kneel until the old bridge has dropped, and then stand with their blades away" {
-  for time in 35_000..=story.length by 100 {
+  for time in 39_300..=story.length by 100 {
     pieces = frame(sample, Conditions { wind: 35, slack: 60 }, time)
     hips = [4, 11].map(cutter => 5_200.0 - sprites(pieces, "person")[cutter].pose.at.y)
     blades = pieces.filter(it => it.name == "blade").map(it => it.opacity)
-    if time <= 36_000 { expect hips == [150.0, 150.0] and blades == [1.0, 1.0] }
-    if time >= 37_000 { expect hips == [450.0, 450.0] and blades == [0.0, 0.0] }
+    if time <= 40_300 { expect hips == [150.0, 150.0] and blades == [1.0, 1.0] }
+    if time >= 41_300 { expect hips == [450.0, 450.0] and blades == [0.0, 0.0] }
   }
 }
