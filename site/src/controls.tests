@@ -69,13 +69,13 @@ test "slack lowers the bridge, and wind sways it" {
   seek(tab, 45_000)
   tab.type("Wind", "0")
   tab.type("Slack", "0")
-  expect middle_height(tab) == 3_700.0 + 0.75 * 310.0
+  expect middle_height(tab) == 4_400.0 + 0.75 * 310.0
   tab.type("Slack", "100")
-  expect middle_height(tab) == 3_700.0 + 0.75 * 1_110.0
+  expect middle_height(tab) == 4_400.0 + 0.75 * 1_110.0
   seek(tab, 46_000)
-  expect middle_height(tab) == 3_700.0 + 0.75 * 1_110.0
+  expect middle_height(tab) == 4_400.0 + 0.75 * 1_110.0
   tab.type("Wind", "100")
-  expect middle_height(tab) > 3_700.0 + 0.75 * 1_210.0
+  expect middle_height(tab) > 4_400.0 + 0.75 * 1_210.0
 }
 
 test "the longest phrases stay readable in a gale at full slack" {
@@ -114,5 +114,5 @@ test "pressing Save twice makes one file, of the poster as it was" {
   svg = tab.downloads()[0].text()
   expect svg.contains("“A&amp;B”") and svg.contains("Quechua communities")
   expect svg.contains("<path fill='{sky.first_bytes(7)}'")  // The page also writes an alpha.
-  expect svg.contains(" d='M2200 3700C4733 4810 7267 4810 9800 3700'")
+  expect svg.contains(" d='M2200 4400C4733 5510 7267 5510 9800 4400'")
 }

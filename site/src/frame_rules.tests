@@ -12,8 +12,8 @@ pub data Leeway { length: F64 = 0.0, angle: F64 = 0.0 }
 
 // Each level of the banks, with the bridge that's tied there and how many people work on it.
 pub table Tier | age: Str | y: F64  | people: Int {
-  terrace      | "new"    | 3_700.0 | 8
-  landing      | "old"    | 5_200.0 | 6
+  terrace      | "new"    | 4_400.0 | 8
+  landing      | "old"    | 6_600.0 | 6
 }
 
 // This tier's footway, if its ends are on both banks.

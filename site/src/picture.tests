@@ -59,17 +59,17 @@ test "strands part and tiles drop as the courier passes" {
   tab = open_page()
   seek(tab, 0)
   expect read(tab, "strand", "d")[6..] == read(tab, "strand", "d", index: 1)[6..]
-  expect read(tab, "loose-tile", "transform")[1] < 5_550.0
+  expect read(tab, "loose-tile", "transform")[1] < 6_950.0
   seek(tab, 3_700)
   expect read(tab, "strand", "d", index: 1)[6] - read(tab, "strand", "d")[6] > 300.0
-  expect read(tab, "loose-tile", "transform")[1] > 7_000.0
+  expect read(tab, "loose-tile", "transform")[1] > 7_900.0
 }
 
 test "the old words fall to the river, and are gone by the end" {
   tab = open_page()
   seek(tab, 42_400)
   for index in 0..14 {
-    expect 9_300.0 < read(tab, "old-letter", "transform", index: index)[1] < 10_000.0
+    expect 9_400.0 < read(tab, "old-letter", "transform", index: index)[1] < 10_000.0
   }
 
   seek(tab, 44_000)

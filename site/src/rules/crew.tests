@@ -1,9 +1,9 @@
 const gale = Conditions { wind: 100, slack: 100 }
 
 test "the courier crosses from the left landing to the right one" {
-  expect courier.place(gale, 0) == Place { x: 0, y: 5_200 }
+  expect courier.place(gale, 0) == Place { x: 0, y: 6_600 }
   expect courier.place(gale, 7_000).x == 3_965
-  expect courier.place(gale, Phase.crossing.end) == Place { x: 7_930, y: 5_200 }
+  expect courier.place(gale, Phase.crossing.end) == Place { x: 7_930, y: 6_600 }
 }
 
 test "everyone ends up on a bank" {

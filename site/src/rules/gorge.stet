@@ -11,8 +11,8 @@ pub const span = 7_600
 // Each bank has two levels, so that both phrases can be read while both bridges hang. The new
 // bridge is tied at the terraces, and the old one at the landings below them.
 pub table Level | y: Int {
-  terrace       | 3_700
-  landing       | 5_200
+  terrace       | 4_400
+  landing       | 6_600
 }
 
 // There's room under the handrail for a letter, with an accent above it or a tail below.

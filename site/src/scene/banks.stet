@@ -18,7 +18,7 @@ pub const anchor_setback = 2_070.0
 pub fn regions(side: Side, palette: Palette) -> List<Region> {
   [
     cliff(side, palette.rock),
-    masonry(side, :terrace, 10, palette.stone),
+    masonry(side, :terrace, 15, palette.stone),
     masonry(side, :landing, 4, palette.stone),
     post(on_bank(side, :terrace, 60.0, 0.0), 7, palette.stone),
     post(on_bank(side, :landing, 60.0, 0.0), 7, palette.stone),
@@ -30,7 +30,7 @@ fn cliff(side: Side, ramp: Ramp) -> Region {
   seed = 20 + Int(side)
   lay(
     20,
-    42,
+    31,
     ramp.at(0.0),
     (column, row) => {
       strata = column * 14.0 + 45.0 * crags(column / 4.0 + row / 9.0, seed)
@@ -40,14 +40,14 @@ fn cliff(side: Side, ramp: Ramp) -> Region {
       edge = on_bank(side, :landing, -cliff_jut(F64(row), seed), 0.0)
       rim = 0.3 * (-(center.x - edge.x).abs() / 550.0).exp()
       band = 0.16 * crags(F64(row) / 1.5, 7)
-      ramp.at(0.6 - F64(row) * 0.012 + rim + band + 0.07 * grain)
+      ramp.at(0.6 - F64(row) * 0.017 + rim + band + 0.07 * grain)
     },
   )
 }
 
 // How far the cliff stands out into the gorge, this many rows down.
 fn cliff_jut(row: F64, seed: Int) -> F64 {
-  row * 22.0 + min(row * 50.0, 230.0) * crags(row / 3.0, seed)
+  row * 30.0 + min(row * 50.0, 230.0) * crags(row / 3.0, seed)
 }
 
 // The wall below a terrace is dark, so that the people on the landing show up against it.

@@ -13,11 +13,11 @@ fn shows_only_stone(patches: [Patch], area: Bounds) -> Bool {
 test "there's stone under each level of both banks, and a post for each handrail" {
   patches = backdrop(:dawn)
   for (back, edge, post_x) in [(0.0, 2_195.0, 2_190.0), (12_000.0, 9_805.0, 9_810.0)] {
-    for y in [3_700.0, 5_200.0] {
+    for y in [4_400.0, 6_600.0] {
       expect shows_only_stone(patches, Bounds([Point(back, y + 2.0), Point(edge, y + 300.0)]))
       expect shows_only_stone(patches, Bounds([Point(post_x, y - 1_000.0), Point(post_x, y)]))
     }
 
-    expect not shows_only_stone(patches, Bounds([Point(back, 3_690.0), Point(edge, 3_690.0)]))
+    expect not shows_only_stone(patches, Bounds([Point(back, 4_390.0), Point(edge, 4_390.0)]))
   }
 }

@@ -73,7 +73,7 @@ const least_contrast = 3.0
 test "at noon, the old words stand out where the courier weighs them down" {
   words = known("I must do it alone")
   pieces = frame(Lettering(words, words), Conditions { wind: 100, slack: 100 }, 7_000)
-  area = Bounds { left: 2_400.0, top: 4_300.0, right: 9_600.0, bottom: 6_200.0 }
+  area = Bounds { left: 2_400.0, top: 5_700.0, right: 9_600.0, bottom: 7_600.0 }
   landscape = seen_within(backdrop(:noon), area, 70)
   for letter in sprites(pieces, "old-letter") {
     for tile in parts(letter.art, :tile) {

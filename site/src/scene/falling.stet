@@ -9,7 +9,7 @@ import ../rules/bridges { Percent }
 pub data Fall { seconds: F64, seed: Int, wind: Percent }
 
 // The widest part of the river.
-const pool = Point(5_850.0, 9_350.0)
+const pool = Point(5_850.0, 9_450.0)
 
 fn Fall.flight_time(self) -> F64 { 2.0 + 0.5 * noise(@seed, 1) }
 fn Fall.seconds_afloat(self) -> F64 { max(@seconds - @flight_time(), 0.0) }
@@ -21,7 +21,7 @@ pub fn Fall.opacity(self) -> F64 { 1.0 - between(@seconds_afloat(), 0.3, 1.6) }
 
 // The river is far away, so things draw together and shrink as they near it.
 pub fn Fall.position(self, start: Point) -> Point {
-  landing = pool + Point((start.x - 6_000.0) * 0.22 + F64(@wind) * 3.0, 450.0 * noise(@seed, 2))
+  landing = pool + Point((start.x - 6_000.0) * 0.22 + F64(@wind) * 3.0, 350.0 * noise(@seed, 2))
   depth = @depth()
   blown = F64(@wind) * 30.0 * depth * (1.0 - depth)
   start.toward(landing, depth) + Point(blown, 180.0 * min(@seconds_afloat(), 1.6))

@@ -94,7 +94,7 @@ fn peaks(ramp: Ramp) -> Region {
 fn ridge(ramp: Ramp) -> Region {
   lay(
     columns,
-    36,
+    40,
     ramp.at(0.25),
     (column, row) => {
       notch = 500.0 * (-((column - 40.0) / 17.0).powi(2)).exp()
@@ -107,32 +107,32 @@ fn ridge(ramp: Ramp) -> Region {
 }
 
 // Mist lightens the depths of the gorge, below where any letter hangs.
-fn mist(point: Point) -> F64 { 0.5 * between(point.y, 5_850.0, 7_600.0) }
+fn mist(point: Point) -> F64 { 0.5 * between(point.y, 7_450.0, 8_400.0) }
 
 fn river(ramp: Ramp) -> Region {
   lay(
     32,
-    38,
+    32,
     ramp.at(0.0),
     (column, row) => {
       ripple = 40.0 * (column * 0.9 + row * 0.35).sin()
-      Point(2_640.0 + column * 210.0, 7_300.0 + row * (70.0 + row * 0.7) + ripple)
+      Point(2_640.0 + column * 210.0, 7_900.0 + row * (70.0 + row * 0.7) + ripple)
     },
     (row, center, grain) => {
       current = crags(center.x / 700.0, row)
-      ramp.at(0.78 - F64(row) * 0.013 + 0.17 * current + 0.08 * grain)
+      ramp.at(0.78 - F64(row) * 0.016 + 0.17 * current + 0.08 * grain)
     },
   )
 }
 
 // The gorge's walls overlap from alternate sides. Each runs from its crest down to the river.
 const spurs = [
-  (Point(10_300.0, 2_900.0), Point(5_750.0, 7_520.0)),
-  (Point(1_400.0, 3_000.0), Point(5_650.0, 7_900.0)),
-  (Point(10_900.0, 3_900.0), Point(6_350.0, 8_500.0)),
-  (Point(1_000.0, 4_300.0), Point(5_100.0, 9_150.0)),
-  (Point(10_900.0, 5_500.0), Point(7_450.0, 9_850.0)),
-  (Point(1_300.0, 6_300.0), Point(4_250.0, 10_350.0)),
+  (Point(10_300.0, 3_500.0), Point(5_750.0, 8_120.0)),
+  (Point(1_400.0, 3_500.0), Point(5_650.0, 8_400.0)),
+  (Point(10_900.0, 4_500.0), Point(6_350.0, 8_850.0)),
+  (Point(1_000.0, 4_800.0), Point(5_100.0, 9_350.0)),
+  (Point(10_900.0, 6_000.0), Point(7_450.0, 9_950.0)),
+  (Point(1_300.0, 6_700.0), Point(4_250.0, 10_350.0)),
 ]
 
 fn spur(index: Int, ramp: Ramp) -> Region {

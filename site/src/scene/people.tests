@@ -12,6 +12,6 @@ test "a body's tiles stand on its hips, or sit on the ground" (
   expect body.art.value.all(layer => layer.is_laid(body.progress))
   expect bounds.has(body.pose.at) and bounds.top < body.pose.at.y - 550.0
   expect bounds.right - bounds.left > 250.0
-  if strokes(drawn, "leg").is_empty() { expect bounds.bottom.is_near(5_200.0, 15.0) }
+  if strokes(drawn, "leg").is_empty() { expect bounds.bottom.is_near(6_600.0, 15.0) }
   expect strokes(drawn, "hand").map(hand => hand[1]) == strokes(drawn, "arm").map(arm => arm[2])
 }

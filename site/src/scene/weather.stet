@@ -35,9 +35,9 @@ const glint_art = plain_art([Patch(rectangle(-80.0, -28.0, 160.0, 56.0), hex("#f
 
 fn glint(index: Int, time: Time) -> Piece {
   age = cycle(time, 2, index)
-  downstream = F64(index) * 140.0 + age * 380.0
+  downstream = F64(index) * 105.0 + age * 380.0
   x = 5_750.0 + (noise(index, 11) - 0.5) * (800.0 + downstream)
-  passing("glint", glint_art, Pose { at: Point(x, 8_350.0 + downstream) }, age)
+  passing("glint", glint_art, Pose { at: Point(x, 8_750.0 + downstream) }, age)
 }
 
 const chaff_art = plain_art([Patch(rectangle(-70.0, -13.0, 140.0, 26.0), fresh_grass.at(0.75))])
@@ -45,7 +45,7 @@ const chaff_art = plain_art([Patch(rectangle(-70.0, -13.0, 140.0, 26.0), fresh_g
 // Chaff blows by below the letters.
 fn chaff(index: Int, wind: Percent, time: Time) -> Piece {
   age = cycle(time, 2, 100 + index)
-  middle = Point(2_500.0 + 7_000.0 * noise(index, 12), 5_300.0 + 3_400.0 * noise(index, 13))
+  middle = Point(2_500.0 + 7_000.0 * noise(index, 12), 6_700.0 + 2_600.0 * noise(index, 13))
   swirl = 2.0 * pi * age + F64(index)
   at = middle + Point((age - 0.5) * (600.0 + 48.0 * F64(wind)), 130.0 * swirl.sin())
   passing("chaff", chaff_art, Pose { at, turn: 25.0 * swirl.cos() }, age)
@@ -72,7 +72,7 @@ fn tuft(index: Int, wind: Percent, time: Time) -> Piece {
     Side.all[index % 2],
     :landing,
     1_750.0 * noise(index, 19),
-    -1_300.0 - 400.0 * F64(index),
+    -1_200.0 - 260.0 * F64(index),
   )
   turn = F64(wind) * (0.2 + 0.13 * gust(time, -at.x / 3_000.0))
   size = 0.8 + 0.06 * F64(index)

@@ -84,7 +84,7 @@ test "both blades are on the old footway a millisecond before it parts" {
 test "the cutters kneel until the old bridge has dropped, and then stand with their blades away" {
   for time in 39_300..=story.length by 100 {
     pieces = frame(sample, Conditions { wind: 35, slack: 60 }, time)
-    hips = [4, 11].map(cutter => 5_200.0 - sprites(pieces, "person")[cutter].pose.at.y)
+    hips = [4, 11].map(cutter => 6_600.0 - sprites(pieces, "person")[cutter].pose.at.y)
     blades = pieces.filter(it => it.name == "blade").map(it => it.opacity)
     if time <= 40_300 { expect hips == [150.0, 150.0] and blades == [1.0, 1.0] }
     if time >= 41_300 { expect hips == [450.0, 450.0] and blades == [0.0, 0.0] }
