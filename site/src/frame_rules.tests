@@ -56,16 +56,27 @@ pub fn expect_nobody_falling(pieces: [Piece], leeway: Leeway = Leeway {}) {
   for body in bodies {
     expect body.turn.abs() <= 35.0 and body.shear == 0.0 and body.scale.y == 1.0
     expect 0.69 <= body.scale.x.abs() <= 1.0
-    expect starting_at(placed(Point(0.0, -275.0), body), arms, leeway).size == 2
+    expect starting_at(placed(Point(0.0, -470.0), body), arms, leeway).size == 2
   }
 
   expect legs.all(leg => bodies.any(body => (leg[0] - body.at).length() <= 1.0 + leeway.length))
   for tier in Tier.all {
     floor = Floor { tier, footway: tier.footway(pieces), leeway }
-    here = bodies.filter(body => floor.lies_below(body.at, 120.0, 480.0))
+    here = bodies.filter(body => floor.lies_below(body.at, 120.0, 850.0))
     expect here.size == tier.people
     for body in here {
       floor.expect_carrying(body, starting_at(body.at, legs, leeway))
+    }
+  }
+}
+
+// Neither bone of an arm is ever longer than 365, nor either of a leg than 400.
+pub fn expect_no_limb_stretched(pieces: [Piece], leeway: Leeway = Leeway {}) {
+  for (name, bone) in [("arm", 365.0), ("leg", 400.0)] {
+    for limb in strokes(pieces, name) {
+      for i in 0..2 {
+        expect (limb[i + 1] - limb[i]).length() <= bone + 0.01 + leeway.length
+      }
     }
   }
 }

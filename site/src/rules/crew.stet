@@ -11,12 +11,12 @@ pub table Side | toward_gorge: F64 {
 // A person's station is `setback` behind the edge. Twisters make the cord that the others use.
 pub table Role   | level: Level | setback: Int {
   weaver         | :terrace     | 330
-  first_hauler   | :terrace     | 770
-  second_hauler  | :terrace     | 1_180
-  third_hauler   | :terrace     | 1_590
+  first_hauler   | :terrace     | 750
+  second_hauler  | :terrace     | 1_160
+  third_hauler   | :terrace     | 1_570
   cutter         | :landing     | bridges.courier_margin
-  first_twister  | :landing     | 1_000
-  second_twister | :landing     | 1_820
+  first_twister  | :landing     | 1_130
+  second_twister | :landing     | 1_900
 }
 
 pub data Person { role: Role, side: Side }

@@ -1,5 +1,6 @@
 import ../frame_rules {
-  Leeway, expect_banks_joined, expect_cut_by_hand, expect_letters_hanging, expect_nobody_falling,
+  Leeway, expect_banks_joined, expect_cut_by_hand, expect_letters_hanging, expect_no_limb_stretched,
+  expect_nobody_falling,
 }
 import ../measuring { sprites, strokes }
 import ../rules/bridges { cut_time }
@@ -18,6 +19,7 @@ fn expect_rules_kept(design: Design, times: [Int]) {
     expect_banks_joined(pieces, letter_count(design.new_phrase))
     expect_letters_hanging(pieces, letter_count(design.old_phrase), leeway: thinning)
     expect_nobody_falling(pieces, leeway: thinning)
+    expect_no_limb_stretched(pieces, leeway: thinning)
   }
 
   around_the_cut = List.filled_by(60, i => saved.map(item => item.at(cut_time - 30 + i)))

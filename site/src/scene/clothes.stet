@@ -19,11 +19,14 @@ const standing = """
   ...sss...
   ...aaa...
   ..aaaaa..
+  ..aaaaa..
   ..bbbbb..
   ..aaaaa..
   ..ahaha..
   ..aaaaa..
-  ..bbbbb..
+  .aaaaaaa.
+  .bbbbbbb.
+  .h.h.h.h.
   """
 
 const seated = """
@@ -35,9 +38,12 @@ const seated = """
   ..ksss...
   .k.bbb...
   .kbbbbb..
+  .kbbbbb..
   .kbhbhb..
   ..bbbbb..
+  ..bbbbb..
   ..aaaaa..
+  .aaaaaaa.
   .aaaaaaa.
   .aaaaaaaaa.
   hbhbhbhbhbh
@@ -75,9 +81,9 @@ fn tiled(picture: Str, main: Color, trim: Color) -> Art {
         else => continue
       }
 
-      (left, top) = ((F64(column) - 4.5) * 54.0, F64(row) * 54.0 - 670.0)
-      bed.push(Tile { corners: rectangle(left - 13.0, top - 13.0, 80.0, 80.0), color: grout })
-      face.push(Tile { corners: rectangle(left + 2.0, top + 2.0, 50.0, 50.0), color })
+      (left, top) = ((F64(column) - 4.5) * 60.0, F64(row) * 60.0 - 940.0)
+      bed.push(Tile { corners: rectangle(left - 13.0, top - 13.0, 86.0, 86.0), color: grout })
+      face.push(Tile { corners: rectangle(left + 2.0, top + 2.0, 56.0, 56.0), color })
     }
   }
 

@@ -12,8 +12,8 @@ import ./rope { grout }
 import ./work
 
 const trousers = hex("#94705a")
-const arm_bone = 185.0
-const leg_bone = 215.0
+const arm_bone = 365.0
+const leg_bone = 400.0
 
 // A person's posture, in the poster's coordinates.
 pub data Figure {
@@ -29,18 +29,20 @@ pub fn Figure.new(person: Person, conditions: Conditions, time: Time) -> Figure 
   place = person.place(conditions, time)
   posture = work.posture(person, place.x, time)
   forward = person.side.toward_gorge
-  origin = Point(F64(bank_width + place.x), F64(place.y))
+
+  // On a sloping bridge, each hand and foot finds its own height.
+  ends = [posture.near_hand, posture.far_hand, posture.far_foot, posture.near_foot].map(end => {
+    x = F64(place.x) + end.x * forward
+    Point(F64(bank_width) + x, F64(ground(person.role.level, rounded(x), conditions, time)) + end.y)
+  })
+
   Figure {
-    hip: origin + Point(posture.hip.x * forward, posture.hip.y),
+    hip: Point(F64(bank_width + place.x) + posture.hip.x * forward, F64(place.y) + posture.hip.y),
     lean: posture.lean * forward,
     facing: posture.facing * forward,
-    near_hand: origin + Point(posture.near_hand.x * forward, posture.near_hand.y),
-    far_hand: origin + Point(posture.far_hand.x * forward, posture.far_hand.y),
-    // On a sloping footway, each foot finds its own height.
-    feet: [posture.far_foot, posture.near_foot].map(foot => {
-      x = place.x + rounded(foot.x * forward)
-      Point(F64(bank_width + x), F64(ground(person.role.level, x, conditions, time)) + foot.y)
-    }),
+    near_hand: ends[0],
+    far_hand: ends[1],
+    feet: ends[2..],
   }
 }
 
@@ -58,20 +60,20 @@ pub fn pieces(person: Person, conditions: Conditions, time: Time) -> List<Piece>
 }
 
 fn Figure.arm(self, hand: Point, sleeve: Color) -> List<Piece> {
-  shoulder = @hip + Point(0.0, -275.0).turned(@lean.to_radians())
+  shoulder = @hip + work.to_shoulder(@lean)
   elbow = joint(shoulder, hand, arm_bone, @facing)
   [
-    limb("arm", [shoulder, elbow, hand], Pen { color: sleeve, width: 62 }),
-    limb("hand", [elbow.toward(hand, 0.85), hand], Pen { color: skin, width: 62 }),
+    limb("arm", [shoulder, elbow, hand], Pen { color: sleeve, width: 74 }),
+    limb("hand", [elbow.toward(hand, 0.88), hand], Pen { color: skin, width: 74 }),
   ]
 }
 
 fn Figure.leg(self, foot: Point) -> Piece {
   ankle = foot - Point(0.0, 40.0)
-  toe = ankle + Point(45.0 * @facing, 0.0)
+  toe = ankle + Point(70.0 * @facing, 0.0)
   limb("leg", [@hip, joint(@hip, ankle, leg_bone, -@facing), ankle, toe], Pen {
     color: trousers,
-    width: 76,
+    width: 92,
   })
 }
 

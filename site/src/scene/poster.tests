@@ -1,7 +1,8 @@
 import ../drawing/geometry { Point }
 import ../drawing/piece { Pose, Shape, Sprite, Stroke }
 import ../frame_rules {
-  expect_banks_joined, expect_cut_by_hand, expect_letters_hanging, expect_nobody_falling,
+  expect_banks_joined, expect_cut_by_hand, expect_letters_hanging, expect_no_limb_stretched,
+  expect_nobody_falling,
 }
 import ../rules/phrase { known }
 import ../rules/story { Phase }
@@ -55,6 +56,7 @@ test "all through the story, a drawn bridge joins the banks and nobody falls" {
     expect_banks_joined(pieces, 8)
     expect_letters_hanging(pieces, 3)
     expect_nobody_falling(pieces)
+    expect_no_limb_stretched(pieces)
   }
 }
 
@@ -63,6 +65,7 @@ test "the rules hold in any frame" (conditions: Conditions, time: Time) {
   expect_banks_joined(pieces, 8)
   expect_letters_hanging(pieces, 3)
   expect_nobody_falling(pieces)
+  expect_no_limb_stretched(pieces)
 }
 
 test "the old bridge comes loose only under the blades, at any wind and slack" {

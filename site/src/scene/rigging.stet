@@ -32,7 +32,7 @@ fn cord_end(conditions: Conditions, time: Time) -> Point {
   taker = Figure(Person { role: :weaver, side: :right }, conditions, time).near_hand
   handed = Phase.handing_up.fraction(time)
   giver
-    .toward(taker, ease(between(handed, 0.2, 0.6)))
+    .toward(taker, ease(between(handed, 0.3, 0.5)))
     .toward(rail_end(:right, time), between(handed, 0.8, 1.0))
 }
 

@@ -26,7 +26,7 @@ fn in_use(from: Phase, until: Phase, time: Time) -> F64 {
 
 // The finished cord runs down into a coil on the ground.
 fn twisted_cord(person: Person, figure: Figure) -> Piece {
-  coil = on_bank(person.side, :landing, F64(person.role.setback) - 400.0, 0.0)
+  coil = on_bank(person.side, :landing, F64(person.role.setback) - 360.0, 0.0)
   var points: List<Point> = [figure.far_hand, figure.near_hand]
   for turn in reverse 0..5 {
     points.push(coil + Point(if turn % 2 == 0 { 65.0 } else { -65.0 }, -25.0 - 30.0 * F64(turn)))

@@ -3,7 +3,7 @@ import math { pi }
 import ../drawing/geometry { Point, between, ease, mix }
 import ../rules/bridges { cut_time, heaves, wave }
 import ../rules/crew { Person, Role, Side }
-import ../rules/gorge { rail_height }
+import ../rules/gorge { rail_height, span }
 import ../rules/story { Phase, Time, phase_at }
 
 type Job =
@@ -38,21 +38,51 @@ table job(role: Role, side: Side, phase: Phase) -> Job {
 // Points are measured from the ground under a person, with x toward the gorge from their own bank.
 // `facing` is 1 for that way and -1 for the other, and `lean` is in degrees.
 pub data Posture {
-  hip: Point = Point(0.0, -450.0),
+  hip: Point = Point(0.0, -820.0),
   lean: F64 = 0.0,
   facing: F64 = 1.0,
-  near_hand: Point = Point(-50.0, -380.0),
-  far_hand: Point = Point(130.0, -400.0),
-  near_foot: Point = Point(-80.0, 0.0),
-  far_foot: Point = Point(80.0, 0.0),
+  near_hand: Point = Point(-20.0, -600.0),
+  far_hand: Point = Point(170.0, -620.0),
+  near_foot: Point = Point(-100.0, 0.0),
+  far_foot: Point = Point(100.0, 0.0),
 }
 
 Posture is vector
 
 fn Posture.toward(self, other: Posture, share: F64) -> Posture { self + (other - self) * share }
 
+// From the hip of someone who leans by this many degrees.
+pub fn to_shoulder(lean: F64) -> Point { Point(0.0, -470.0).turned(lean.to_radians()) }
+
+// The hands swing around the front of the shoulder. On a straight path, one could pass through it,
+// and its elbow would flip.
+fn Posture.swinging_to(self, other: Posture, share: F64) -> Posture {
+  blend = @toward(other, share)
+  Posture {
+    ..blend,
+    near_hand: blend.hand(@arm(@near_hand).toward(other.arm(other.near_hand), share)),
+    far_hand: blend.hand(@arm(@far_hand).toward(other.arm(other.far_hand), share)),
+  }
+}
+
+// How far a hand is from the shoulder, and its angle below straight ahead.
+data Arm { length: F64, angle: F64 }
+Arm is vector
+
+fn Arm.toward(self, other: Arm, share: F64) -> Arm { self + (other - self) * share }
+
+fn Posture.arm(self, hand: Point) -> Arm {
+  line = hand - @hip - to_shoulder(@lean)
+  Arm { length: line.length(), angle: line.y.atan2(line.x * @facing) }
+}
+
+fn Posture.hand(self, arm: Arm) -> Point {
+  line = Point.polar(arm.length, arm.angle)
+  @hip + to_shoulder(@lean) + Point(line.x * @facing, line.y)
+}
+
 // The height at which a standing person holds a rope.
-pub const grip_height = 520.0
+pub const grip_height = 860.0
 
 const rail_y = -F64(rail_height)
 
@@ -69,24 +99,24 @@ pub fn posture(person: Person, x: Int, time: Time) -> Posture {
   next_phase = Phase.all.get(Int(phase) + 1) else phase
   now = job(person.role, person.side, phase).posture(person, x, time)
   next = job(person.role, person.side, next_phase).posture(person, x, time)
-  now.toward(next, readiness(next_phase, time))
+  now.swinging_to(next, readiness(next_phase, time))
 }
 
 fn Job.posture(self, person: Person, x: Int, time: Time) -> Posture {
   // Neighbors are out of step with each other, except when they heave.
   offset = F64(Int(person.role)) * 1.9 + F64(Int(person.side)) * 2.6
-  walked = F64(x) * person.side.toward_gorge
+  walked = F64(if person.side == :left { x } else { span - x })
   match self {
     :wait => waiting(time, offset)
     :twist => twisting(wave(time, 7, offset))
-    :carry => stepping(carrying, -walked, 640.0).turned_around()
-    :hand_up => Posture { lean: 10.0, near_hand: Point(240.0, -1_030.0) }
-    :reach_down => kneeling(Point(390.0, -30.0))
+    :carry => stepping(carrying.letting_go(walked), -walked, 700.0).turned_around()
+    :hand_up => handing_up(Phase.handing_up.fraction(time))
+    :reach_down => kneeling(-30.0, 35.0, Point(240.0, 190.0))
     :pass_rope => passing_rope(wave(time, 6, offset))
     :heave => heaving(time)
     :tie => stepping(tying(time, offset), walked, 440.0)
     :hold_rail => holding_rail
-    :walk_off => stepping(holding_rail, -walked, 760.0).turned_around()
+    :walk_off => stepping(holding_rail.letting_go(walked), -walked, 760.0).turned_around()
     :cut => cutting(time).toward(waiting(time, offset), risen(time))
   }
 }
@@ -94,16 +124,35 @@ fn Job.posture(self, person: Person, x: Int, time: Time) -> Posture {
 fn waiting(time: Time, offset: F64) -> Posture { Posture { lean: 2.0 * wave(time, 1, offset) } }
 
 const carrying = Posture {
-  hip: Point(0.0, -415.0),
-  lean: 11.0,
-  near_hand: Point(-210.0, -930.0),
-  far_hand: Point(240.0, rail_y),
+  hip: Point(0.0, -715.0),
+  lean: 9.0,
+  near_hand: Point(-210.0, -800.0),
+  far_hand: Point(330.0, rail_y),
+}
+
+// At full height, the courier's hand meets that of the weaver who kneels on the terrace.
+fn handing_up(share: F64) -> Posture {
+  raised = Posture {
+    hip: Point(110.0, -825.0),
+    lean: 8.0,
+    near_hand: Point(240.0, -2_010.0),
+    far_hand: Point(200.0, -700.0),
+    near_foot: Point(0.0, 0.0),
+  }
+
+  lift = ease(between(share, 0.0, 0.3)) - ease(between(share, 0.5, 0.8))
+  Posture { near_hand: Point(300.0, -1_200.0) }.swinging_to(raised, lift)
 }
 
 const holding_rail = Posture {
-  hip: Point(0.0, -425.0),
-  near_hand: Point(230.0, rail_y),
-  far_hand: Point(-220.0, rail_y),
+  hip: Point(0.0, -750.0),
+  near_hand: Point(180.0, rail_y),
+  far_hand: Point(310.0, rail_y),
+}
+
+// Someone who's this far from the bank ahead takes their hands off the rail before it ends.
+fn Posture.letting_go(self, distance: F64) -> Posture {
+  @swinging_to(Posture { hip: @hip }, ease(between(distance, 850.0, 330.0)))
 }
 
 // The feet move with the distance walked and not with the time, so they don't slide.
@@ -134,59 +183,61 @@ fn mirrored(point: Point) -> Point { Point(-point.x, point.y) }
 fn twisting(roll: F64) -> Posture {
   Posture {
     hip: Point(0.0, -140.0),
-    near_hand: Point(260.0 + 45.0 * roll, -320.0),
-    far_hand: Point(260.0 - 45.0 * roll, -370.0),
+    near_hand: Point(370.0 + 45.0 * roll, -440.0),
+    far_hand: Point(370.0 - 45.0 * roll, -510.0),
   }
 }
 
-fn kneeling(hand: Point) -> Posture {
+fn kneeling(hip_x: F64, lean: F64, hand: Point) -> Posture {
   Posture {
-    hip: Point(-20.0, -150.0),
-    lean: 34.0,
+    hip: Point(hip_x, -150.0),
+    lean,
     near_hand: hand,
-    far_hand: Point(280.0, -330.0),
-    near_foot: Point(-200.0, 0.0),
+    far_hand: Point(hip_x + 430.0, -90.0),
+    near_foot: Point(hip_x, 0.0),
+    far_foot: Point(hip_x + 200.0, 0.0),
   }
 }
 
 fn passing_rope(swing: F64) -> Posture {
   Posture {
     lean: 3.0 * swing,
-    near_hand: Point(190.0 + 100.0 * swing, -grip_height),
-    far_hand: Point(190.0 - 100.0 * swing, -grip_height),
+    near_hand: Point(210.0 + 110.0 * swing, -grip_height),
+    far_hand: Point(210.0 - 110.0 * swing, -grip_height),
   }
 }
 
 // The teams lean back while `bridges.hauled` takes in slack, and reach forward while it rests.
 fn heaving(time: Time) -> Posture {
   pull = 0.5 - 0.5 * (2.0 * pi * F64(heaves) * Phase.hauling.fraction(time)).cos()
-  grip = Point(mix(270.0, -20.0, pull), -grip_height)
+  grip = Point(mix(270.0, 60.0, pull), -grip_height)
   Posture {
-    hip: Point(mix(10.0, -130.0, pull), mix(-410.0, -340.0, pull)),
-    lean: mix(14.0, -24.0, pull),
+    hip: Point(mix(-30.0, -100.0, pull), mix(-770.0, -690.0, pull)),
+    lean: mix(8.0, -21.0, pull),
     near_hand: grip,
     far_hand: grip + Point(90.0, 0.0),
-    near_foot: Point(-170.0, 0.0),
-    far_foot: Point(170.0, 0.0),
+    near_foot: Point(-200.0, 0.0),
+    far_foot: Point(200.0, 0.0),
   }
 }
 
 // One hand steadies the side, and the other takes the cord from the rail to the footway and back.
 fn tying(time: Time, offset: F64) -> Posture {
-  stoop = 0.5 + 0.5 * wave(time, 5, offset)
-  cord = Point(210.0, rail_y - 40.0).toward(Point(370.0, -250.0), stoop)
+  stoop = 0.5 + 0.5 * wave(time, 4, offset)
+  cord = Point(330.0, mix(rail_y - 20.0, -20.0, stoop))
   Posture {
-    hip: Point(0.0, mix(-440.0, -330.0, stoop)),
-    lean: mix(8.0, 34.0, stoop),
-    near_hand: cord + Point(60.0 * wave(time, 5, offset + pi / 2.0), 0.0),
-    far_hand: Point(290.0, mix(rail_y, -850.0, stoop)),
+    hip: Point(mix(0.0, -50.0, stoop), mix(-790.0, -200.0, stoop)),
+    lean: mix(4.0, 28.0, stoop),
+    near_hand: cord + Point(60.0 * wave(time, 4, offset + pi / 2.0), 0.0),
+    far_hand: Point(330.0, rail_y),
   }
 }
 
-// The cutters saw at the handrail, and then kneel and saw at the footway until it parts.
+// The cutters saw at the handrail, and then kneel and saw at the footway until it parts. They keep
+// their heads back from the letters.
 fn cutting(time: Time) -> Posture {
   blade = 260.0 + 50.0 * wave(time.clamp(Phase.cutting.start, cut_time), 18, 0.0)
-  standing = Posture { lean: 10.0, near_hand: Point(blade, rail_y - 30.0) }
-  lowered = ease(between(Phase.cutting.fraction(time), 0.3, 0.48))
-  standing.toward(kneeling(Point(blade, -60.0)), lowered)
+  standing = Posture { hip: Point(-90.0, -810.0), near_hand: Point(blade, rail_y - 30.0) }
+  lowered = ease(between(Phase.cutting.fraction(time), 0.3, 0.55))
+  standing.toward(kneeling(-190.0, 24.0, Point(blade, -60.0)), lowered)
 }

@@ -35,21 +35,33 @@ test "whatever the weavers have passed is tied, and nothing beyond their reach i
   }
 }
 
-test "each weaver keeps taking the cord from the handrail down toward the footway" {
-  (weaver, start) = (each(0, 1), each(24_000, 27_000, 30_000))
+test "each weaver keeps taking the cord from the handrail down to the footway" {
+  (weaver, start, amount) = (each(0, 1), each(22_500, 24_000, 27_000, 30_000), each(0, 100))
   depths = List.filled_by(30, i => {
-    pieces = frame(sample, Conditions { wind: 0, slack: 0 }, start + 50 * i)
-    depth_below(strokes(pieces, "new-rail")[0], strokes(pieces, "side-cord")[weaver][3])
+    pieces = frame(sample, Conditions { wind: amount, slack: amount }, start + 50 * i)
+    hand = strokes(pieces, "side-cord")[weaver][3]
+    ["new-rail", "new-footway"].map(line => depth_below(strokes(pieces, line)[0], hand))
   })
 
-  expect depths.any(depth => depth < 0.0) and depths.any(depth => depth > 500.0)
+  expect depths.any(depth => -29.0 < depth[0] < 0.0) and depths.any(depth => depth[1].abs() < 52.0)
 }
 
-test "the courier keeps a hand on the old rail, and the weavers both of theirs on the new" {
-  (time, rail, count) = each((7_000, "old-rail", 1), (33_000, "new-rail", 4))
-  pieces = frame(sample, Conditions { wind: 0, slack: 0 }, time)
-  cable = strokes(pieces, rail)[0]
-  expect hands_over_the_gorge(pieces).count(hand => depth_below(cable, hand).abs() < 29.0) == count
+test "on any slope, the courier keeps a hand on the old rail, and each weaver both on the new" {
+  (start, end, rail, count) = each((1_800, 10_800, "old-rail", 1), (33_500, 36_200, "new-rail", 4))
+  conditions = Conditions { wind: each(0, 100), slack: each(0, 100) }
+  for time in start..end by 100 {
+    pieces = frame(sample, conditions, time)
+    (cable, hands) = (strokes(pieces, rail)[0], hands_over_the_gorge(pieces))
+    expect hands.count(hand => depth_below(cable, hand).abs() < 5.0) == count
+  }
+}
+
+test "the cord passes from the courier's hand straight into the weaver's" {
+  for time in 12_950..=13_250 by 50 {
+    pieces = frame(sample, Conditions { wind: 50, slack: 50 }, time)
+    end = strokes(pieces, "cord")[0][3]
+    expect strokes(pieces, "hand").count(hand => (hand[1] - end).length() < 1.0) == 2
+  }
 }
 
 test "all four of each team hold a rope that runs to the new cables, as they haul" {
@@ -87,6 +99,6 @@ test "the cutters kneel until the old bridge has dropped, and then stand with th
     hips = [4, 11].map(cutter => 6_600.0 - sprites(pieces, "person")[cutter].pose.at.y)
     blades = pieces.filter(it => it.name == "blade").map(it => it.opacity)
     if time <= 40_300 { expect hips == [150.0, 150.0] and blades == [1.0, 1.0] }
-    if time >= 41_300 { expect hips == [450.0, 450.0] and blades == [0.0, 0.0] }
+    if time >= 41_300 { expect hips == [820.0, 820.0] and blades == [0.0, 0.0] }
   }
 }
