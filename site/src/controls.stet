@@ -105,7 +105,7 @@ view PhraseField(id: Literal, label: Str, entry: Draft, on.retype: Text) {
     <input
       id={id}
       autocomplete="off"
-      aria-invalid={entry.problem is some(:too_long(_) | :no_tiles(_))}
+      aria-invalid={entry.problem is some(problem) and problem != :blank}
       aria-describedby="{id}-advice"
       value={entry.typed}
       on.input={on.retype(value)}
@@ -121,6 +121,9 @@ fn advice(problem: Problem) -> Text {
     :blank => "Type a few words, up to {max_letters} characters."
     :too_long(count) => "The span holds {max_letters} characters, and this is {count}."
     :no_tiles(character) => "There are no tiles for “{character}”. Try A to Z, or digits."
+    :extra_bar => "There’s more than one bar. Use just one, where the rows break."
+    :empty_row => "A row is empty. Put words on both sides of the bar."
+    :long_row(half, count) => "A row holds {max_letters} characters, and the {half.name} row has {count}."
   }
 }
 

@@ -1,5 +1,6 @@
 // Turns typed text into letters, and gives each its own stretch of the span.
 import unicode
+import ./breaking { Half }
 import ./font { Glyph }
 import ./gorge { poster_size, span }
 
@@ -11,7 +12,13 @@ const max_tile_width = 90
 // This much of each end of a bridge is kept clear of letters.
 const end_margin = 200
 
-pub type Problem = blank | too_long(count: Int) | no_tiles(character: Text)
+pub type Problem =
+  | blank
+  | no_tiles(character: Text)
+  | too_long(count: Int)
+  | extra_bar
+  | empty_row
+  | long_row(half: Half, count: Int)
 
 pub data Letter { glyph: Glyph, left: Int, right: Int }
 
