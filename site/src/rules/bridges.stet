@@ -1,6 +1,7 @@
 // The state of the two bridges at each moment of the story.
 import math { pi }
-import ./gorge { Along, Curve, Level, rail_height, span }
+import ./bands { Rows }
+import ./gorge { Along, Curve, Level, span }
 import ./story { Phase, Share, Time, part, whole }
 
 pub type Percent = Int where 0 <= it <= 100
@@ -78,11 +79,12 @@ pub fn new_curve(conditions: Conditions, time: Time) -> Curve {
   Curve(rest + left_gust + left_jolt, rest + right_gust + right_jolt)
 }
 
-// From the first knot until the cut, the new footway hangs clear above the old handrail.
-pub proof fn phrases_never_overlap(conditions: Conditions, time: Time, x: Along) {
+// From the first knot until the cut, the new footway hangs clear above the old handrail. The
+// new bridge's own rows are all above its footway, so this covers all four pairings.
+pub proof fn phrases_never_overlap(old_rows: Rows, conditions: Conditions, time: Time, x: Along) {
   require cables_are_tight(time) and old_bridge_stands(time)
   claim Level.terrace.y + new_curve(conditions, time).sag(x) + 500
-    <= Level.landing.y + old_curve(conditions, time).sag(x) - rail_height
+    <= Level.landing.y + old_curve(conditions, time).sag(x) - old_rows.rail_height
 
   gorge.more_pull_hangs_lower(new_curve(conditions, time), old_curve(conditions, time), x)
 }

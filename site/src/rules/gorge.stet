@@ -15,9 +15,6 @@ pub table Level | y: Int {
   landing       | 6_600
 }
 
-// There's room under the handrail for a letter, with an accent above it or a tail below.
-pub const rail_height = 1_000
-
 // A distance from the left bank's edge, toward the right bank's.
 pub type Along = Int where 0 <= it <= span
 

@@ -3,7 +3,6 @@ import ../drawing/geometry { Point }
 import ../drawing/piece { Art }
 import ../measuring { Bounds, Part, depth_below, parts, placed, sprites, strokes }
 import ../rules/bridges { Conditions }
-import ../rules/gorge { rail_height }
 import ../rules/phrase { known }
 import ../samples { marked_letters }
 import ./panels { weave }
@@ -12,6 +11,7 @@ import ./rope { footway_width, old_grass, rail_width }
 
 // In a window of 1280 by 800, the poster is 688 pixels wide.
 const pixel = 12_000.0 / 688.0
+const rail_height = 1_000
 
 test "SĄ, SIĘ and ŞU hang lower than SA, SIE and SU, and clear of the footway" {
   (amount, age) = (each(0, 100), each("old", "new"))

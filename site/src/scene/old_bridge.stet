@@ -1,8 +1,9 @@
 // The gray bridge, which carries the phrase to let go of.
 import ../drawing/geometry { Point }
 import ../drawing/piece { Piece, Sprite }
+import ../rules/bands { Rows }
 import ../rules/bridges { Conditions, cut_time }
-import ../rules/gorge { rail_height, span }
+import ../rules/gorge { span }
 import ../rules/story { Time }
 import ./falling { Fall }
 import ./fraying
@@ -14,7 +15,7 @@ pub fn pieces(side: [Panel], conditions: Conditions, time: Time) -> List<Piece> 
   curve = bridges.old_curve(conditions, min(time, cut_time))
   fall = Fall { seconds: F64(time - cut_time) / 1_000.0, seed: 0, wind: conditions.wind }
   var all = fraying.pieces(conditions, time)
-  all.push(worn_cable("old-rail", cable(curve, :landing, F64(rail_height)), rail_width, Fall {
+  all.push(worn_cable("old-rail", cable(curve, :landing, F64(Rows.one.rail_height)), rail_width, Fall {
     ..fall,
     seed: 1,
   }))

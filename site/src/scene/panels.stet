@@ -3,53 +3,58 @@ import ../drawing/geometry { Point, noise, rectangle }
 import ../drawing/mosaic { Tile, by_color }
 import ../drawing/paint { Patch, Ramp }
 import ../drawing/piece { Art, Layer, Pose }
+import ../rules/bands { Band }
 import ../rules/font { Cell, Glyph }
-import ../rules/gorge { Along, Curve, Level, rail_height, span }
+import ../rules/gorge { Along, Curve, Level, span }
 import ../rules/phrase { Letter, Phrase }
 import ./rope { grout }
 
-// The art's origin is on the footway at `x`. Each layer appears when the weavers' reach gets to it.
-pub data Panel { name: Literal, x: Along, art: Art }
+// The art's origin is on its band's lower line at `x`. Each layer appears when the weavers' reach
+// gets to it.
+pub data Panel { name: Literal, band: Band, x: Along, art: Art }
 
 // A panel is sheared to follow the cables, and never turned, so a letter's stems stay upright and
 // can't lean into its neighbor.
 pub fn Panel.pose(self, curve: Curve, level: Level) -> Pose {
   slope = F64(curve.slope(@x)) / 1_000.0
-  Pose { at: rope.on_footway(curve, level, @x), shear: slope.atan().to_degrees() }
+  at = rope.on_footway(curve, level, @x) - Point(0.0, F64(@band.lower_line))
+  Pose { at, shear: slope.atan().to_degrees() }
 }
 
 pub fn weave(phrase: Phrase, letter_name: Literal, grass: Ramp) -> List<Panel> {
+  band = Band.only
   letters = phrase.letters.filter(letter => not letter.glyph.cells.is_empty()).map(letter => Panel {
     name: letter_name,
+    band,
     x: (letter.left + letter.right) / 2,
-    art: letter_art(letter, phrase.tile_width, grass),
+    art: letter_art(letter, band, phrase.tile_width, grass),
   })
 
-  netting(phrase.letters[0].left - phrase.tile_width, grass) + letters
+  netting(phrase.letters[0].left - phrase.tile_width, band, grass) + letters
 }
 
 fn from_nearest_bank(x: Int) -> Int { min(x, span - x) }
 
 // Fills this length at each end of the bridge.
-fn netting(length: Int, grass: Ramp) -> List<Panel> {
+fn netting(length: Int, band: Band, grass: Ramp) -> List<Panel> {
   count = length.ceil_div(260)
   half = length / count / 2
   var panels = List<Panel>()
   for i in 0..count {
     distance = half * (2 * i + 1)
     patches = [-1.0, 1.0].flat_map(side => {
-      tie(Point(0.0, -50.0), Point(side * F64(half), -F64(rail_height)), grass)
+      tie(Point(0.0, -50.0), Point(side * F64(half), -F64(band.height())), grass)
     })
 
     art: Art = Frozen.of([Layer { patches, appears_at: distance }])
-    for x in [distance, span - distance] { panels.push(Panel { name: "netting", x, art }) }
+    for x in [distance, span - distance] { panels.push(Panel { name: "netting", band, x, art }) }
   }
 
   panels
 }
 
 // A letter is laid a column at a time. All of its grout goes under all of its tiles.
-fn letter_art(letter: Letter, tile_width: Int, grass: Ramp) -> Art {
+fn letter_art(letter: Letter, band: Band, tile_width: Int, grass: Ramp) -> Art {
   var beds = List<Layer>(), faces = List<Layer>()
   width = F64(tile_width)
   tied = Cable.all.flat_map(cable => tied_cells(letter.glyph, cable).map(cell => (cell, cable)))
@@ -58,12 +63,16 @@ fn letter_art(letter: Letter, tile_width: Int, grass: Ramp) -> Art {
     center = F64(x - (letter.left + letter.right) / 2)
     cells = letter.glyph.cells.filter(cell => cell.column == column)
     ties = tied.filter(((cell, _)) => cell.column == column).flat_map(((cell, cable)) => {
-      tie(Point(center, row_extent(cell.row).0), Point(center, cable.knot_y), grass)
+      tie(Point(center, -F64(band.extent(cell.row).0)), Point(center, cable.knot_y(band)), grass)
     })
 
-    bed = cells.map(cell => Tile { corners: square(center, cell.row, width, 20.0), color: grout })
+    bed = cells.map(cell => Tile {
+      corners: square(band, center, cell.row, width, 20.0),
+      color: grout,
+    })
+
     face = cells.map(cell => Tile {
-      corners: square(center, cell.row, width, -3.0),
+      corners: square(band, center, cell.row, width, -3.0),
       color: grass.at(paleness(cell.row) + 0.24 * noise(x, cell.row)),
     })
 
@@ -74,31 +83,29 @@ fn letter_art(letter: Letter, tile_width: Int, grass: Ramp) -> Art {
   Frozen.of(beds + faces)
 }
 
-// The top and the height of a row of tiles. Accents get shallower rows.
-fn row_extent(row: Int) -> (F64, F64) {
-  if row < 0 { return (-820.0 + 50.0 * F64(row), 50.0) }
-  (-790.0 + 70.0 * F64(row), 70.0)
-}
-
 // A letter darkens toward its foot, but a tail is pale, which sets it off from the cords.
 fn paleness(row: Int) -> F64 {
   if row < font.rows { 0.78 - 0.04 * F64(row) } else { 0.82 }
 }
 
-fn square(center: F64, row: Int, width: F64, margin: F64) -> List<Point> {
-  (top, height) = row_extent(row)
+fn square(band: Band, center: F64, row: Int, width: F64, margin: F64) -> List<Point> {
+  (top, height) = band.extent(row)
   rectangle(
     center - width / 2.0 - margin,
-    top - margin,
+    -F64(top) - margin,
     width + 2.0 * margin,
-    height + 2.0 * margin,
+    F64(height) + 2.0 * margin,
   )
 }
 
-// `direction` is the way that rows run toward the cable.
-table Cable | direction: Int | knot_y: F64 {
-  rail      | -1             | -F64(rail_height)
-  footway   | 1              | -30.0
+// The lines above and below a letter. `direction` is the way that rows of tiles run toward one.
+table Cable | direction: Int {
+  upper     | -1
+  lower     | 1
+}
+
+fn Cable.knot_y(self, band: Band) -> F64 {
+  if self == :upper { -F64(band.height()) } else { -30.0 }
 }
 
 // A letter is tied by its own tiles, and never by its mark. Of those whose cords would keep

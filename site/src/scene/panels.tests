@@ -21,9 +21,10 @@ test "the tiles spell the phrase" {
 }
 
 test "every row of tiles is clear of both cables" {
-  (top, height) = row_extent(each(-2..=8))
-  expect top >= F64(rope.rail_width / 2 - rail_height)
-  expect top + height <= F64(-rope.footway_width / 2)
+  band = Band.all[each(0..Band.all.size)]
+  (top, height) = band.extent(each(-2..=8))
+  expect top <= band.height() - rope.rail_width / 2
+  expect top - height >= rope.footway_width / 2
 }
 
 test "a phrase of any length has netting at both ends" {

@@ -2,9 +2,10 @@
 import ../drawing/geometry { Point, between, ease, mix }
 import ../drawing/paint { hex }
 import ../drawing/piece { Course, Pen, Piece, Shape, Stroke }
+import ../rules/bands { Rows }
 import ../rules/bridges { Conditions }
 import ../rules/crew { Person, Role, Side, courier }
-import ../rules/gorge { rail_height, span }
+import ../rules/gorge { span }
 import ../rules/story { Phase, Time, whole }
 import ./banks { on_bank }
 import ./people { Figure }
@@ -48,7 +49,7 @@ fn hauled(time: Time) -> F64 { F64(bridges.hauled(time)) / F64(whole) }
 
 // Both cables come over at hand height, and are worked apart as they're hauled.
 fn rail_end(side: Side, time: Time) -> Point {
-  on_bank(side, :terrace, 0.0, mix(grip_height, F64(rail_height), hauled(time)))
+  on_bank(side, :terrace, 0.0, mix(grip_height, F64(Rows.one.rail_height), hauled(time)))
 }
 
 pub fn cables(conditions: Conditions, time: Time) -> List<Piece> {
@@ -60,7 +61,7 @@ pub fn cables(conditions: Conditions, time: Time) -> List<Piece> {
     F64(curve.left) * length,
     F64(curve.right) * length,
   )
-  footway = rail.map(point => point + Point(0.0, F64(rail_height) * max(hauled(time), 0.08)))
+  footway = rail.map(point => point + Point(0.0, F64(Rows.one.rail_height) * max(hauled(time), 0.08)))
   [
     Piece { name: "new-rail", shape: rope.tiled(:curved, rail, rail_width, fresh_grass) },
     Piece { name: "new-footway", shape: rope.tiled(:curved, footway, footway_width, fresh_grass) },

@@ -1,9 +1,10 @@
 // What each person is doing, and how they hold themselves to do it.
 import math { pi }
 import ../drawing/geometry { Point, between, ease, mix }
+import ../rules/bands { Rows }
 import ../rules/bridges { cut_time, heaves, wave }
 import ../rules/crew { Person, Role, Side }
-import ../rules/gorge { rail_height, span }
+import ../rules/gorge { span }
 import ../rules/story { Phase, Time, phase_at }
 
 type Job =
@@ -84,7 +85,7 @@ fn Posture.hand(self, arm: Arm) -> Point {
 // The height at which a standing person holds a rope.
 pub const grip_height = 860.0
 
-const rail_y = -F64(rail_height)
+const rail_y = -F64(Rows.one.rail_height)
 
 // People ease into a phase's jobs just before it starts, as this goes from 0 to 1.
 pub fn readiness(phase: Phase, time: Time) -> F64 {
