@@ -118,12 +118,14 @@ view PhraseField(id: Literal, label: Str, entry: Draft, on.retype: Text) {
 
 fn advice(problem: Problem) -> Text {
   match problem {
-    :blank => "Type a few words, up to {max_letters} characters."
-    :too_long(count) => "The span holds {max_letters} characters, and this is {count}."
+    :blank => "Type a few words, up to two rows of {max_letters} characters."
+    :too_long(count) =>
+      "This is {count} characters, and must divide into two rows of at most {max_letters}."
     :no_tiles(character) => "There are no tiles for “{character}”. Try A to Z, or digits."
     :extra_bar => "There’s more than one bar. Use just one, where the rows break."
     :empty_row => "A row is empty. Put words on both sides of the bar."
-    :long_row(half, count) => "A row holds {max_letters} characters, and the {half.name} row has {count}."
+    :long_row(half, count) =>
+      "A row holds {max_letters} characters, and the {half.name} row has {count}."
   }
 }
 

@@ -28,14 +28,27 @@ test "a phrase that can't be woven is explained, and the last good one stays up"
   expect_bridge(tab, "new", 2)
 
   tab.type(new_field, "m".repeat(26))
-  expect tab.is_visible("The span holds 24 characters, and this is 26.")
+  expect tab.is_visible("This is 26 characters, and must divide into two rows of at most 24.")
   expect_bridge(tab, "new", 24)
 
   tab.type(new_field, "fine")
   expect tab.is_enabled("Weave it across")
   tab.type(old_field, "  ")
-  expect tab.is_visible("Type a few words, up to 24 characters.")
+  expect tab.is_visible("Type a few words, up to two rows of 24 characters.")
   expect tab.is_disabled("Weave it across") and tab.is_disabled("Save the animated poster")
+}
+
+test "a phrase that's too long for one row hangs in two, on either bridge" {
+  (field, age) = each((old_field, "old"), (new_field, "new"))
+  tab = open_page()
+  tab.type(field, "Progress, not perfection")
+  expect_bridge(tab, age, 22)
+  tab.type(field, "I am allowed to take up space")
+  expect_bridge(tab, age, 11, above: 12)
+  expect tab.name_of(css(".poster")).contains("“I AM ALLOWED TO TAKE UP SPACE”")
+  tab.type(field, "let|go")
+  expect_bridge(tab, age, 2, above: 3)
+  expect tab.name_of(css(".poster")).contains("“LET GO”")
 }
 
 test "a ligature is woven as two letters, and counts as two" {
@@ -45,7 +58,7 @@ test "a ligature is woven as two letters, and counts as two" {
   tab.type(new_field, "æ".repeat(12))
   expect_bridge(tab, "new", 24)
   tab.type(new_field, "æ".repeat(13))
-  expect tab.is_visible("The span holds 24 characters, and this is 26.")
+  expect tab.is_visible("This is 26 characters, and must divide into two rows of at most 24.")
 }
 
 test "a pasted phrase isn't refused for a mark that nobody can see" {

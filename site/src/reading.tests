@@ -37,20 +37,31 @@ pub fn height_at(cable: [F64], x: F64) -> F64 {
 }
 
 // Checks that a bridge joins the banks, with this many letters upright and in order on its footway.
-pub fn expect_bridge(tab: BrowserTab, age: Str, letters: Int) {
+// If there are any in a row `above` those, they hang in the same way on a middle cord.
+pub fn expect_bridge(tab: BrowserTab, age: Str, letters: Int, above: Int = 0) {
   (footway, rail) = (read(tab, "{age}-footway", "d"), read(tab, "{age}-rail", "d"))
   expect (footway[0], footway[6]) == (2_200.0, 9_800.0)
   expect tab.attribute(css(".{age}-footway > :last-child"), "stroke-width") == "104"
   expect tab.attribute(css(".{age}-rail > :last-child"), "stroke-width") == "58"
-  expect tab.count(css(".{age}-letter")) == letters
+  expect tab.count(css(".{age}-letter")) == above + letters
+  expect tab.count(css(".{age}-middle")) == min(above, 1)
+  poses = List.filled_by(above + letters, i => read(tab, "{age}-letter", "transform", index: i))
+  if above == 0 { return expect_row(poses, footway, rail, 1_000.0) }
+
+  middle = read(tab, "{age}-middle", "d")
+  expect (middle[0], middle[6]) == (2_200.0, 9_800.0)
+  expect_row(poses[..above], middle, rail, 835.0)
+  expect_row(poses[above..], footway, middle, 865.0)
+}
+
+fn expect_row(poses: [List<F64>], lower: [F64], upper: [F64], gap: F64) {
   var last_x = 2_200.0
-  for index in 0..letters {
-    [x, y, turn, shear, width, height] =
-      read(tab, "{age}-letter", "transform", index: index) else panic("not a pose")
-    expect x > last_x and y.is_near(height_at(footway, x), 2.0)
-    expect (y - height_at(rail, x)).is_near(1_000.0, 2.0)
+  for pose in poses {
+    [x, y, turn, shear, width, height] = pose else panic("not a pose")
+    expect x > last_x and y.is_near(height_at(lower, x), 2.0)
+    expect (y - height_at(upper, x)).is_near(gap, 2.0)
     expect turn == 0.0 and shear.abs() <= 31.0 and width == 1.0 and height == 1.0
-    slope = height_at(footway, x + 0.5) - height_at(footway, x - 0.5)
+    slope = height_at(lower, x + 0.5) - height_at(lower, x - 0.5)
     expect shear.is_near(slope.atan().to_degrees(), 0.2)
     last_x = x
   }

@@ -39,3 +39,5 @@ pub fn phrase_of(keystrokes: Keystrokes) -> Phrase {
 
   known(text)
 }
+
+pub fn letter_count(words: Phrase) -> Int { unicode.grapheme_count(words.wording().replace(" ", "")) }

@@ -11,6 +11,9 @@ pub table Rows | rail_height: Int {
   two          | 1_700
 }
 
+// Each bridge has its own number of rows. The old one is at the landings.
+pub data Pairing { terrace: Rows, landing: Rows }
+
 // There's room in a band for a letter, with an accent above it or a tail below. `capital_top` is
 // measured up from the lower line.
 pub table Band | lower_line: Int | upper_line: Int | capital_top: Int | tile_height: Int

@@ -15,7 +15,7 @@ pub fn find_gap(characters: [Str]) -> Gap? {
     (result is none) == (characters.size <= 24 and not characters.has("|"))
   }
 
-  claim if succeeds and result is some(gap) { divides(gap, characters) }
+  claim if succeeds and result is some(gap) { divides(gap.start, gap.end, characters) }
 
   if characters.count(it => it == bar) > 1 { fail Problem.extra_bar }
   if characters.find(bar) is some(at) { return gap_at_bar(characters, at) }
@@ -85,8 +85,8 @@ pub spec fn can_be_divided(characters: [Str]) -> Bool {
   characters.count(it => it == "|") == 1 and both_fit(top, bottom)
 }
 
-pub spec fn divides(gap: Gap, characters: [Str]) -> Bool {
-  at = characters.find("|")
-    else return gap.end == gap.start + 1 and is_best_space(characters, gap.start)
-  (gap.start, characters.size - gap.end) == counts_beside(characters, at)
+// Whether the top row should end at `start`, and the bottom one begin at `end`.
+pub spec fn divides(start: Int, end: Int, characters: [Str]) -> Bool {
+  at = characters.find("|") else return end == start + 1 and is_best_space(characters, start)
+  (start, characters.size - end) == counts_beside(characters, at)
 }

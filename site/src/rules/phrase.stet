@@ -1,10 +1,11 @@
-// Turns typed text into letters, and gives each its own stretch of the span.
+// Turns typed text into rows of letters, and gives each its own stretch of the span.
 import unicode
-import ./breaking { Half }
+import ./bands { Band, Rows }
+import ./breaking { Half, bar }
 import ./font { Glyph }
 import ./gorge { poster_size, span }
 
-// A longer phrase would need tiles narrower than `min_tile_width`.
+// A longer row would need tiles narrower than `min_tile_width`.
 pub const max_letters = 24
 const min_tile_width = 50
 const max_tile_width = 90
@@ -22,43 +23,96 @@ pub type Problem =
 
 pub data Letter { glyph: Glyph, left: Int, right: Int }
 
+pub data Row { band: Band, text: Text, letters: List<Letter> }
+
+// `text` is what was typed, once it's been tidied. It keeps any bar, so it gives the same rows
+// again.
 pub type Phrase {
   pub readonly text: Text,
   pub readonly tile_width: Int,
-  pub readonly letters: List<Letter>,
+  pub readonly rows: List<Row>,
 }
-  // The letters are large enough to read, lie between the banks, and run in order with gaps.
+  // The letters are large enough to read. The second holds whatever the least width is set to.
   claim @tile_width >= min_tile_width
-  claim every letter in @letters {
-    letter.right - letter.left == letter.glyph.columns * @tile_width
-      and end_margin <= letter.left
-      and letter.right <= span - end_margin
-  }
-  claim every i in 1..@letters.size { @letters[i].left == @letters[i - 1].right + @tile_width }
-  // These hold whatever the margin and the least width are set to.
   claim 240 * @tile_width >= poster_size
-  claim every letter in @letters { 0 < letter.left < letter.right < span }
-  // `gorge.the_slope_follows_the_sag` covers letters up to this wide.
-  claim every letter in @letters { letter.right - letter.left <= 450 }
-  // The letters spell the text, with none dropped, added or moved.
-  claim 1 <= @letters.size <= 24
-  claim @letters.map(letter => some(letter.glyph)) == characters(@text).map(it => glyph_for(it))
+  claim every row in @rows { is_laid_out(row.letters, @tile_width) }
+  // Read from the top, the rows spell the text, with nothing dropped, added or moved but the break.
+  claim spell_out(@rows, characters(@text))
+
+// A row's letters lie between the banks, centered, and run in order with gaps.
+spec fn is_laid_out(letters: [Letter], tile_width: Int) -> Bool {
+  1 <= letters.size <= 24
+    and (letters[0].left + letters[letters.size - 1].right - span).abs() <= 1
+    and (every i in 1..letters.size { letters[i].left == letters[i - 1].right + tile_width })
+    and every letter in letters {
+      letter.right - letter.left == letter.glyph.columns * tile_width
+        and end_margin <= letter.left
+        and letter.right <= span - end_margin
+        // This holds whatever the margin is set to.
+        and 0 < letter.left < letter.right < span
+        // `gorge.the_slope_follows_the_sag` covers letters up to this wide.
+        and letter.right - letter.left <= 450
+    }
+}
+
+// All that two rows leave out is one space, or a bar and the spaces beside it. So no word is split
+// unless it has a bar in it.
+spec fn spell_out(rows: [Row], all: [Str]) -> Bool {
+  if rows.size == 1 { return rows[0].band == :only and spells(rows[0], all) }
+  [top, bottom] = rows else return false
+  (start, end) = (top.letters.size, all.size - bottom.letters.size)
+  top.band == :top
+    and bottom.band == :bottom
+    and start < end
+    and spells(top, all[..start])
+    and spells(bottom, all[end..])
+    and every at in start..end { all[at] == " " or all[at] == "|" }
+}
+
+spec fn spells(row: Row, wanted: [Str]) -> Bool {
+  row.text == wanted.join("")
+    and row.letters.map(letter => some(letter.glyph)) == wanted.map(it => glyph_for(it))
+}
 
 pub fn Phrase.new(typed: Str) -> Phrase {
   spec wanted = characters(tidy(typed))
-  claim succeeds == (1 <= wanted.size <= 24 and wanted.all(it => glyph_for(it) is not none))
+  claim succeeds
+    == (wanted.size >= 1
+      and wanted.all(it => it == "|" or glyph_for(it) is not none)
+      and breaking.can_be_divided(wanted))
   claim if succeeds { result.text == tidy(typed) }
-
-  text = tidy(typed)
-  var glyphs = List<Glyph>()
-  for character in characters(text) {
-    glyphs.push(glyph_for(character) else fail Problem.no_tiles(character))
+  claim if succeeds {
+    (result.rows.size == 1) == (wanted.size <= 24 and not wanted.has("|"))
   }
 
-  if glyphs.is_empty() { fail Problem.blank }
-  if glyphs.size > max_letters { fail Problem.too_long(glyphs.size) }
-  lay_out(text, glyphs)
+  claim if succeeds and result.rows is [top, bottom] {
+    breaking.divides(top.letters.size, wanted.size - bottom.letters.size, wanted)
+  }
+
+  text = tidy(typed)
+  all = characters(text)
+  if all.first_where(it => it != bar and glyph_for(it) is none) is some(character) {
+    fail Problem.no_tiles(character)
+  }
+
+  if all.is_empty() { fail Problem.blank }
+  gap = breaking.find_gap(all) else {
+    tile_width = widest_tile(all)
+    return Phrase { text, tile_width, rows: [lay_out(:only, all, tile_width)] }
+  }
+
+  (top, bottom) = (all[..gap.start], all[gap.end..])
+  tile_width = min(widest_tile(top), widest_tile(bottom))
+  rows: List<Row> = [lay_out(:top, top, tile_width), lay_out(:bottom, bottom, tile_width)]
+  Phrase { text, tile_width, rows }
 }
+
+pub fn Phrase.row_count(self) -> Rows {
+  if @rows.size == 1 { :one } else { :two }
+}
+
+// The phrase as it's read out, with one space for any break.
+pub fn Phrase.wording(self) -> Text { @rows.map(row => row.text).join(" ") }
 
 // For a phrase that's written in the source.
 pub fn known(text: Str) -> Phrase {
@@ -117,17 +171,29 @@ fn glyph_for(character: Str) -> Glyph? {
   found
 }
 
+fn glyphs_for(row: [Str]) -> List<Glyph> {
+  proved require row.all(it => glyph_for(it) is not none)
+  claim result.map(glyph => some(glyph)) == row.map(it => glyph_for(it))
+
+  row.map(character => glyph_for(character) else panic("a character has no tiles"))
+}
+
 // A glyph's columns, and the empty one that follows it.
 fn pitch(glyph: Glyph) -> Int { glyph.columns + 1 }
 
-fn lay_out(text: Str, glyphs: [Glyph]) -> Phrase {
-  proved require 1 <= glyphs.size <= max_letters
-  proved require glyphs.map(glyph => some(glyph)) == characters(text).map(it => glyph_for(it))
-  claim result.text == text
-  claim result.letters.map(letter => letter.glyph) == glyphs
+fn widest_tile(row: [Str]) -> Int {
+  proved require 1 <= row.size <= max_letters and row.all(it => glyph_for(it) is not none)
 
+  min((span - 2 * end_margin) / glyphs_for(row).sum(pitch), max_tile_width)
+}
+
+fn lay_out(band: Band, row: [Str], tile_width: Int) -> Row {
+  proved require 1 <= row.size <= max_letters and row.all(it => glyph_for(it) is not none)
+  proved require min_tile_width <= tile_width <= widest_tile(row)
+  claim result.band == band and spells(result, row) and is_laid_out(result.letters, tile_width)
+
+  glyphs = glyphs_for(row)
   columns = glyphs.sum(pitch)
-  tile_width = min((span - 2 * end_margin) / columns, max_tile_width)
   start = (span - (columns - 1) * tile_width) / 2
   var letters = List<Letter>(), left = start
   for i, glyph in glyphs {
@@ -140,5 +206,5 @@ fn lay_out(text: Str, glyphs: [Glyph]) -> Phrase {
     left = right + tile_width
   }
 
-  Phrase { text, tile_width, letters }
+  Row { band, text: row.join(""), letters }
 }

@@ -25,7 +25,7 @@ pub data Design {
 
 pub fn Design.file_name(self) -> Text {
   words = unicode.split_where(
-    unicode.lower(@new_phrase.text.replace("'", "")),
+    unicode.lower(@new_phrase.wording().replace("'", "")),
     it => not unicode.is_word_char(it),
   )
   (words.filter(word => not word.is_empty()) + ["bridge.svg"]).join("-")

@@ -4,13 +4,11 @@ import ../frame_rules {
 }
 import ../measuring { sprites, strokes }
 import ../rules/bridges { cut_time }
-import ../samples { Keystrokes, phrase_of }
+import ../samples { Keystrokes, letter_count, phrase_of }
 import ./playback { read_pieces }
 
 // Each piece is thinned by itself, so two that touch can drift apart by about a pixel.
 const thinning = Leeway { length: 15.0, angle: 0.6 }
-
-fn letter_count(words: Phrase) -> Int { unicode.grapheme_count(words.text.replace(" ", "")) }
 
 fn expect_rules_kept(design: Design, times: [Int]) {
   saved = read_pieces(design.svg())

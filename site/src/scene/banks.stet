@@ -20,8 +20,8 @@ pub fn regions(side: Side, palette: Palette) -> List<Region> {
     cliff(side, palette.rock),
     masonry(side, :terrace, 15, palette.stone),
     masonry(side, :landing, 4, palette.stone),
-    post(on_bank(side, :terrace, 60.0, 0.0), 7, palette.stone),
-    post(on_bank(side, :landing, 60.0, 0.0), 7, palette.stone),
+    post(on_bank(side, :terrace, 60.0, 0.0), 12, palette.stone),
+    post(on_bank(side, :landing, 60.0, 0.0), 12, palette.stone),
     post(on_bank(side, :terrace, anchor_setback, 0.0), 2, palette.stone),
   ]
 }

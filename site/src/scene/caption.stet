@@ -40,7 +40,7 @@ fn bridge_name() -> List<Tile> {
   name = phrase.known("Q'eswachaka")
   gold = Ramp("#e9b23c #ffe9a8")
   size = F64(name.tile_width) / 2.0
-  name.letters.flat_map(letter => {
+  name.rows[0].letters.flat_map(letter => {
     left = F64(poster_size / 2 + bank_width + letter.left) / 2.0
     letter.glyph.cells.map(cell => Tile {
       corners: rectangle(

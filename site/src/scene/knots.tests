@@ -5,7 +5,7 @@ import ../measuring { Bounds, depth_below, middle_of, parts, placed, sprites, st
 import ../rules/bridges { Conditions }
 import ../rules/phrase { Phrase, known }
 import ../rules/story { Phase, Time }
-import ../samples { Keystrokes, alphabet, marked_letters, phrase_of }
+import ../samples { Keystrokes, alphabet, letter_count, marked_letters, phrase_of }
 import ./poster { Lettering, frame }
 
 // Half of each cable's thickness.
@@ -28,7 +28,7 @@ fn expect_knotted(words: Phrase, age: Str, conditions: Conditions, time: Time) {
   pieces = frame(Lettering(words, words), conditions, time)
   (rail, footway) = (strokes(pieces, "{age}-rail")[0], strokes(pieces, "{age}-footway")[0])
   letters = sprites(pieces, "{age}-letter")
-  expect letters.size == words.letters.size - words.text.bytes.count(byte => byte == ' ')
+  expect letters.size == letter_count(words)
   for letter in letters {
     knots = tied_knots(letter)
     expect knots.any(knot => depth_below(rail, knot).abs() <= rail_radius)

@@ -95,7 +95,7 @@ test "no cord runs through the dots of a letter such as Ü or Ż" {
 
 test "no two marks look alike on the same letter" {
   pictures = marked_letters().map(((_, marked)) => {
-    known(marked).letters[0].glyph.cells.map(cell => (cell.row, cell.column)).sorted()
+    known(marked).rows[0].letters[0].glyph.cells.map(cell => (cell.row, cell.column)).sorted()
   })
 
   expect Set.of(pictures).size == pictures.size

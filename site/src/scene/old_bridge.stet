@@ -1,29 +1,31 @@
 // The gray bridge, which carries the phrase to let go of.
 import ../drawing/geometry { Point }
 import ../drawing/piece { Piece, Sprite }
-import ../rules/bands { Rows }
+import ../rules/bands { Rows, middle_height }
 import ../rules/bridges { Conditions, cut_time }
 import ../rules/gorge { span }
 import ../rules/story { Time }
 import ./falling { Fall }
 import ./fraying
 import ./panels { Panel }
-import ./rope { cable, footway_width, old_grass, rail_width }
+import ./rope { cable, footway_width, middle_width, old_grass, rail_width }
 
-pub fn pieces(side: [Panel], conditions: Conditions, time: Time) -> List<Piece> {
+pub fn pieces(side: [Panel], rows: Rows, conditions: Conditions, time: Time) -> List<Piece> {
   // It falls from the shape that it had when it was cut.
   curve = bridges.old_curve(conditions, min(time, cut_time))
   fall = Fall { seconds: F64(time - cut_time) / 1_000.0, seed: 0, wind: conditions.wind }
   var all = fraying.pieces(conditions, time)
-  all.push(worn_cable("old-rail", cable(curve, :landing, F64(Rows.one.rail_height)), rail_width, Fall {
-    ..fall,
-    seed: 1,
-  }))
+  rail = cable(curve, :landing, F64(rows.rail_height))
+  all.push(worn_cable("old-rail", rail, rail_width, Fall { ..fall, seed: 1 }))
+  if rows == :two {
+    middle = cable(curve, :landing, F64(middle_height))
+    all.push(worn_cable("old-middle", middle, middle_width, Fall { ..fall, seed: 2 }))
+  }
 
   all.push(worn_cable("old-footway", cable(curve, :landing, 0.0), footway_width, fall))
   for panel in side {
     pose = panel.pose(curve, :landing)
-    own_fall = Fall { ..fall, seed: panel.x }
+    own_fall = Fall { ..fall, seed: panel.x + panel.band.lower_line }
     all.push(own_fall.tumble(panel.name, Sprite { art: panel.art, pose, progress: span }))
     all.push(own_fall.splash(pose.at))
   }

@@ -1,4 +1,4 @@
-// The side of a bridge is a row of panels: one for each letter, and plain netting out to each bank.
+// Each row of a bridge is a run of panels: one for each letter, and plain netting out to each bank.
 import ../drawing/geometry { Point, noise, rectangle }
 import ../drawing/mosaic { Tile, by_color }
 import ../drawing/paint { Patch, Ramp }
@@ -22,15 +22,16 @@ pub fn Panel.pose(self, curve: Curve, level: Level) -> Pose {
 }
 
 pub fn weave(phrase: Phrase, letter_name: Literal, grass: Ramp) -> List<Panel> {
-  band = Band.only
-  letters = phrase.letters.filter(letter => not letter.glyph.cells.is_empty()).map(letter => Panel {
-    name: letter_name,
-    band,
-    x: (letter.left + letter.right) / 2,
-    art: letter_art(letter, band, phrase.tile_width, grass),
-  })
+  phrase.rows.flat_map(row => {
+    letters = row.letters.filter(letter => not letter.glyph.cells.is_empty()).map(letter => Panel {
+      name: letter_name,
+      band: row.band,
+      x: (letter.left + letter.right) / 2,
+      art: letter_art(letter, row.band, phrase.tile_width, grass),
+    })
 
-  netting(phrase.letters[0].left - phrase.tile_width, band, grass) + letters
+    netting(row.letters[0].left - phrase.tile_width, row.band, grass) + letters
+  })
 }
 
 fn from_nearest_bank(x: Int) -> Int { min(x, span - x) }
@@ -43,7 +44,7 @@ fn netting(length: Int, band: Band, grass: Ramp) -> List<Panel> {
   for i in 0..count {
     distance = half * (2 * i + 1)
     patches = [-1.0, 1.0].flat_map(side => {
-      tie(Point(0.0, -50.0), Point(side * F64(half), -F64(band.height())), grass)
+      Cable.upper.tie(band, Point(0.0, Cable.lower.knot_y(band)), side * F64(half), grass)
     })
 
     art: Art = Frozen.of([Layer { patches, appears_at: distance }])
@@ -63,7 +64,7 @@ fn letter_art(letter: Letter, band: Band, tile_width: Int, grass: Ramp) -> Art {
     center = F64(x - (letter.left + letter.right) / 2)
     cells = letter.glyph.cells.filter(cell => cell.column == column)
     ties = tied.filter(((cell, _)) => cell.column == column).flat_map(((cell, cable)) => {
-      tie(Point(center, -F64(band.extent(cell.row).0)), Point(center, cable.knot_y(band)), grass)
+      cable.tie(band, Point(center, -F64(band.extent(cell.row).0)), center, grass)
     })
 
     bed = cells.map(cell => Tile {
@@ -104,8 +105,13 @@ table Cable | direction: Int {
   lower     | 1
 }
 
+fn Cable.is_middle_cord(self, band: Band) -> Bool {
+  (self, band) is (:upper, :bottom) | (:lower, :top)
+}
+
 fn Cable.knot_y(self, band: Band) -> F64 {
-  if self == :upper { -F64(band.height()) } else { -30.0 }
+  if self == :upper { return -F64(band.height()) }
+  if @is_middle_cord(band) { 0.0 } else { -30.0 }
 }
 
 // A letter is tied by its own tiles, and never by its mark. Of those whose cords would keep
@@ -129,9 +135,11 @@ fn clearance(column: Int, mark: [Cell]) -> Int {
 }
 
 // A thin cord with a knot at its end. It's kept dark, so that it isn't read as part of a letter.
-fn tie(from: Point, to: Point, grass: Ramp) -> List<Patch> {
-  half = Point(12.0, 0.0)
-  knot = [Point(-34.0, 0.0), Point(0.0, -48.0), Point(34.0, 0.0), Point(0.0, 48.0)]
+// A knot on the middle cord is flatter, to keep clear of the other row's accents or tails.
+fn Cable.tie(self, band: Band, from: Point, knot_x: F64, grass: Ramp) -> List<Patch> {
+  (to, half) = (Point(knot_x, @knot_y(band)), Point(12.0, 0.0))
+  bulge = if @is_middle_cord(band) { 26.0 } else { 48.0 }
+  knot = [Point(-34.0, 0.0), Point(0.0, -bulge), Point(34.0, 0.0), Point(0.0, bulge)]
   [
     Patch([from - half, from + half, to + half, to - half], grass.at(0.06)),
     Patch(knot.map(corner => to + corner), grass.at(0.62)),

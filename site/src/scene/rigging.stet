@@ -2,14 +2,14 @@
 import ../drawing/geometry { Point, between, ease, mix }
 import ../drawing/paint { hex }
 import ../drawing/piece { Course, Pen, Piece, Shape, Stroke }
-import ../rules/bands { Rows }
+import ../rules/bands { Rows, middle_height }
 import ../rules/bridges { Conditions }
 import ../rules/crew { Person, Role, Side, courier }
 import ../rules/gorge { span }
 import ../rules/story { Phase, Time, whole }
 import ./banks { on_bank }
 import ./people { Figure }
-import ./rope { footway_width, fresh_grass, grout, hang, rail_width }
+import ./rope { footway_width, fresh_grass, grout, hang, middle_width, rail_width }
 import ./work { grip_height }
 
 pub fn golden_cord(course: Course, points: [Point]) -> Shape {
@@ -19,8 +19,8 @@ pub fn golden_cord(course: Course, points: [Point]) -> Shape {
 
 // The courier trails the cord from the left bank. The right bank then pulls it in, with the cables
 // tied to its end.
-pub fn cord(conditions: Conditions, time: Time) -> Piece {
-  (from, to) = (cable_tips(time), cord_end(conditions, time))
+pub fn cord(rows: Rows, conditions: Conditions, time: Time) -> Piece {
+  (from, to) = (cable_tips(rows, time), cord_end(rows, conditions, time))
   pull =
     (to.x - from.x) / F64(span) * (420.0 + F64(conditions.wind) * 3.0 * bridges.gust(time, -0.6))
   Piece { name: "cord", shape: golden_cord(:curved, hang(from, to, pull, pull)) }.shown_if(
@@ -28,49 +28,52 @@ pub fn cord(conditions: Conditions, time: Time) -> Piece {
   )
 }
 
-fn cord_end(conditions: Conditions, time: Time) -> Point {
+fn cord_end(rows: Rows, conditions: Conditions, time: Time) -> Point {
   giver = Figure(courier, conditions, time).near_hand
   taker = Figure(Person { role: :weaver, side: :right }, conditions, time).near_hand
   handed = Phase.handing_up.fraction(time)
   giver
     .toward(taker, ease(between(handed, 0.3, 0.5)))
-    .toward(rail_end(:right, time), between(handed, 0.8, 1.0))
+    .toward(rail_end(:right, rows, time), between(handed, 0.8, 1.0))
 }
 
 // The cables' leading ends, which swing low over the middle of the gorge.
-fn cable_tips(time: Time) -> Point {
+fn cable_tips(rows: Rows, time: Time) -> Point {
   across = drawn(time)
-  rail_end(:left, time).toward(rail_end(:right, time), across)
+  rail_end(:left, rows, time).toward(rail_end(:right, rows, time), across)
     + Point(0.0, 3_000.0 * across * (1.0 - across))
 }
 
 fn drawn(time: Time) -> F64 { ease(Phase.drawing.fraction(time)) }
 fn hauled(time: Time) -> F64 { F64(bridges.hauled(time)) / F64(whole) }
 
-// Both cables come over at hand height, and are worked apart as they're hauled.
-fn rail_end(side: Side, time: Time) -> Point {
-  on_bank(side, :terrace, 0.0, mix(grip_height, F64(Rows.one.rail_height), hauled(time)))
+// The cables come over at hand height, and are worked apart as they're hauled.
+fn rail_end(side: Side, rows: Rows, time: Time) -> Point {
+  on_bank(side, :terrace, 0.0, mix(grip_height, F64(rows.rail_height), hauled(time)))
 }
 
-pub fn cables(conditions: Conditions, time: Time) -> List<Piece> {
+pub fn cables(rows: Rows, conditions: Conditions, time: Time) -> List<Piece> {
   curve = bridges.new_curve(conditions, time)
   length = drawn(time).powi(2)
   rail = hang(
-    rail_end(:left, time),
-    cable_tips(time),
+    rail_end(:left, rows, time),
+    cable_tips(rows, time),
     F64(curve.left) * length,
     F64(curve.right) * length,
   )
-  footway = rail.map(point => point + Point(0.0, F64(Rows.one.rail_height) * max(hauled(time), 0.08)))
-  [
-    Piece { name: "new-rail", shape: rope.tiled(:curved, rail, rail_width, fresh_grass) },
-    Piece { name: "new-footway", shape: rope.tiled(:curved, footway, footway_width, fresh_grass) },
-  ].map(cable => cable.shown_if(time > Phase.drawing.start))
+  var lines: List<(Literal, Int, Int)> = [("new-rail", rows.rail_height, rail_width)]
+  if rows == :two { lines.push(("new-middle", middle_height, middle_width)) }
+  lines.push(("new-footway", 0, footway_width))
+  lines.map(((name, height, width)) => {
+    drop = Point(0.0, F64(rows.rail_height - height) * max(hauled(time), 0.08))
+    shape = rope.tiled(:curved, rail.map(point => point + drop), width, fresh_grass)
+    Piece { name, shape }.shown_if(time > Phase.drawing.start)
+  })
 }
 
 // The rope on each terrace, which runs through the team's hands while they work it.
-pub fn tails(conditions: Conditions, time: Time) -> List<Piece> {
-  (left, right) = (tail(:left, conditions, time), tail(:right, conditions, time))
+pub fn tails(rows: Rows, conditions: Conditions, time: Time) -> List<Piece> {
+  (left, right) = (tail(:left, rows, conditions, time), tail(:right, rows, conditions, time))
   [
     Piece { name: "tail", shape: rope.tiled(:straight, left, rail_width, fresh_grass) },
     Piece { name: "tail", shape: golden_cord(:straight, right) }.shown_if(
@@ -82,8 +85,8 @@ pub fn tails(conditions: Conditions, time: Time) -> List<Piece> {
   ]
 }
 
-fn tail(side: Side, conditions: Conditions, time: Time) -> List<Point> {
-  (post, anchor) = (rail_end(side, time), on_bank(side, :terrace, banks.anchor_setback, 110.0))
+fn tail(side: Side, rows: Rows, conditions: Conditions, time: Time) -> List<Point> {
+  (post, anchor) = (rail_end(side, rows, time), on_bank(side, :terrace, banks.anchor_setback, 110.0))
   held = work.readiness(:drawing, time) - work.readiness(:weaving, time)
   var points: List<Point> = [post]
   for role in [Role.weaver, Role.first_hauler, Role.second_hauler, Role.third_hauler] {

@@ -12,6 +12,7 @@ pub const old_grass = Ramp("#4c4c54 #74747a #9c9c9f #c0bfbd #dfddd8")
 
 pub const footway_width = 104
 pub const rail_width = 58
+pub const middle_width = 34
 
 // A rope is a row of tiles in two shades, on a line of grout.
 pub fn tiled(course: Course, points: [Point], width: Int, grass: Ramp) -> Shape {

@@ -125,7 +125,8 @@ fn woven_rows(words: Phrase) -> List<Text> {
     Bounds(tile.corners.map(corner => corner + Point(F64(panel.x), 0.0)))
   }))
 
-  (left, right) = (words.letters[0].left, words.letters[words.letters.size - 1].right)
+  row = words.rows[0].letters
+  (left, right) = (row[0].left, row[row.size - 1].right)
   step = words.tile_width
   row_heights.map(
     height => List
