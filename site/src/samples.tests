@@ -9,6 +9,8 @@ pub const alphabet: List<Text> = unicode.graphemes(
   .list()
   .map(character => Text(character))
 
+pub const full_rows = "{"w".repeat(24)} {"m".repeat(24)}"
+
 // Each of A to Z, with each combining mark that it can be woven with.
 pub fn marked_letters() -> List<(Text, Text)> {
   var found = List<(Text, Text)>()
@@ -40,4 +42,6 @@ pub fn phrase_of(keystrokes: Keystrokes) -> Phrase {
   known(text)
 }
 
-pub fn letter_count(words: Phrase) -> Int { unicode.grapheme_count(words.wording().replace(" ", "")) }
+pub fn letter_count(words: Phrase) -> Int {
+  unicode.grapheme_count(words.wording().replace(" ", ""))
+}

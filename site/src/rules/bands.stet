@@ -1,18 +1,23 @@
 // The side of a bridge has a band for each row of letters, between two of its lines. The lines are
 // the footway, the handrail and any middle cord, and all of them hang in the same curve.
 import ./font
-import ./gorge { Along, Curve }
+import ./gorge { Along, Curve, Level }
 
 // Heights are measured up from the footway.
 pub const middle_height = 865
 
-pub table Rows | rail_height: Int {
-  one          | 1_000
-  two          | 1_700
+// `first_line` is the nearest one above the footway.
+pub table Rows | rail_height: Int | first_line: Int {
+  one          | 1_000            | 1_000
+  two          | 1_700            | middle_height
 }
 
 // Each bridge has its own number of rows. The old one is at the landings.
 pub data Pairing { terrace: Rows, landing: Rows }
+
+pub fn Pairing.at(self, level: Level) -> Rows {
+  if level == :terrace { @terrace } else { @landing }
+}
 
 // There's room in a band for a letter, with an accent above it or a tail below. `capital_top` is
 // measured up from the lower line.

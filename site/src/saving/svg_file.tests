@@ -60,7 +60,7 @@ test "the weavers keep their bodies as they turn to leave the bridge" {
 
 // An elbow would flip in an instant if its hand passed through the shoulder.
 test "no arm is so quick that the saved file strays over 40 from the page" {
-  words = phrase.known("a")
+  words = phrase.known(each("a", "a|b"))
   conditions = Conditions { wind: 100, slack: 100 }
   design = Design { old_phrase: words, new_phrase: words, conditions, light: :dawn, ending: :hold }
   (saved, lettering) = (read_pieces(design.svg()), Lettering(words, words))

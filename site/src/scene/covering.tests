@@ -5,7 +5,7 @@ import ../measuring { Bounds, art_polygons, middle_of, parts, placed, sprites }
 import ../rules/bridges { Conditions, cut_time }
 import ../rules/phrase { known }
 import ../rules/story { Time }
-import ../samples { Keystrokes, phrase_of }
+import ../samples { Keystrokes, full_rows, phrase_of }
 import ./poster { Lettering, frame }
 
 // Points along a stroke, closer together than any pen is wide.
@@ -86,7 +86,7 @@ test "a letter's tiles lie on top of its grout and its ties" (keystrokes: Keystr
 }
 
 test "for the two seconds before the old bridge falls, no part of anyone is behind a letter" {
-  words = known("w".repeat(24))
+  words = known(each("w".repeat(24), full_rows))
   conditions = Conditions { wind: each(0, 100), slack: each(0, 100) }
   for time in cut_time - 2_000..=cut_time by 100 {
     pieces = frame(Lettering(words, words), conditions, time)
@@ -95,7 +95,7 @@ test "for the two seconds before the old bridge falls, no part of anyone is behi
       parts(letter.art, :tile).map(tile => placed(middle_of(tile), letter.pose))
     })
 
-    expect letters.size == 48
+    expect letters.size == 48 * words.rows.size
     for item in pieces.filter(it => it.name is "person" | "arm" | "leg" | "blade") {
       expect not covers_any(item, spots)
     }

@@ -3,6 +3,7 @@ import colors { Color }
 import ../drawing/geometry { Point }
 import ../drawing/paint { hex, rounded }
 import ../drawing/piece { Pen, Piece, Pose, Sprite, Stroke }
+import ../rules/bands { Pairing }
 import ../rules/bridges { Conditions }
 import ../rules/crew { Person, ground }
 import ../rules/gorge { bank_width }
@@ -25,9 +26,9 @@ pub data Figure {
   feet: List<Point>,
 }
 
-pub fn Figure.new(person: Person, conditions: Conditions, time: Time) -> Figure {
+pub fn Figure.new(person: Person, pairing: Pairing, conditions: Conditions, time: Time) -> Figure {
   place = person.place(conditions, time)
-  posture = work.posture(person, place.x, time)
+  posture = work.posture(person, pairing.at(person.role.level), place.x, time)
   forward = person.side.toward_gorge
 
   // On a sloping bridge, each hand and foot finds its own height.
@@ -46,8 +47,8 @@ pub fn Figure.new(person: Person, conditions: Conditions, time: Time) -> Figure 
   }
 }
 
-pub fn pieces(person: Person, conditions: Conditions, time: Time) -> List<Piece> {
-  figure = Figure(person, conditions, time)
+pub fn pieces(person: Person, pairing: Pairing, conditions: Conditions, time: Time) -> List<Piece> {
+  figure = Figure(person, pairing, conditions, time)
   outfit = outfits.get(person) else panic("everyone has an outfit")
 
   // Someone who's turning around is narrower for a moment, but never vanishes.

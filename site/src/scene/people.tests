@@ -2,10 +2,11 @@ import ../measuring { Bounds, art_polygons, placed, sprites, strokes }
 
 test "a body's tiles stand on its hips, or sit on the ground" (
   person: Person,
+  pairing: Pairing,
   conditions: Conditions,
   time: Time,
 ) {
-  drawn = pieces(person, conditions, time)
+  drawn = pieces(person, pairing, conditions, time)
   body = sprites(drawn, "person")[0]
   corners = art_polygons(body.art).flat_map(tile => tile.corners)
   bounds = Bounds(corners.map(corner => placed(corner, body.pose)))

@@ -47,11 +47,11 @@ pub fn Lettering.new(old_phrase: Phrase, new_phrase: Phrase) -> Lettering {
 pub fn frame(lettering: Lettering, conditions: Conditions, time: Time) -> List<Piece> {
   pairing = lettering.pairing
   weather.pieces(conditions.wind, time)
-    + [rigging.cord(pairing.terrace, conditions, time)]
-    + crew.everyone.flat_map(person => people.pieces(person, conditions, time))
-    + crew.everyone.flat_map(person => tools.pieces(person, conditions, time))
-    + rigging.tails(pairing.terrace, conditions, time)
+    + [rigging.cord(pairing, conditions, time)]
+    + crew.everyone.flat_map(person => people.pieces(person, pairing, conditions, time))
+    + crew.everyone.flat_map(person => tools.pieces(person, pairing, conditions, time))
+    + rigging.tails(pairing, conditions, time)
     + new_bridge.pieces(lettering.new_side, pairing.terrace, conditions, time)
     + old_bridge.pieces(lettering.old_side, pairing.landing, conditions, time)
-    + Side.all.map(side => tools.blade(side, conditions, time))
+    + Side.all.map(side => tools.blade(side, pairing, conditions, time))
 }

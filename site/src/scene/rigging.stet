@@ -2,7 +2,7 @@
 import ../drawing/geometry { Point, between, ease, mix }
 import ../drawing/paint { hex }
 import ../drawing/piece { Course, Pen, Piece, Shape, Stroke }
-import ../rules/bands { Rows, middle_height }
+import ../rules/bands { Pairing, Rows, middle_height }
 import ../rules/bridges { Conditions }
 import ../rules/crew { Person, Role, Side, courier }
 import ../rules/gorge { span }
@@ -19,8 +19,8 @@ pub fn golden_cord(course: Course, points: [Point]) -> Shape {
 
 // The courier trails the cord from the left bank. The right bank then pulls it in, with the cables
 // tied to its end.
-pub fn cord(rows: Rows, conditions: Conditions, time: Time) -> Piece {
-  (from, to) = (cable_tips(rows, time), cord_end(rows, conditions, time))
+pub fn cord(pairing: Pairing, conditions: Conditions, time: Time) -> Piece {
+  (from, to) = (cable_tips(pairing.terrace, time), cord_end(pairing, conditions, time))
   pull =
     (to.x - from.x) / F64(span) * (420.0 + F64(conditions.wind) * 3.0 * bridges.gust(time, -0.6))
   Piece { name: "cord", shape: golden_cord(:curved, hang(from, to, pull, pull)) }.shown_if(
@@ -28,13 +28,13 @@ pub fn cord(rows: Rows, conditions: Conditions, time: Time) -> Piece {
   )
 }
 
-fn cord_end(rows: Rows, conditions: Conditions, time: Time) -> Point {
-  giver = Figure(courier, conditions, time).near_hand
-  taker = Figure(Person { role: :weaver, side: :right }, conditions, time).near_hand
+fn cord_end(pairing: Pairing, conditions: Conditions, time: Time) -> Point {
+  giver = Figure(courier, pairing, conditions, time).near_hand
+  taker = Figure(Person { role: :weaver, side: :right }, pairing, conditions, time).near_hand
   handed = Phase.handing_up.fraction(time)
   giver
     .toward(taker, ease(between(handed, 0.3, 0.5)))
-    .toward(rail_end(:right, rows, time), between(handed, 0.8, 1.0))
+    .toward(rail_end(:right, pairing.terrace, time), between(handed, 0.8, 1.0))
 }
 
 // The cables' leading ends, which swing low over the middle of the gorge.
@@ -72,8 +72,8 @@ pub fn cables(rows: Rows, conditions: Conditions, time: Time) -> List<Piece> {
 }
 
 // The rope on each terrace, which runs through the team's hands while they work it.
-pub fn tails(rows: Rows, conditions: Conditions, time: Time) -> List<Piece> {
-  (left, right) = (tail(:left, rows, conditions, time), tail(:right, rows, conditions, time))
+pub fn tails(pairing: Pairing, conditions: Conditions, time: Time) -> List<Piece> {
+  (left, right) = (tail(:left, pairing, conditions, time), tail(:right, pairing, conditions, time))
   [
     Piece { name: "tail", shape: rope.tiled(:straight, left, rail_width, fresh_grass) },
     Piece { name: "tail", shape: golden_cord(:straight, right) }.shown_if(
@@ -85,13 +85,16 @@ pub fn tails(rows: Rows, conditions: Conditions, time: Time) -> List<Piece> {
   ]
 }
 
-fn tail(side: Side, rows: Rows, conditions: Conditions, time: Time) -> List<Point> {
-  (post, anchor) = (rail_end(side, rows, time), on_bank(side, :terrace, banks.anchor_setback, 110.0))
+fn tail(side: Side, pairing: Pairing, conditions: Conditions, time: Time) -> List<Point> {
+  (post, anchor) =
+    (rail_end(side, pairing.terrace, time), on_bank(side, :terrace, banks.anchor_setback, 110.0))
   held = work.readiness(:drawing, time) - work.readiness(:weaving, time)
   var points: List<Point> = [post]
   for role in [Role.weaver, Role.first_hauler, Role.second_hauler, Role.third_hauler] {
     tied_off = post.toward(anchor, F64(role.setback) / banks.anchor_setback)
-    points.push(tied_off.toward(Figure(Person { role, side }, conditions, time).near_hand, held))
+    points.push(
+      tied_off.toward(Figure(Person { role, side }, pairing, conditions, time).near_hand, held)
+    )
   }
 
   points + [anchor]

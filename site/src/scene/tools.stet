@@ -2,6 +2,7 @@
 import ../drawing/geometry { Point }
 import ../drawing/paint { hex }
 import ../drawing/piece { Pen, Piece, Stroke }
+import ../rules/bands { Pairing }
 import ../rules/bridges { Conditions }
 import ../rules/crew { Person, Side }
 import ../rules/story { Phase, Time }
@@ -11,8 +12,8 @@ import ./rigging { golden_cord }
 import ./rope { grout, hang }
 import ./work { readiness, risen }
 
-pub fn pieces(person: Person, conditions: Conditions, time: Time) -> List<Piece> {
-  figure = Figure(person, conditions, time)
+pub fn pieces(person: Person, pairing: Pairing, conditions: Conditions, time: Time) -> List<Piece> {
+  figure = Figure(person, pairing, conditions, time)
   match person.role {
     :first_twister | :second_twister => [twisted_cord(person, figure)]
     :weaver => [Piece { ..side_cord(figure), opacity: in_use(:weaving, :meeting, time) }]
@@ -44,8 +45,8 @@ fn side_cord(figure: Figure) -> Piece {
 }
 
 // This isn't among `pieces`, since it's drawn in front of the rope that it cuts.
-pub fn blade(side: Side, conditions: Conditions, time: Time) -> Piece {
-  figure = Figure(Person { role: :cutter, side }, conditions, time)
+pub fn blade(side: Side, pairing: Pairing, conditions: Conditions, time: Time) -> Piece {
+  figure = Figure(Person { role: :cutter, side }, pairing, conditions, time)
   points: List<Point> = [figure.near_hand, figure.near_hand + Point(130.0 * figure.facing, 70.0)]
   pens: List<Pen> = [Pen { color: grout, width: 64 }, Pen { color: hex("#eef6ff"), width: 38 }]
   Piece {

@@ -85,8 +85,6 @@ fn Posture.hand(self, arm: Arm) -> Point {
 // The height at which a standing person holds a rope.
 pub const grip_height = 860.0
 
-const rail_y = -F64(Rows.one.rail_height)
-
 // People ease into a phase's jobs just before it starts, as this goes from 0 to 1.
 pub fn readiness(phase: Phase, time: Time) -> F64 {
   ease(between(F64(time), F64(phase.start - 450), F64(phase.start)))
@@ -95,40 +93,42 @@ pub fn readiness(phase: Phase, time: Time) -> F64 {
 // The cutters stay down until the old bridge has dropped away, and stand as this goes from 0 to 1.
 pub fn risen(time: Time) -> F64 { ease(between(F64(time - cut_time), 700.0, 1_300.0)) }
 
-pub fn posture(person: Person, x: Int, time: Time) -> Posture {
+pub fn posture(person: Person, rows: Rows, x: Int, time: Time) -> Posture {
   phase = phase_at(time)
   next_phase = Phase.all.get(Int(phase) + 1) else phase
-  now = job(person.role, person.side, phase).posture(person, x, time)
-  next = job(person.role, person.side, next_phase).posture(person, x, time)
+  now = job(person.role, person.side, phase).posture(person, rows, x, time)
+  next = job(person.role, person.side, next_phase).posture(person, rows, x, time)
   now.swinging_to(next, readiness(next_phase, time))
 }
 
-fn Job.posture(self, person: Person, x: Int, time: Time) -> Posture {
+fn Job.posture(self, person: Person, rows: Rows, x: Int, time: Time) -> Posture {
   // Neighbors are out of step with each other, except when they heave.
   offset = F64(Int(person.role)) * 1.9 + F64(Int(person.side)) * 2.6
   walked = F64(if person.side == :left { x } else { span - x })
   match self {
     :wait => waiting(time, offset)
     :twist => twisting(wave(time, 7, offset))
-    :carry => stepping(carrying.letting_go(walked), -walked, 700.0).turned_around()
+    :carry => stepping(carrying(rows).letting_go(walked), -walked, 700.0).turned_around()
     :hand_up => handing_up(Phase.handing_up.fraction(time))
     :reach_down => kneeling(-30.0, 35.0, Point(240.0, 190.0))
     :pass_rope => passing_rope(wave(time, 6, offset))
     :heave => heaving(time)
-    :tie => stepping(tying(time, offset), walked, 440.0)
-    :hold_rail => holding_rail
-    :walk_off => stepping(holding_rail.letting_go(walked), -walked, 760.0).turned_around()
-    :cut => cutting(time).toward(waiting(time, offset), risen(time))
+    :tie => stepping(tying(rows, time, offset), walked, 440.0)
+    :hold_rail => holding_on(rows)
+    :walk_off => stepping(holding_on(rows).letting_go(walked), -walked, 760.0).turned_around()
+    :cut => cutting(rows, time).toward(waiting(time, offset), risen(time))
   }
 }
 
 fn waiting(time: Time, offset: F64) -> Posture { Posture { lean: 2.0 * wave(time, 1, offset) } }
 
-const carrying = Posture {
-  hip: Point(0.0, -715.0),
-  lean: 9.0,
-  near_hand: Point(-210.0, -800.0),
-  far_hand: Point(330.0, rail_y),
+fn carrying(rows: Rows) -> Posture {
+  Posture {
+    hip: Point(0.0, -715.0),
+    lean: 9.0,
+    near_hand: Point(-210.0, -800.0),
+    far_hand: Point(330.0, -F64(rows.rail_height)),
+  }
 }
 
 // At full height, the courier's hand meets that of the weaver who kneels on the terrace.
@@ -145,10 +145,12 @@ fn handing_up(share: F64) -> Posture {
   Posture { near_hand: Point(300.0, -1_200.0) }.swinging_to(raised, lift)
 }
 
-const holding_rail = Posture {
-  hip: Point(0.0, -750.0),
-  near_hand: Point(180.0, rail_y),
-  far_hand: Point(310.0, rail_y),
+fn holding_on(rows: Rows) -> Posture {
+  Posture {
+    hip: Point(0.0, -750.0),
+    near_hand: Point(180.0, -F64(rows.first_line)),
+    far_hand: Point(310.0, -F64(rows.rail_height)),
+  }
 }
 
 // Someone who's this far from the bank ahead takes their hands off the rail before it ends.
@@ -223,22 +225,24 @@ fn heaving(time: Time) -> Posture {
 }
 
 // One hand steadies the side, and the other takes the cord from the rail to the footway and back.
-fn tying(time: Time, offset: F64) -> Posture {
+fn tying(rows: Rows, time: Time, offset: F64) -> Posture {
   stoop = 0.5 + 0.5 * wave(time, 4, offset)
-  cord = Point(330.0, mix(rail_y - 20.0, -20.0, stoop))
+  cord = Point(330.0, mix(-F64(rows.rail_height), 0.0, stoop) - 20.0)
   Posture {
     hip: Point(mix(0.0, -50.0, stoop), mix(-790.0, -200.0, stoop)),
     lean: mix(4.0, 28.0, stoop),
     near_hand: cord + Point(60.0 * wave(time, 4, offset + pi / 2.0), 0.0),
-    far_hand: Point(330.0, rail_y),
+    far_hand: Point(330.0, -F64(rows.first_line)),
   }
 }
 
-// The cutters saw at the handrail, and then kneel and saw at the footway until it parts. They keep
-// their heads back from the letters.
-fn cutting(time: Time) -> Posture {
+// The cutters saw at the handrail and any middle cord, and then kneel and saw at the footway until
+// it parts. They keep their heads back from the letters.
+fn cutting(rows: Rows, time: Time) -> Posture {
   blade = 260.0 + 50.0 * wave(time.clamp(Phase.cutting.start, cut_time), 18, 0.0)
-  standing = Posture { hip: Point(-90.0, -810.0), near_hand: Point(blade, rail_y - 30.0) }
-  lowered = ease(between(Phase.cutting.fraction(time), 0.3, 0.55))
+  share = Phase.cutting.fraction(time)
+  height = mix(F64(rows.rail_height), F64(rows.first_line), ease(between(share, 0.16, 0.33)))
+  standing = Posture { hip: Point(-90.0, -810.0), near_hand: Point(blade, -height - 30.0) }
+  lowered = ease(between(share, 0.48, 0.72))
   standing.toward(kneeling(-190.0, 24.0, Point(blade, -60.0)), lowered)
 }

@@ -1,17 +1,22 @@
 // The bridge is made by the people who are drawn making it.
 import ../drawing/piece { Piece }
+import ../frame_rules { expect_no_limb_stretched }
 import ../measuring { depth_below, placed, polygons, sprites, strokes }
 import ../rules/bridges { Conditions }
 import ../rules/phrase { known }
 import ./poster { Lettering, frame }
 
-const sample = Lettering(known("Old"), known("New words"))
+const samples = [
+  Lettering(known("Old"), known("New words")),
+  Lettering(known("Old|words"), known("New words|in two rows")),
+]
 
 fn hands_over_the_gorge(pieces: [Piece]) -> List<Point> {
   strokes(pieces, "hand").map(hand => hand[1]).filter(hand => 2_400.0 < hand.x < 9_600.0)
 }
 
 test "the courier holds the cord all the way across" {
+  sample = samples[each(0, 1)]
   conditions = Conditions { wind: each(0, 100), slack: each(0, 100) }
   for time in 2_200..=11_500 by 100 {
     pieces = frame(sample, conditions, time)
@@ -21,6 +26,7 @@ test "the courier holds the cord all the way across" {
 }
 
 test "whatever the weavers have passed is tied, and nothing beyond their reach is" {
+  sample = samples[each(0, 1)]
   for time in Phase.weaving.start..Phase.weaving.end by 250 {
     pieces = frame(sample, Conditions { wind: 50, slack: 50 }, time)
     bodies = sprites(pieces, "person")
@@ -36,6 +42,7 @@ test "whatever the weavers have passed is tied, and nothing beyond their reach i
 }
 
 test "each weaver keeps taking the cord from the handrail down to the footway" {
+  sample = samples[each(0, 1)]
   (weaver, start, amount) = (each(0, 1), each(22_500, 24_000, 27_000, 30_000), each(0, 100))
   depths = List.filled_by(30, i => {
     pieces = frame(sample, Conditions { wind: amount, slack: amount }, start + 50 * i)
@@ -46,17 +53,26 @@ test "each weaver keeps taking the cord from the handrail down to the footway" {
   expect depths.any(depth => -29.0 < depth[0] < 0.0) and depths.any(depth => depth[1].abs() < 52.0)
 }
 
-test "on any slope, the courier keeps a hand on the old rail, and each weaver both on the new" {
-  (start, end, rail, count) = each((1_800, 10_800, "old-rail", 1), (33_500, 36_200, "new-rail", 4))
+test "on any slope, the courier keeps a hand on the old rail, and each weaver both on the new lines" {
+  (rows, line, count) = each(
+    (1, "old-rail", 1),
+    (2, "old-rail", 1),
+    (1, "new-rail", 4),
+    (2, "new-rail", 2),
+    (2, "new-middle", 2),
+  )
+  (start, end) = if line == "old-rail" { (1_800, 10_800) } else { (33_500, 36_200) }
+  sample = samples[rows - 1]
   conditions = Conditions { wind: each(0, 100), slack: each(0, 100) }
   for time in start..end by 100 {
     pieces = frame(sample, conditions, time)
-    (cable, hands) = (strokes(pieces, rail)[0], hands_over_the_gorge(pieces))
+    (cable, hands) = (strokes(pieces, line)[0], hands_over_the_gorge(pieces))
     expect hands.count(hand => depth_below(cable, hand).abs() < 5.0) == count
   }
 }
 
 test "the cord passes from the courier's hand straight into the weaver's" {
+  sample = samples[each(0, 1)]
   for time in 12_950..=13_250 by 50 {
     pieces = frame(sample, Conditions { wind: 50, slack: 50 }, time)
     end = strokes(pieces, "cord")[0][3]
@@ -65,6 +81,7 @@ test "the cord passes from the courier's hand straight into the weaver's" {
 }
 
 test "all four of each team hold a rope that runs to the new cables, as they haul" {
+  sample = samples[each(0, 1)]
   for time in Phase.hauling.start..Phase.hauling.end - 500 by 100 {
     pieces = frame(sample, Conditions { wind: 50, slack: 50 }, time)
     (rail, ropes) = (strokes(pieces, "new-rail")[0], strokes(pieces, "tail"))
@@ -75,8 +92,15 @@ test "all four of each team hold a rope that runs to the new cables, as they hau
   }
 }
 
-test "a blade reaches each end of both old cables" {
-  (cable, end) = (each("old-rail", "old-footway"), each(0, 3))
+test "a blade reaches each end of all the old bridge's lines" {
+  (rows, cable) = each(
+    (1, "old-rail"),
+    (1, "old-footway"),
+    (2, "old-rail"),
+    (2, "old-middle"),
+    (2, "old-footway"),
+  )
+  (sample, end) = (samples[rows - 1], each(0, 3))
   distances = List.filled_by(40, i => {
     pieces = frame(sample, Conditions { wind: 50, slack: 50 }, Phase.cutting.start + 50 * i)
     anchor = strokes(pieces, cable)[0][end]
@@ -94,6 +118,7 @@ test "both blades are on the old footway a millisecond before it parts" {
 }
 
 test "the cutters kneel until the old bridge has dropped, and then stand with their blades away" {
+  sample = samples[each(0, 1)]
   for time in 39_300..=story.length by 100 {
     pieces = frame(sample, Conditions { wind: 35, slack: 60 }, time)
     hips = [4, 11].map(cutter => 6_600.0 - sprites(pieces, "person")[cutter].pose.at.y)
@@ -101,4 +126,10 @@ test "the cutters kneel until the old bridge has dropped, and then stand with th
     if time <= 40_300 { expect hips == [150.0, 150.0] and blades == [1.0, 1.0] }
     if time >= 41_300 { expect hips == [820.0, 820.0] and blades == [0.0, 0.0] }
   }
+}
+
+test "no limb is stretched, whichever bridge has two rows" {
+  sample = Lettering(known(each("a", "a|b")), known(each("a", "a|b")))
+  conditions = Conditions { wind: each(0, 100), slack: 100 }
+  for time in 0..=story.length by 50 { expect_no_limb_stretched(frame(sample, conditions, time)) }
 }
