@@ -2,7 +2,7 @@
 // look at nothing but a frame's pieces.
 import ./drawing/geometry { Point }
 import ./drawing/piece { Piece, Pose }
-import ./measuring { depth_below, placed, sprites, strokes }
+import ./measuring { depth_below, lines_by_row, placed, sprites, strokes }
 
 const left_edge = 2_200.0
 const right_edge = 9_800.0
@@ -26,13 +26,15 @@ pub fn Tier.footway(self, pieces: [Piece]) -> List<Point>? {
 // If the old bridge has left the banks, the new one joins them, tied from end to end.
 pub fn expect_banks_joined(pieces: [Piece], new_letters: Int) {
   if Tier.landing.footway(pieces) is not none { return }
-  footway = Tier.terrace.footway(pieces) else panic("no bridge joins the banks")
+  expect Tier.terrace.footway(pieces) is not none
   letters = sprites(pieces, "new-letter")
   expect letters.size == new_letters
-  netting = sprites(pieces, "netting").filter(it => depth_below(footway, it.pose.at).abs() < 50.0)
-  expect netting.any(it => it.pose.at.x < left_edge + 150.0)
-  expect netting.any(it => it.pose.at.x > right_edge - 150.0)
-  expect (letters + netting).all(it => it.art.value.all(layer => layer.is_laid(it.progress)))
+  for (lower, _) in lines_by_row(pieces, "new") {
+    netting = lower.carrying(pieces, "netting")
+    expect netting.any(it => it.pose.at.x < left_edge + 150.0)
+    expect netting.any(it => it.pose.at.x > right_edge - 150.0)
+    expect (letters + netting).all(it => it.art.value.all(layer => layer.is_laid(it.progress)))
+  }
 }
 
 data Floor { tier: Tier, footway: List<Point>?, leeway: Leeway }
@@ -97,24 +99,33 @@ fn Floor.expect_carrying(self, body: Pose, legs: [List<Point>]) {
   expect legs.any(leg => @lies_below(leg[2], 38.0, 42.0))
 }
 
-// On a bridge that joins the banks, the letters stand upright and in order, and lean with its
-// cables.
+// On a bridge that joins the banks, each row's letters stand upright and in order, and lean with
+// the lines that they're between.
 pub fn expect_letters_hanging(pieces: [Piece], old_letters: Int, leeway: Leeway = Leeway {}) {
   for tier in Tier.all {
-    footway = tier.footway(pieces) else continue
-    rail = strokes(pieces, "{tier.age}-rail")[0]
-    poses = sprites(pieces, "{tier.age}-letter").map(letter => letter.pose)
-    expect tier == :terrace or poses.size == old_letters
-    var last_x = left_edge
-    for pose in poses {
-      expect last_x < pose.at.x < right_edge
-      expect depth_below(footway, pose.at).abs() <= 2.0 + leeway.length
-      expect depth_below(rail, pose.at).is_near(1_000.0, 2.0 + leeway.length)
-      expect pose.turn == 0.0 and pose.scale == Point(1.0, 1.0) and pose.shear.abs() <= 31.0
-      slope = depth_below(footway, pose.at) - depth_below(footway, pose.at + Point(1.0, 0.0))
-      expect pose.shear.is_near(slope.atan().to_degrees(), 0.2 + leeway.angle)
-      last_x = pose.at.x
+    if tier.footway(pieces) is none { continue }
+    (rows, name) = (lines_by_row(pieces, tier.age), "{tier.age}-letter")
+    heights: List<F64> = if rows.size == 1 { [1_000.0] } else { [835.0, 865.0] }
+    hanging = rows.sum(((lower, _)) => lower.carrying(pieces, name).size)
+    expect hanging == sprites(pieces, name).size and (tier == :terrace or hanging == old_letters)
+    for i, (lower, upper) in rows {
+      expect (upper.points[0].x, upper.points[3].x) == (left_edge, right_edge)
+      poses = lower.carrying(pieces, name).map(letter => letter.pose)
+      expect_row_hanging(poses, lower.points, upper.points, heights[i], leeway)
     }
+  }
+}
+
+fn expect_row_hanging(poses: [Pose], lower: [Point], upper: [Point], height: F64, leeway: Leeway) {
+  var last_x = left_edge
+  for pose in poses {
+    expect last_x < pose.at.x < right_edge
+    expect depth_below(lower, pose.at).abs() <= 2.0 + leeway.length
+    expect depth_below(upper, pose.at).is_near(height, 2.0 + leeway.length)
+    expect pose.turn == 0.0 and pose.scale == Point(1.0, 1.0) and pose.shear.abs() <= 31.0
+    slope = depth_below(lower, pose.at) - depth_below(lower, pose.at + Point(1.0, 0.0))
+    expect pose.shear.is_near(slope.atan().to_degrees(), 0.2 + leeway.angle)
+    last_x = pose.at.x
   }
 }
 

@@ -88,6 +88,25 @@ pub fn sprites(pieces: [Piece], name: Str) -> List<Sprite> {
   })
 }
 
+// A footway, a middle cord or a handrail, with half of its thickness.
+pub data Line { points: List<Point>, radius: F64 }
+
+pub fn Line.has(self, point: Point) -> Bool { depth_below(@points, point).abs() <= @radius }
+
+// The lines below and above each row of the old or the new bridge, top row first.
+pub fn lines_by_row(pieces: [Piece], age: Str) -> List<(Line, Line)> {
+  lines = [("rail", 29.0), ("middle", 17.0), ("footway", 52.0)].flat_map(((name, radius)) => {
+    strokes(pieces, "{age}-{name}").map(points => Line { points, radius })
+  })
+
+  List.filled_by(lines.size - 1, i => (lines[i + 1], lines[i]))
+}
+
+// The sprites with this name that stand on a line.
+pub fn Line.carrying(self, pieces: [Piece], name: Str) -> List<Sprite> {
+  sprites(pieces, name).filter(sprite => depth_below(@points, sprite.pose.at).abs() < 50.0)
+}
+
 fn luminance(color: Color) -> F64 {
   [(color.red(), 0.2126), (color.green(), 0.7152), (color.blue(), 0.0722)].sum(
     ((channel, weight)) => weight * colors.srgb_to_linear(F64(channel) / 255.0)

@@ -29,17 +29,23 @@ pub fn marked_letters() -> List<(Text, Text)> {
 }
 
 // Each number picks a character, or a space.
-pub type Keystrokes = List<u8> where 1 <= it.size <= 24
+pub type RowKeys = List<u8> where 1 <= it.size <= 24
+pub data Keystrokes { first_row: RowKeys, second_row: RowKeys? }
 
-pub fn phrase_of(keystrokes: Keystrokes) -> Phrase {
+fn typed(keys: RowKeys) -> Text {
   var text = ""
-  for key in keystrokes {
+  for key in keys {
     text.add(
       if key > 220 and not text.is_empty() { " " } else { alphabet[Int(key) % alphabet.size] }
     )
   }
 
-  known(text)
+  text
+}
+
+pub fn phrase_of(keystrokes: Keystrokes) -> Phrase {
+  second_row = keystrokes.second_row else return known(typed(keystrokes.first_row))
+  known("{typed(keystrokes.first_row)}|{typed(second_row)}")
 }
 
 pub fn letter_count(words: Phrase) -> Int {

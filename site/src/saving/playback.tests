@@ -53,7 +53,7 @@ pub type SavedPiece { name: Literal, attributes: List<Changing> }
 // The pieces that the rules are about.
 const names: List<Literal> = [
   "person", "arm", "leg", "old-footway", "old-rail", "old-letter", "new-footway", "new-rail",
-  "new-letter", "netting", "blade",
+  "new-letter", "old-middle", "new-middle", "netting", "blade",
 ]
 
 // Each piece has a line of its own. The still, which comes last, is hidden while the story plays.

@@ -1,16 +1,12 @@
-// Each letter is knotted between handrail and footway.
+// Each letter is knotted to the line above it and the line below.
 import ../drawing/geometry { Point }
 import ../drawing/piece { Piece, Sprite }
-import ../measuring { Bounds, depth_below, middle_of, parts, placed, sprites, strokes }
+import ../measuring { Bounds, Line, depth_below, lines_by_row, middle_of, parts, placed, sprites }
 import ../rules/bridges { Conditions }
 import ../rules/phrase { Phrase, known }
 import ../rules/story { Phase, Time }
 import ../samples { Keystrokes, alphabet, letter_count, marked_letters, phrase_of }
 import ./poster { Lettering, frame }
-
-// Half of each cable's thickness.
-const rail_radius = 29.0
-const footway_radius = 52.0
 
 // The middles of the knots that a cord joins to one of the letter's tiles.
 fn tied_knots(letter: Sprite) -> List<Point> {
@@ -26,25 +22,28 @@ fn tied_knots(letter: Sprite) -> List<Point> {
 
 fn expect_knotted(words: Phrase, age: Str, conditions: Conditions, time: Time) {
   pieces = frame(Lettering(words, words), conditions, time)
-  (rail, footway) = (strokes(pieces, "{age}-rail")[0], strokes(pieces, "{age}-footway")[0])
-  letters = sprites(pieces, "{age}-letter")
-  expect letters.size == letter_count(words)
-  for letter in letters {
-    knots = tied_knots(letter)
-    expect knots.any(knot => depth_below(rail, knot).abs() <= rail_radius)
-    expect knots.any(knot => depth_below(footway, knot).abs() <= footway_radius)
-    for corner in parts(letter.art, :tile).flat_map(tile => tile.corners) {
-      expect depth_below(rail, placed(corner, letter.pose)) > rail_radius
-      expect depth_below(footway, placed(corner, letter.pose)) < -footway_radius
+  rows = lines_by_row(pieces, age)
+  expect rows.size == words.rows.size
+  expect rows.sum(((lower, _)) => lower.carrying(pieces, "{age}-letter").size)
+    == letter_count(words)
+  for (lower, upper) in rows {
+    for letter in lower.carrying(pieces, "{age}-letter") {
+      knots = tied_knots(letter)
+      expect knots.any(knot => upper.has(knot)) and knots.any(knot => lower.has(knot))
+      for corner in parts(letter.art, :tile).flat_map(tile => tile.corners) {
+        expect depth_below(upper.points, placed(corner, letter.pose)) > upper.radius
+        expect depth_below(lower.points, placed(corner, letter.pose)) < -lower.radius
+      }
     }
   }
 }
 
 test "every character is tied to both cables and touches neither, where they sag most" {
   gale = Conditions { wind: 100, slack: 100 }
+  rows = each(1, 2)
   for character in alphabet {
     // Thirteen wide letters in the largest tiles reach the steep ends of a bridge.
-    words = known(character.repeat(13))
+    words = known(List.filled(rows, character.repeat(13)).join("|"))
     expect_knotted(words, "old", gale, 3_800)
     expect_knotted(words, "new", gale, 40_600)
   }
@@ -59,23 +58,26 @@ test "any phrase is knotted on both bridges" (
   expect_knotted(phrase_of(keystrokes), "new", conditions, max(time, bridges.cut_time))
 }
 
-// Where the cords of a bridge's letters and netting meet its footway so far, from left to right.
-fn footway_ties(pieces: [Piece], age: Str) -> List<F64> {
-  footway = strokes(pieces, "{age}-footway")[0]
-  ties = (sprites(pieces, "{age}-letter") + sprites(pieces, "netting")).flat_map(panel => {
+// Where the cords of a bridge's letters and netting meet a row's lower line so far, from left to
+// right.
+fn lower_ties(pieces: [Piece], age: Str, lower: Line) -> List<F64> {
+  panels = lower.carrying(pieces, "{age}-letter") + lower.carrying(pieces, "netting")
+  ties = panels.flat_map(panel => {
     laid = Frozen.of(panel.art.value.filter(layer => layer.is_laid(panel.progress)))
     parts(laid, :cord).flat_map(cord => cord.corners).map(corner => placed(corner, panel.pose))
   })
 
-  ties.filter(tie => depth_below(footway, tie).abs() <= footway_radius).map(it => it.x).sorted()
+  ties.filter(tie => lower.has(tie)).map(it => it.x).sorted()
 }
 
 // A space has no cords. The longest gap across one is 1,146, between the feet of "P 4".
 fn expect_tied_across(words: Phrase, longest_gap: F64 = 1_150.0) {
   pieces = frame(Lettering(words, words), Conditions { wind: 0, slack: 0 }, Phase.cutting.start)
   for age in ["old", "new"] {
-    stops = [2_200.0] + footway_ties(pieces, age) + [9_800.0]
-    for i in 1..stops.size { expect stops[i] - stops[i - 1] <= longest_gap }
+    for (lower, _) in lines_by_row(pieces, age) {
+      stops = [2_200.0] + lower_ties(pieces, age, lower) + [9_800.0]
+      for i in 1..stops.size { expect stops[i] - stops[i - 1] <= longest_gap }
+    }
   }
 }
 
@@ -92,12 +94,13 @@ test "a mark moves a letter's ties, but leaves no hole in the bridge" {
 }
 
 test "the netting has no holes behind the weavers, and doesn't run ahead of them" {
-  lettering = Lettering(known("!"), known("!"))
+  (text, row) = each(("!", 0), ("!|!", 0), ("!|!", 1))
+  lettering = Lettering(known("!"), known(text))
   for time in Phase.weaving.start..=Phase.weaving.end by 250 {
     pieces = frame(lettering, Conditions { wind: 0, slack: 0 }, time)
     bodies = sprites(pieces, "person")
     (left, right) = (bodies[0].pose.at.x, bodies[7].pose.at.x)
-    ties = footway_ties(pieces, "new")
+    ties = lower_ties(pieces, "new", lines_by_row(pieces, "new")[row].0)
     expect not ties.any(x => left + 450.0 < x < right - 450.0)
     for x in List.filled_by(153, i => 2_200.0 + 50.0 * F64(i)) {
       expect left < x < right or ties.any(tie => tie.is_near(x, 150.0))

@@ -2,8 +2,9 @@
 import unicode
 import ../drawing/geometry { Point }
 import ../measuring { Bounds, parts }
+import ../rules/bands { Band }
 import ../rules/font
-import ../rules/phrase { Phrase, known }
+import ../rules/phrase { Phrase, Row, known }
 import ../samples { Keystrokes, alphabet, phrase_of }
 import ./panels { weave }
 import ./rope
@@ -115,20 +116,25 @@ const specimens = [
   ),
 ]
 
-// The middle of each row above the footway: two for an accent, seven, and two for a tail.
-const row_heights = [895, 845, 755, 685, 615, 545, 475, 405, 335, 265, 195]
+// The middle of each row above its band's lower line: two for an accent, seven, and two for a tail.
+table row_heights(band: Band) -> List<Int> {
+  :only   => [895, 845, 755, 685, 615, 545, 475, 405, 335, 265, 195]
+  :top    => [719, 669, 586, 530, 474, 418, 362, 306, 250, 190, 125]
+  :bottom => [757, 707, 624, 568, 512, 456, 400, 344, 288, 228, 163]
+}
 
-// Looks at a level bridge on a grid, and writes a # wherever there's a tile.
-fn woven_rows(words: Phrase) -> List<Text> {
-  letters = weave(words, "letter", rope.old_grass).filter(panel => panel.name == "letter")
-  tiles = letters.flat_map(panel => parts(panel.art, :tile).map(tile => {
+// Looks at one row of a level bridge on a grid, and writes a # wherever there's a tile.
+fn woven_rows(words: Phrase, index: Int = 0) -> List<Text> {
+  Row { band, letters, .. } = words.rows[index]
+  side =
+    weave(words, "letter", rope.old_grass).filter(it => it.name == "letter" and it.band == band)
+  tiles = side.flat_map(panel => parts(panel.art, :tile).map(tile => {
     Bounds(tile.corners.map(corner => corner + Point(F64(panel.x), 0.0)))
   }))
 
-  row = words.rows[0].letters
-  (left, right) = (row[0].left, row[row.size - 1].right)
+  (left, right) = (letters[0].left, letters[letters.size - 1].right)
   step = words.tile_width
-  row_heights.map(
+  row_heights(band).map(
     height => List
       .filled_by((right - left) / step, column => {
         point = Point(F64(left + column * step + step / 2), -F64(height))
@@ -156,9 +162,13 @@ test "the specimens leave out no character" {
 
 test "any phrase looks like its characters, side by side" (keystrokes: Keystrokes) {
   words = phrase_of(keystrokes)
-  singles = unicode.graphemes(words.text).list().map(character => {
-    if character == " " { row_heights.map(_ => Text("   ")) } else { woven_rows(known(character)) }
-  })
+  for index, text in words.text.split('|').list() {
+    singles = unicode.graphemes(text.trim()).list().map(character => {
+      if character == " " { List.filled(11, Text("   ")) } else { woven_rows(known(character)) }
+    })
 
-  for i, row in woven_rows(words) { expect row == singles.map(rows => rows[i]).join(" ") }
+    for i, row in woven_rows(words, index: index) {
+      expect row == singles.map(rows => rows[i]).join(" ")
+    }
+  }
 }
