@@ -4,14 +4,16 @@ import ../frame_rules {
 }
 import ../measuring { sprites, strokes }
 import ../rules/bridges { cut_time }
-import ../samples { Keystrokes, letter_count, phrase_of }
+import ../samples { Keystrokes, full_rows, letter_count, phrase_of }
 import ./playback { read_pieces }
 
 // Each piece is thinned by itself, so two that touch can drift apart by about a pixel.
 const thinning = Leeway { length: 15.0, angle: 0.6 }
 
 fn expect_rules_kept(design: Design, times: [Int]) {
-  saved = read_pieces(design.svg())
+  svg = design.svg()
+  expect svg.size < 5_000_000
+  saved = read_pieces(svg)
   for time in times {
     pieces = saved.map(item => item.at(time))
     expect_banks_joined(pieces, letter_count(design.new_phrase))
@@ -36,6 +38,19 @@ test "the saved file keeps the rules between its samples, at the cut and as it l
   seams = [cut_time, story.Phase.holding.start, story.length]
   every_millisecond = seams.flat_map(seam => List.filled_by(200, i => seam - 100 + i))
   expect_rules_kept(design, List.filled_by(2_500, i => 23 * i) + every_millisecond)
+}
+
+test "so does a file with two full rows on either bridge or both, in under 5 MB" {
+  (old_text, new_text) = each((full_rows, "yes"), ("yes", full_rows), (full_rows, full_rows))
+  design = Design {
+    old_phrase: phrase.known(old_text),
+    new_phrase: phrase.known(new_text),
+    conditions: Conditions { wind: 100, slack: 100 },
+    light: :dawn,
+    ending: :hold,
+  }
+
+  expect_rules_kept(design, List.filled_by(600, i => 97 * i))
 }
 
 test "any saved poster keeps the rules" (

@@ -41,7 +41,7 @@ test "the credit stands out from its band in every light" {
 }
 
 test "nothing that falls to the river reaches the credit" {
-  words = phrase.known("w".repeat(each(1, 13, 24)))
+  words = phrase.known(List.filled(each(1, 2), "w".repeat(each(1, 13, 24))).join("|"))
   lettering = Lettering(words, words)
   conditions = Conditions { wind: each(0, 100), slack: 100 }
   for time in 0..=story.length by 500 {

@@ -16,7 +16,8 @@ fn both_bridges(text: Str) -> List<Piece> {
 }
 
 fn every_letter(name: Str) -> List<Sprite> {
-  alphabet.chunks(24).list().flat_map(chunk => sprites(both_bridges(chunk.join("")), name))
+  rows = alphabet.chunks(24).list().map(chunk => chunk.join(""))
+  (rows + rows.map(row => "{row}|{row}")).flat_map(text => sprites(both_bridges(text), name))
 }
 
 fn tile_colors(name: Str) -> List<Color> {
@@ -25,7 +26,7 @@ fn tile_colors(name: Str) -> List<Color> {
 
 // A rope's colors, apart from the grout under it.
 fn rope_colors(name: Str) -> List<Color> {
-  item = both_bridges("a").first_where(it => it.name == name) else panic("there's no such piece")
+  item = both_bridges("a|b").first_where(it => it.name == name) else panic("there's no such piece")
   :stroke(stroke) = item.shape else panic("that isn't a rope")
   stroke.pens[1..].map(pen => pen.color)
 }
@@ -46,13 +47,14 @@ test "the old bridge and its words are gray" {
   expect (tile_colors("old-letter") + rope_colors("old-rail") + rope_colors("old-footway")).all(
     is_gray
   )
+  expect rope_colors("old-middle").all(is_gray)
 }
 
 test "the cord, the new bridge and its words are golden" {
   expect (tile_colors("new-letter") + rope_colors("new-rail") + rope_colors("new-footway")).all(
     is_golden
   )
-  expect rope_colors("cord").all(is_golden)
+  expect (rope_colors("cord") + rope_colors("new-middle")).all(is_golden)
 }
 
 test "each tile has a dark edge, which sets it off from anyone behind it" {
@@ -71,9 +73,9 @@ test "each tile has a dark edge, which sets it off from anyone behind it" {
 const least_contrast = 3.0
 
 test "at noon, the old words stand out where the courier weighs them down" {
-  words = known("I must do it alone")
+  words = known(each("I must do it alone", "I must do it alone | or not at all, ever"))
   pieces = frame(Lettering(words, words), Conditions { wind: 100, slack: 100 }, 7_000)
-  area = Bounds { left: 2_400.0, top: 5_700.0, right: 9_600.0, bottom: 7_600.0 }
+  area = Bounds { left: 2_400.0, top: 5_000.0, right: 9_600.0, bottom: 7_600.0 }
   landscape = seen_within(backdrop(:noon), area, 70)
   for letter in sprites(pieces, "old-letter") {
     for tile in parts(letter.art, :tile) {
@@ -93,14 +95,14 @@ test "in every light, the landscape is darker than the letters wherever they can
   shades = Set.of(tile_colors(name))
   area = Bounds {
     left: 2_400.0,
-    top: F64(level.y - 920),
+    top: F64(level.y - 1_620),
     right: 9_600.0,
     bottom: F64(level.y + max_pull),
   }
 
   for (point, behind) in seen_within(backdrop(daylight), area, 30) {
-    // The lowest tiles, those of a tail, end 160 above the footway.
-    lowest = level.y - 160 + Curve(max_pull, max_pull).sag(rounded(point.x) - bank_width)
+    // The lowest tiles, those of a tail, end at least 130 above the footway.
+    lowest = level.y - 130 + Curve(max_pull, max_pull).sag(rounded(point.x) - bank_width)
     if point.y > F64(lowest) { continue }
     for shade in shades { expect contrast(shade, behind) >= least_contrast }
   }

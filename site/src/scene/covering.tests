@@ -60,7 +60,9 @@ fn in_the_way(lettering: Lettering, conditions: Conditions, time: Time) -> List<
 }
 
 test "nothing passes in front of a hanging letter, even as the old bridge falls" {
-  lettering = Lettering(known("ñ&".repeat(12)), known("wé".repeat(12)))
+  (old_row, new_row) = ("ñ&".repeat(12), "wé".repeat(12))
+  (old_text, new_text) = each((old_row, new_row), ("{"ç".repeat(24)}|ñ", "ç|{"é".repeat(24)}"))
+  lettering = Lettering(known(old_text), known(new_text))
   conditions = Conditions { wind: each(0, 100), slack: each(0, 100) }
   for time in 0..=story.length by 1_000 { expect in_the_way(lettering, conditions, time) == [] }
   for time in cut_time..cut_time + 1_500 by 100 {
