@@ -1,6 +1,6 @@
 // Nothing that someone has chosen is lost when the page is loaded again.
 import test_tabs { BrowserTab, css, wait }
-import ./reading { open_page, seek }
+import ./reading { expect_bridge, open_page, seek }
 
 with test_tabs
 
@@ -51,6 +51,7 @@ const choices: List<(Str, Str?)> = [
   (repeat_switch, none),
   (old_field, "¿50% & a+b?"),
   (new_field, "Señor, and far too much besides"),
+  (old_field, "fe|ar"),
   (old_field, "fear #1"),
   ("Wind", "0"),
   ("Slack", "100"),
@@ -125,13 +126,47 @@ test "Undo brings back both phrases, until a field is edited" {
   expect not tab.is_visible("Undo")
 }
 
-// Fields that are good, untidy, refused, blank, and too long for the address.
+test "a chosen break carries through the next year, Undo, a refusal and a reload" {
+  tab = open_page()
+  tab.type(old_field, "I must | do it alone")
+  tab.type(new_field, "We hold | each other")
+  tab.click("Let this one go next")
+  expect_bridge(tab, "old", 9, above: 6)
+  expect tab.name_of(css(".poster")).contains("reads “WE HOLD EACH OTHER” with")
+  tab.click("Undo")
+  expect fields(tab) == ("I must | do it alone", "We hold | each other")
+  expect_bridge(tab, "old", 9, above: 5)
+
+  tab.type(new_field, "We hold | each other~")
+  wait(1s)
+  tab.reload()
+  expect fields(tab) == ("I must | do it alone", "We hold | each other~")
+  expect tab.is_visible("There are no tiles for “~”. Try A to Z, or digits.")
+  seek(tab, 38_800)
+  expect_bridge(tab, "old", 9, above: 5)
+  expect_bridge(tab, "new", 9, above: 6)
+}
+
+test "a link from before there were two rows keeps its phrases and settings" {
+  tab = open_page(
+    address: "/?old=fear%20%231&new=Progress%2C%20not%20perfection&wind=80&slack=5&light=dusk&ending=repeat&old_kept=FEAR&new_kept="
+  )
+  expect fields(tab) == ("fear #1", "Progress, not perfection")
+  expect (tab.value("Wind"), tab.value("Slack")) == ("80", "5")
+  expect tab.attribute("Dusk", "aria-pressed") == "true" and tab.is_checked(repeat_switch)
+  seek(tab, 38_800)
+  expect_bridge(tab, "old", 4)
+  expect_bridge(tab, "new", 22)
+}
+
+// Fields that are good, untidy, refused, blank, too long for the address, and in two rows.
 const entries: List<(Text, Text)> = [
   ("Fear", "Love"),
   ("  mAñana… ", "it’s  ♥ "),
   ("fear #1", "Love"),
   ("", "Love"),
   ("Dear diary. ".repeat(20), "Love"),
+  ("a|b|c", "I am allowed to take up space"),
 ]
 
 fn filled_page(entry: (Text, Text)) -> BrowserTab {

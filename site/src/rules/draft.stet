@@ -25,13 +25,15 @@ pub fn Draft.retyped(self, typed: Str) -> Draft {
 // What a link holds of a draft. `kept` is the phrase on the bridge, unless `typed` gives it.
 pub data Linked { typed: Text, kept: Text = "" }
 
-// A server refuses a long address. So a text of more bytes than this, which is several times what a
-// bridge holds, gives way to the phrase on the bridge.
+// A server refuses a long address. So a text of more bytes than this gives way to the phrase on the
+// bridge, and so does a refused one if the two together are too long.
 const longest_linked = 200
+const longest_with_kept = 320
 
 pub fn Draft.linked(self) -> Linked {
   if @typed.size > longest_linked { return Linked { typed: @phrase.text } }
   if @problem is none { return Linked { typed: @typed } }
+  if @typed.size + @phrase.text.size > longest_with_kept { return Linked { typed: @phrase.text } }
   Linked { typed: @typed, kept: @phrase.text }
 }
 

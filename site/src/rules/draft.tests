@@ -17,7 +17,13 @@ fn after(entries: [Entry]) -> Draft {
 
 test "a link brings back the field, its problem and its bridge" (entries: List<Entry>) {
   draft = after(entries)
-  expected = if draft.typed.size <= 200 { draft } else { Draft(draft.phrase.text) }
+  kept_size = if draft.problem is none { 0 } else { draft.phrase.text.size }
+  expected = if draft.typed.size <= min(200, 320 - kept_size) {
+    draft
+  } else {
+    Draft(draft.phrase.text)
+  }
+
   expect draft.linked().draft("Example") == expected
 }
 
@@ -34,5 +40,16 @@ test "however much is in a field, its link is short and gives the same bridge" (
     address: Href = "?typed={linked.typed}&kept={linked.kept}"
     expect "{address}".size <= 980
     expect linked.draft("Example").phrase == draft.phrase
+  }
+}
+
+test "a link is short even with two full rows of the bulkiest character, and a refused field" {
+  row = "♥\u{301}".repeat(24)
+  bridge = Draft("{row} | {row}")
+  for size in 0..=70 {
+    linked = bridge.retyped("橋".repeat(size)).linked()
+    address: Href = "?typed={linked.typed}&kept={linked.kept}"
+    expect "{address}".size <= 980
+    expect linked.draft("Example").phrase == bridge.phrase
   }
 }
