@@ -76,6 +76,7 @@ input[type="range"] { display: block; width: 100% }
 .phrase { display: grid; gap: 0.25rem }
 .phrase input { width: 100%; font: 1.2rem var(--font-heading) }
 .phrase small { min-height: 1lh; color: #ffb59e; overflow-wrap: anywhere }
+#break-hint { margin-bottom: 0.6rem; color: var(--muted-foreground) }
 #old-phrase { color: #c0bfbd }
 #new-phrase { color: #ffd866 }
 

@@ -83,6 +83,9 @@ view Phrases() {
       entry={studio.new_draft}
       on.retype={studio.type_new(value)}
     />
+    <small id="break-hint">
+      "A long phrase breaks into two rows. To choose where, type a bar, as in “let | go”."
+    </small>
     <div class="row">
       <button class="primary" disabled={not studio.is_ready}>"Weave it across"</button>
       // It comes before the button that it undoes, so as not to take its place under the pointer.
@@ -106,7 +109,7 @@ view PhraseField(id: Literal, label: Str, entry: Draft, on.retype: Text) {
       id={id}
       autocomplete="off"
       aria-invalid={entry.problem is some(problem) and problem != :blank}
-      aria-describedby="{id}-advice"
+      aria-describedby="{id}-advice break-hint"
       value={entry.typed}
       on.input={on.retype(value)}
     />
@@ -120,7 +123,7 @@ fn advice(problem: Problem) -> Text {
   match problem {
     :blank => "Type a few words, up to two rows of {max_letters} characters."
     :too_long(count) =>
-      "This is {count} characters, and must divide into two rows of at most {max_letters}."
+      "These {count} characters must divide into two rows of at most {max_letters}."
     :no_tiles(character) => "There are no tiles for “{character}”. Try A to Z, or digits."
     :extra_bar => "There’s more than one bar. Use just one, where the rows break."
     :empty_row => "A row is empty. Put words on both sides of the bar."

@@ -28,7 +28,7 @@ test "a phrase that can't be woven is explained, and the last good one stays up"
   expect_bridge(tab, "new", 2)
 
   tab.type(new_field, "m".repeat(26))
-  expect tab.is_visible("This is 26 characters, and must divide into two rows of at most 24.")
+  expect tab.is_visible("These 26 characters must divide into two rows of at most 24.")
   expect_bridge(tab, "new", 24)
 
   tab.type(new_field, "fine")
@@ -51,6 +51,43 @@ test "a phrase that's too long for one row hangs in two, on either bridge" {
   expect tab.name_of(css(".poster")).contains("“LET GO”")
 }
 
+test "a hint by both fields explains the bar" {
+  tab = open_page()
+  expect tab.has_text(css("form #break-hint"), "To choose where, type a bar")
+  expect tab.count(css("input[aria-describedby~='break-hint']")) == 2
+}
+
+const refusals = [
+  (
+    "My responsibilities overwhelmingly outnumber me",
+    "These 47 characters must divide into two rows of at most 24.",
+  ),
+  ("never-ending-self-improvement", "These 29 characters must divide into two rows of at most 24."),
+  ("a|b|c", "There’s more than one bar. Use just one, where the rows break."),
+  ("a||b", "There’s more than one bar. Use just one, where the rows break."),
+  ("hope |", "A row is empty. Put words on both sides of the bar."),
+  ("| hope", "A row is empty. Put words on both sides of the bar."),
+  ("|", "A row is empty. Put words on both sides of the bar."),
+  ("I | am allowed to take up space", "A row holds 24 characters, and the bottom row has 27."),
+  ("I am allowed to take up space | now", "A row holds 24 characters, and the top row has 29."),
+  ("a|b|c~", "There are no tiles for “~”. Try A to Z, or digits."),
+]
+
+test "a phrase that can't be divided is explained, leaves both rows up, and can't be saved" {
+  set_time_limit(120s)
+  tab = open_page()
+  tab.type(new_field, "let|go")
+  for (typed, reason) in refusals {
+    // Key by key, the start of a phrase would be woven before the rest was refused.
+    tab.type(new_field, "")
+    tab.paste(new_field, typed)
+    expect tab.texts(css("#new-phrase-advice")) == [reason]
+    expect tab.attribute(new_field, "aria-invalid") == "true"
+    expect tab.is_disabled("Save the animated poster")
+    expect_bridge(tab, "new", 2, above: 3)
+  }
+}
+
 test "a ligature is woven as two letters, and counts as two" {
   tab = open_page()
   tab.type(new_field, "«cœur»")
@@ -58,7 +95,7 @@ test "a ligature is woven as two letters, and counts as two" {
   tab.type(new_field, "æ".repeat(12))
   expect_bridge(tab, "new", 24)
   tab.type(new_field, "æ".repeat(13))
-  expect tab.is_visible("This is 26 characters, and must divide into two rows of at most 24.")
+  expect tab.is_visible("These 26 characters must divide into two rows of at most 24.")
 }
 
 test "a pasted phrase isn't refused for a mark that nobody can see" {

@@ -86,3 +86,11 @@ test "no arm is so quick that the saved file strays over 40 from the page" {
     }
   }
 }
+
+test "a file's name and its title have one space for the break" {
+  words = phrase.known(each("let go", "let|go", "let | go"))
+  conditions = Conditions { wind: 0, slack: 0 }
+  design = Design { old_phrase: words, new_phrase: words, conditions, light: :dawn, ending: :hold }
+  expect design.file_name() == "let-go-bridge.svg"
+  expect design.svg().contains("reads “LET GO” with one that reads “LET GO”.</title>")
+}
