@@ -41,6 +41,16 @@ fn best_space(characters: [Str]) -> Size? {
 
   var best: Size? = none, least_difference = max_letters
   for top, character in characters {
+    invariant if best is some(at) {
+      at < top and can_break_at(characters, at) and least_difference == difference(characters, at)
+    } else {
+      least_difference == max_letters
+    }
+
+    invariant every other in 0..top {
+      if can_break_at(characters, other) { best is some(at) and is_as_good(characters, at, other) }
+    }
+
     bottom = characters.size - top - 1
     if character != " " or min(top, bottom) == 0 or max(top, bottom) > max_letters { continue }
 
@@ -60,11 +70,17 @@ spec fn can_break_at(characters: [Str], at: Int) -> Bool {
   both_fit(at, characters.size - at - 1) and characters[at] == " "
 }
 
-// No other space makes the rows' counts closer, or as close with a longer top row.
+spec fn difference(characters: [Str], at: Int) -> Int { (at - (characters.size - at - 1)).abs() }
+
+// The rows' counts are closer, or else as close, with a top row that's no shorter.
+spec fn is_as_good(characters: [Str], at: Int, other: Int) -> Bool {
+  (own, rival) = (difference(characters, at), difference(characters, other))
+  own < rival or (own == rival and at >= other)
+}
+
 spec fn is_best_space(characters: [Str], at: Int) -> Bool {
   can_break_at(characters, at) and every other in 0..characters.size {
-    (own, rival) = ((2 * at + 1 - characters.size).abs(), (2 * other + 1 - characters.size).abs())
-    if can_break_at(characters, other) { own < rival or (own == rival and at >= other) }
+    if can_break_at(characters, other) { is_as_good(characters, at, other) }
   }
 }
 

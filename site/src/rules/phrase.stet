@@ -55,7 +55,7 @@ spec fn is_laid_out(letters: [Letter], tile_width: Int) -> Bool {
     }
 }
 
-// All that two rows leave out is one space, or a bar and the spaces beside it. So no word is split
+// All that two rows leave out is spaces or a bar, and they leave out something. So no word is split
 // unless it has a bar in it.
 spec fn spell_out(rows: [Row], all: [Str]) -> Bool {
   if rows.size == 1 { return rows[0].band == :only and spells(rows[0], all) }
@@ -194,11 +194,16 @@ fn lay_out(band: Band, row: [Str], tile_width: Int) -> Row {
 
   glyphs = glyphs_for(row)
   columns = glyphs.sum(pitch)
+  proof mul_monotonic(tile_width, (span - 2 * end_margin) / columns, columns)
+  prove columns * tile_width <= span - 2 * end_margin
   start = (span - (columns - 1) * tile_width) / 2
   var letters = List<Letter>(), left = start
   for i, glyph in glyphs {
     invariant left == start + glyphs[..i].sum(pitch) * tile_width
     invariant every letter in letters { letter.right <= span - end_margin }
+    invariant if i > 0 {
+      letters[0].left == start and letters[i - 1].right + tile_width == left
+    }
 
     proof mul_monotonic(glyphs[..i + 1].sum(pitch), columns, tile_width)
     right = left + glyph.columns * tile_width
