@@ -47,6 +47,7 @@ fn best_space(characters: [Str]) -> Size? {
       least_difference == max_letters
     }
 
+    // No space so far is better than `best`.
     invariant every other in 0..top {
       if can_break_at(characters, other) { best is some(at) and is_as_good(characters, at, other) }
     }
