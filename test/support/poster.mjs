@@ -42,13 +42,13 @@ export async function withPage(check) {
   const browser = launch(join(folder, "profile"));
   try {
     const page = await browser.open(await serve(process.env.SITE), ".person");
-    const save = async (fileName, wishes) => {
+    const save = async (fileName, { sizeLimit = 3_000_000, ...wishes } = {}) => {
       const downloadPath = mkdtempSync(join(folder, "saved-"));
       await browser.send("Browser.setDownloadBehavior", { behavior: "allow", downloadPath });
       await page.run(() => document.querySelector(".save").click());
       const path = join(downloadPath, fileName);
       await until(() => existsSync(path));
-      assert.ok(statSync(path).size < 3_000_000);
+      assert.ok(statSync(path).size < sizeLimit);
       return browser.open(`file://${path}`, ".person", wishes);
     };
     await check({ browser, page, save });
