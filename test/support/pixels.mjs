@@ -10,8 +10,9 @@ const tileCounts = {
 };
 const tilesIn = (words) => [...words.replaceAll(" ", "")].map((letter) => tileCounts[letter]);
 
-// Runs in the browser, and measures what a screenshot of it shows.
-export async function measure(screenshot) {
+// Runs in the browser, and measures what a screenshot of it shows. A tile is looked for at its
+// middle, or at any of these offsets above or below that, in pixels.
+export async function measure(screenshot, offsets = [0]) {
   const bytes = Uint8Array.from(atob(screenshot), (character) => character.charCodeAt(0));
   const image = await createImageBitmap(new Blob([bytes]));
   const canvas = new OffscreenCanvas(image.width, image.height).getContext("2d");
@@ -31,7 +32,8 @@ export async function measure(screenshot) {
       const [left, top, , nextTop, right, bottom] = outline.match(/-?\d+/g).map(Number);
       const middle = new DOMPoint((left + right) / 2, (top + bottom) / 2);
       const isTile = top === nextTop && right - left >= 40 && Math.max(...color) > 30;
-      return isTile && shows(color, middle.matrixTransform(path.getScreenCTM()));
+      const { x, y } = middle.matrixTransform(path.getScreenCTM());
+      return isTile && offsets.some((offset) => shows(color, { x, y: y + offset }));
     });
   }).length;
 
