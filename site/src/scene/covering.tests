@@ -103,3 +103,10 @@ test "for the two seconds before the old bridge falls, no part of anyone is behi
     }
   }
 }
+
+test "no blade passes in front of a letter on its way to the handrail, or down from it" {
+  words = known(each("w".repeat(24), full_rows))
+  conditions = Conditions { wind: 0, slack: each(0, 100) }
+  lettering = Lettering(words, known("a"))
+  for time in 37_000..39_300 by 50 { expect in_the_way(lettering, conditions, time) == [] }
+}

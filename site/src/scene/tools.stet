@@ -1,5 +1,5 @@
 // What people have in their hands: grass, cord and blades.
-import ../drawing/geometry { Point }
+import ../drawing/geometry { Point, between }
 import ../drawing/paint { hex }
 import ../drawing/piece { Pen, Piece, Stroke }
 import ../rules/bands { Pairing }
@@ -52,6 +52,7 @@ pub fn blade(side: Side, pairing: Pairing, conditions: Conditions, time: Time) -
   Piece {
     name: "blade",
     shape: :stroke(Stroke { course: :straight, points, pens }),
-    opacity: readiness(:cutting, time) - risen(time),
+    // It comes out once the hand has swung past the nearest letter.
+    opacity: between(readiness(:cutting, time), 0.9, 1.0) - risen(time),
   }
 }
