@@ -20,7 +20,7 @@ Nobody has checked the communities' names against a source, and every poster car
   from the alphabet below.
 - Set the wind, the slack and the light. You can pause, move along the timeline and zoom in. No button
   covers the poster.
-- **Save the animated poster** downloads an SVG of 2 to 3 MB, which plays in a browser with no script.
+- **Save the animated poster** downloads an SVG of 2.5 to 3.5 MB, which plays in a browser with no script.
   Like the page, it ends with the new words swaying, unless you've set the story to repeat. In a browser
   that asks for less motion, either kind shows the finished poster, wholly still.
 - **Let this one go next** makes the new phrase the old one, ready for another. **Undo** is then offered
@@ -29,6 +29,8 @@ Nobody has checked the communities' names against a source, and every poster car
 - The address holds the phrases and all the settings, so you can send it to a friend. That also puts
   the phrases in your browser's history, and the site's host sees them when that address is loaded.
   It follows a change within 400 ms. Of a field with over 200 bytes, it holds just the bridge's phrase.
+  The same goes for a refused field, if it and that phrase come to over 320. An old link whose field
+  was refused for its length, or for a bar, now weaves it if it divides into two rows.
 
 It's written in Stet, whose pages are experimental. The page and its saved files have been tried only
 in Chromium.
@@ -78,22 +80,29 @@ pasted text, are ignored, and a run of spaces counts as one.
 ### Proved
 
 These are proved of the model in site/src/rules, for every millisecond of the story, every wind and
-slack, and every phrase.
+slack, and every phrase, in one row or two.
 
 - **The banks are always joined.** The old bridge stands until the new cables are tight and woven from
   end to end. The weaving grows from the banks and never comes undone. By the story's end the old
   bridge has been cut, and the new one is whole. The courier is across before the cables start over.
-- **Letters stay readable.** They run in order between the banks, with gaps, in columns no narrower
-  than 1/240 of the poster. Between any two of its points, a hanging bridge is no steeper than 31
+- **Letters stay readable.** Each row is centered, and runs in order between the banks, with gaps, in
+  columns no narrower than 1/240 of the poster. A capital's tiles, with their grout, take over 3% of its
+  height, or 4% on one row. Between any two of its points, a hanging bridge is no steeper than 31
   degrees, give or take a unit of rounding in a poster 12,000 wide. The slope that a letter is given
   keeps within 10 units of the footway across the widest letter. From the first knot until the cut,
-  the new footway is clear above the old handrail.
-- **The letters spell the phrase.** Once it's been tidied, a phrase is accepted exactly when it has 1
-  to 24 characters that all have tiles, and each gets its own letter, in order. The tidying (capitals,
-  spaces, quotes, ligatures and invisible characters), and which tiles a character has, are only tested.
+  the new footway is clear above the old handrail, at either of its heights.
+- **Rows never touch.** However a bridge hangs, every tile, with accents and tails, is at least 70 units
+  from the middle of the lines above and below it, and 140 from the other row.
+- **The rows spell the phrase.** Once it's been tidied, a phrase is accepted exactly when it isn't blank,
+  all its characters but a bar have tiles, and it fits one row or divides into two by the rules above.
+  It breaks where those say. Read from the top, each character gets its own letter, in order, and only
+  the break's space or bar is left out, so no word is split without a bar. The tidying (capitals,
+  spaces, quotes, ligatures and invisible characters), which tiles a character has, and which reason
+  a refusal gives, are only tested.
 - **No person ever falls.** Everyone stands on their own level of a bank, or on that level's bridge:
   the old footway before the cut, or a woven part of the new one. Nobody leaps along the way, and nobody
   is on the old bridge once the cutting starts. The weavers meet, and never pass each other.
+  From two seconds before the cut, everyone stands on a bank, back from its edge.
   That a footway doesn't lurch under them is only tested.
 
 The proofs stop at the model. They say nothing of how it's drawn or saved, and don't rule out a panic:
@@ -103,24 +112,29 @@ an index or a sum that the compiler can't prove safe is checked at run time.
 
 | What | Where | When |
 |-|-|-|
-| A drawn bridge joins the banks, its letters hang upright, and every body stands or sits on something | frame_rules.tests, scene/poster.tests and people.tests | Each tenth of a second at the extremes of wind and slack, and generated frames |
+| A drawn bridge joins the banks, its letters hang upright, every body stands or sits on something, and no limb is stretched | frame_rules.tests, scene/poster.tests and people.tests | In all four pairings of rows, each tenth of a second at the extremes of wind and slack, and generated frames |
+| Two full rows are tied from both ends, all before the cut, and fall with their middle cord | scene/poster.tests | On either bridge and both, in a gale |
 | There's stone where people stand | scene/banks.tests | At dawn |
 | Nothing visible is dropped: it's woven or refused, as the alphabet above says | rules/alphabet.tests | Every character in Unicode, and generated text |
+| A phrase breaks, or is refused with the right reason, as a model written from this page says | rules/alphabet.tests, breaking.tests and controls.tests | Three words of every length, and generated text |
 | The tiles read as what was typed | scene/spelling.tests | Every character and accent, and generated phrases |
-| Letters are knotted to both cables | scene/knots.tests | The same |
-| In a window of 1280 by 800, a tail is at least 7 pixels deep and 4 above the footway. A letter is tied by its own tiles, and not by its mark | scene/marks.tests | Every mark on each of A to Z |
+| Letters are knotted to the lines above and below them | scene/knots.tests | The same |
+| In a window of 1280 by 800, a tail is at least 7 pixels deep and 4 above its line, and an accent 3 below its own. A letter is tied by its own tiles, and not by its mark | scene/marks.tests | Every mark on each of A to Z, on one row and on each of two |
 | The drawn bridge is tied from bank to bank before the cut, and its netting keeps up with the weavers | scene/knots.tests | Generated phrases, and through the weaving |
 | Nothing hides a hanging letter | scene/covering.tests | Each second, more often after the cut, and generated frames |
+| No part of anyone is behind a letter | scene/covering.tests | The two seconds before the cut |
 | The old words are gray and the new golden. Their contrast is at least 7 with their grout, and 3 with the landscape | scene/coloring.tests | Every character, in every light |
-| The courier holds the cord, the teams hold the ropes, letters appear at the weavers' hands, and the blades reach the cables | scene/work.tests | Through each job |
+| The courier holds the cord and the handrail, and passes the cord from hand to hand. The teams hold the ropes, the weavers reach from handrail to footway, letters appear at their hands, and the blades reach every line | scene/work.tests | Through each job, for one row and for two |
 | Both blades are in the old footway as it parts, on the page and in the file. The cutters stand up afterward | scene/poster.tests, work.tests and saving/svg_file.tests | Across the range of wind and slack, and generated posters |
 | The credit names the communities, fits the poster and stands out | scene/caption.tests | Every light |
-| The saved file keeps the first row's rules, to within about a pixel | saving/svg_file.tests | Every 23 ms, every millisecond around the cut and the loops, and generated posters |
+| The saved file keeps the rules at the top of this table, to within about a pixel, and is under 5 MB | saving/svg_file.tests | Every 23 ms, every millisecond around the cut and the loops, and generated posters |
 | The address opens the same page | studio.tests and rules/draft.tests | After each control is used, and generated text |
 | Undo restores the fields, the bridges and the address, and leaves the settings | studio.tests | Good, refused, blank and overlong fields |
-| In Chromium, the file shows what the page does | test/saved_poster.mjs | Two posters, in each phase, between samples, and around the cut and the turns |
-| With less motion asked for, the file shows the story's end, and nothing moves | Both scripts | Holding and repeating posters |
+| In Chromium, the file shows what the page does | test/saved_poster.mjs and two_rows_saved.mjs | Two posters, in each phase, between samples, and around the cut and the turns. Three with two full rows, at six moments |
+| With less motion asked for, the file shows the story's end, and nothing moves | The same two, and test/on_screen.mjs | Holding and repeating posters |
 | The letters, people and credit show in screenshots of the page and the file | test/on_screen.mjs | One poster as the weavers meet, and the letters of one with tails at 1280 by 800 |
+| Two rows show in those screenshots, with their tails and accents, and everyone is on a bank | test/two_rows_on_screen.mjs | A second before the cut, at 1280 by 800, in each light, with no wind or slack and with the most |
+| No button covers the poster, zoomed in or not | app.tests | At 1280 by 800 and 390 by 844 |
 
 Also only tested are smooth movement, the fraying, the dip and shudder, and the controls. Nothing checks
 that the work is shown without ceremony, or that the communities' names are rightly spelled.
@@ -140,7 +154,7 @@ are both made from those frames.
 
 | In site/src | |
 |-|-|
-| rules/ | The story, the bridges, the phrases and the crew's places, with their claims |
+| rules/ | The story, the bridges, the phrases, their rows and the crew's places, with their claims |
 | drawing/ | Points, colors, tile laying, and the pieces that a frame is made of |
 | scene/ | The artwork, which poster.stet puts together |
 | saving/ | Records the frames, and writes them as an animated SVG |
