@@ -86,8 +86,8 @@ slack, and every phrase, in one row or two.
   end to end. The weaving grows from the banks and never comes undone. By the story's end the old
   bridge has been cut, and the new one is whole. The courier is across before the cables start over.
 - **Letters stay readable.** Each row is centered, and runs in order between the banks, with gaps, in
-  columns no narrower than 1/240 of the poster. A capital's tiles, with their grout, take over 3% of its
-  height, or 4% on one row. Between any two of its points, a hanging bridge is no steeper than 31
+  columns no narrower than 1/240 of the poster. A capital's tiles, with their grout, take over 3% of the
+  poster's height, or 4% on one row. Between any two points, a hanging bridge is no steeper than 31
   degrees, give or take a unit of rounding in a poster 12,000 wide. The slope that a letter is given
   keeps within 10 units of the footway across the widest letter. From the first knot until the cut,
   the new footway is clear above the old handrail, at either of its heights.
