@@ -7,7 +7,8 @@ cut loose.
 It's after Q'eswachaka, the grass bridge over the Apurímac River in Peru, which the Quechua
 communities of Huinchiri, Chaupibanda, Choccayhua and Ccollana Quehue renew each year. The poster
 shows only work: twisting cord, carrying, hauling, tying and cutting. It isn't a record of how they
-do it. The banks' two levels, for one, are there so that both phrases can be read at once.
+do it. The banks' two levels, for one, are there so that both phrases can be read at once. Those who stand
+wear pale blue trousers, so that their legs stand out from the rock and don't look bare.
 
 Nobody has checked the communities' names against a source, and every poster carries them.
 
@@ -34,6 +35,23 @@ Nobody has checked the communities' names against a source, and every poster car
 
 It's written in Stet, whose pages are experimental. The page and its saved files have been tried only
 in Chromium.
+
+## Repeating
+
+The story takes 50 seconds. With Repeat on, a return of four more follows it in every round, on the page
+and in the saved poster, so the poster never jumps as it starts over. Links that repeat get it too.
+
+| From | In the return |
+|-|-|
+| 50 s | The gray bridge fades back in with its words, and the courier fades from the far bank. |
+| 51.4 s | The golden bridge fades away. It waits for the gray one, so that the banks are always joined. |
+| 52.8 s | The courier fades in at the start with the cord, and the rope on that bank is lowered to hand height. |
+
+- Each fade takes over a second. The landscape and the credit don't fade, and the wind and the river go on.
+- The timeline runs to 54 s, and can be paused in the return, whose narration is "The story begins again."
+  At 50 s exactly, the poster is still the finished one.
+- During the return, turning Repeat off or typing in the new phrase's field goes back to 50 s. Typing in
+  the old phrase's field goes to the start, as do **Start again** and **Weave it across**.
 
 ## Two rows
 
