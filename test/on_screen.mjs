@@ -4,7 +4,7 @@
 import assert from "node:assert/strict";
 import { setTimeout as sleep } from "node:timers/promises";
 import { checkLetters, laptop, measure } from "./support/pixels.mjs";
-import { screenshot, seekFile, setField, withPage } from "./support/poster.mjs";
+import { chooseLight, screenshot, seekFile, setField, withPage } from "./support/poster.mjs";
 
 // The weavers have just met, and both phrases hang.
 const bothPhrases = 33000;
@@ -64,5 +64,13 @@ await withPage(async ({ browser, page, save }) => {
     for (const tab of [page, saved]) {
       checkLetters(await tab.run(measure, await screenshot(browser, tab, laptop)), tails, tails);
     }
+  }
+
+  // All ten who stand show their trousers, though a hand, a rope or the other leg hides a part.
+  await page.run(setField, ".transport input", 47000);
+  for (const light of ["Dawn", "Noon", "Dusk"]) {
+    await page.run(chooseLight, light);
+    const { legs } = await page.run(measure, await screenshot(browser, page, laptop));
+    assert.equal(legs.filter((points) => points >= 5).length, 20, `${legs} at ${light}`);
   }
 });

@@ -2,7 +2,7 @@
 // Reads two rows, with their tails and accents, back from screenshots of the page and the file.
 import assert from "node:assert/strict";
 import { checkLetters, laptop, measure } from "./support/pixels.mjs";
-import { screenshot, seekFile, setField, withPage } from "./support/poster.mjs";
+import { chooseLight, screenshot, seekFile, setField, withPage } from "./support/poster.mjs";
 
 const words = "SĄ SA SIĘ ŞU SU ÉL EL ÑO NO Ü U";
 const aSecondBeforeTheFall = 38800;
@@ -11,12 +11,7 @@ const aSecondBeforeTheFall = 38800;
 // the whole pixel of its own color may be the next nearest.
 const nearestPixels = [-0.5, 0.5];
 
-// The next two run in the browser.
-function chooseLight(label) {
-  [...document.querySelectorAll("button")].find((button) => button.textContent === label).click();
-}
-
-// The file's still has people too, but isn't displayed, so they have no size.
+// Runs in the browser. The file's still has people too, but isn't displayed, so they have no size.
 function countPeopleOnBanks() {
   const toPoster = document.querySelector(".person").ownerSVGElement.getScreenCTM().inverse();
   return [...document.querySelectorAll(".person")].filter((person) => {

@@ -19,7 +19,8 @@ export async function measure(screenshot, offsets = [0]) {
   canvas.drawImage(image, 0, 0);
   const pixels = canvas.getImageData(0, 0, image.width, image.height).data;
 
-  const fillOf = (element) => getComputedStyle(element).fill.match(/\d+/g).slice(0, 3).map(Number);
+  const channels = (color) => color.match(/\d+/g).slice(0, 3).map(Number);
+  const fillOf = (element) => channels(getComputedStyle(element).fill);
   const shows = (color, { x, y }) => {
     const start = 4 * (Math.floor(y) * image.width + Math.floor(x));
     return color.every((channel, i) => Math.abs(pixels[start + i] - channel) <= 8);
@@ -36,6 +37,14 @@ export async function measure(screenshot, offsets = [0]) {
       return isTile && offsets.some((offset) => shows(color, { x, y: y + offset }));
     });
   }).length;
+
+  // Counts which of ten points, from thigh to shin, show in the color of a leg's last pen.
+  const clothSeen = (leg) => {
+    const [path, pen] = [leg.querySelector("path"), leg.lastElementChild];
+    const cloth = channels(getComputedStyle(pen).stroke);
+    return Array.from({ length: 10 }, (_, i) => path.getPointAtLength(200 + 50 * i))
+      .filter((point) => shows(cloth, point.matrixTransform(pen.getScreenCTM()))).length;
+  };
 
   const readLine = (text) => {
     const { x, y, width, height } = text.getBBox();
@@ -64,6 +73,7 @@ export async function measure(screenshot, offsets = [0]) {
     oldLetters: all(".old-letter").map(tilesSeen),
     newLetters: all(".new-letter").map(tilesSeen),
     people: all(".person").map(tilesSeen),
+    legs: all(".leg").map(clothSeen),
     credit: all("text").map(readLine),
   };
 }

@@ -5,7 +5,11 @@ import { tmpdir } from "node:os";
 import { join } from "node:path";
 import { executable, launch, serve, until } from "./chromium.mjs";
 
-// The next two run in the browser.
+// The next three run in the browser.
+export function chooseLight(label) {
+  [...document.querySelectorAll("button")].find((button) => button.textContent === label).click();
+}
+
 export async function setField(selector, value) {
   const field = document.querySelector(selector);
 

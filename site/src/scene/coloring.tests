@@ -8,6 +8,7 @@ import ../rules/bridges { Conditions, cut_time }
 import ../rules/gorge { Curve, Level, bank_width, max_pull }
 import ../rules/phrase { known }
 import ../samples { alphabet }
+import ./clothes { skin }
 import ./light { Light }
 import ./poster { Lettering, backdrop, frame }
 
@@ -105,5 +106,26 @@ test "in every light, the landscape is darker than the letters wherever they can
     lowest = level.y - 130 + Curve(max_pull, max_pull).sag(rounded(point.x) - bank_width)
     if point.y > F64(lowest) { continue }
     for shade in shades { expect contrast(shade, behind) >= least_contrast }
+  }
+}
+
+// In degrees around the color wheel.
+fn hue(color: Color) -> F64 {
+  (red, green, blue) = channels(color)
+  (3.0.sqrt() * F64(green - blue)).atan2(F64(2 * red - green - blue)).to_degrees()
+}
+
+test "in every light, trousers are far from the color of skin, and stand out from the rock" {
+  (patches, words) = (backdrop(Light.all[each(0..Light.all.size)]), known("a"))
+  pieces = frame(Lettering(words, words), Conditions { wind: 35, slack: 60 }, 47_000)
+  legs = pieces.filter(it => it.name == "leg")
+  expect legs.size == 20
+  for leg in legs {
+    :stroke(stroke) = leg.shape else panic("a leg isn't a stroke")
+    cloth = stroke.pens[stroke.pens.size - 1].color
+    expect 120.0 < (hue(cloth) - hue(skin)).abs() < 240.0 and not is_gray(cloth)
+    for (_, behind) in seen_within(patches, Bounds(stroke.points[..3]), 30) {
+      expect contrast(cloth, behind) >= least_contrast
+    }
   }
 }

@@ -12,7 +12,14 @@ import ./clothes { outfits, skin }
 import ./rope { grout }
 import ./work
 
-const trousers = hex("#94705a")
+// Each pen stops further up the leg than the last: a shoe, a cream hem, and then the trousers,
+// whose pale blue is like no skin and shows against the dark rock.
+const leg_pens = [
+  Pen { color: hex("#8a4a2c"), width: 92 },
+  Pen { color: hex("#f1e6cf"), width: 92, dashes: "735 999" },
+  Pen { color: hex("#82bcf4"), width: 92, dashes: "680 999" },
+]
+
 const arm_bone = 365.0
 const leg_bone = 400.0
 
@@ -64,18 +71,15 @@ fn Figure.arm(self, hand: Point, sleeve: Color) -> List<Piece> {
   shoulder = @hip + work.to_shoulder(@lean)
   elbow = joint(shoulder, hand, arm_bone, @facing)
   [
-    limb("arm", [shoulder, elbow, hand], Pen { color: sleeve, width: 74 }),
-    limb("hand", [elbow.toward(hand, 0.88), hand], Pen { color: skin, width: 74 }),
+    limb("arm", [shoulder, elbow, hand], [Pen { color: sleeve, width: 74 }]),
+    limb("hand", [elbow.toward(hand, 0.88), hand], [Pen { color: skin, width: 74 }]),
   ]
 }
 
 fn Figure.leg(self, foot: Point) -> Piece {
   ankle = foot - Point(0.0, 40.0)
   toe = ankle + Point(70.0 * @facing, 0.0)
-  limb("leg", [@hip, joint(@hip, ankle, leg_bone, -@facing), ankle, toe], Pen {
-    color: trousers,
-    width: 92,
-  })
+  limb("leg", [@hip, joint(@hip, ankle, leg_bone, -@facing), ankle, toe], leg_pens)
 }
 
 // Where two bones of the same length meet. The sign of `bend` says to which side.
@@ -86,7 +90,7 @@ fn joint(from: Point, to: Point, bone: F64, bend: F64) -> Point {
   from.toward(to, 0.5) + Point(-line.y, line.x) * (bend * offset / length)
 }
 
-fn limb(name: Literal, points: [Point], pen: Pen) -> Piece {
-  pens: List<Pen> = [Pen { color: grout, width: pen.width + 26 }, pen]
+fn limb(name: Literal, points: [Point], colored: [Pen]) -> Piece {
+  pens = [Pen { color: grout, width: colored[0].width + 26 }] + colored
   Piece { name, shape: :stroke(Stroke { course: :straight, points, pens }) }
 }
