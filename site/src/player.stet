@@ -46,6 +46,7 @@ table narration(phase: Phase) -> Str {
   :cutting             => "The new words are tied, so the old ones can be cut loose."
   :falling             => "The old words fall. The new ones dip and shudder."
   :holding             => "The new words hold."
+  :restoring or :clearing or :readying => "The story begins again."
 }
 
 pub view Transport() {

@@ -10,6 +10,12 @@ pub fn Piece.shown_if(take self, is_shown: Bool) -> Piece {
   if is_shown { self } else { Piece { ..self, opacity: 0.0 } }
 }
 
+// Leaves this share of each piece's opacity.
+pub fn faded(take pieces: List<Piece>, share: F64) -> List<Piece> {
+  for edit item in pieces { item.opacity *= share }
+  pieces
+}
+
 pub type Shape = sprite(Sprite) | stroke(Stroke)
 
 // Artwork that moves as a whole. It may be laid bit by bit, as `progress` grows.

@@ -2,14 +2,29 @@
 import math { pi }
 import ./bands { Rows }
 import ./gorge { Along, Curve, Level, span }
-import ./story { Phase, Share, Time, part, whole }
+import ./story { Phase, Share, Time, is_returning, part, round_length, whole }
 
 pub type Percent = Int where 0 <= it <= 100
 pub data Conditions { wind: Percent, slack: Percent }
 
 pub const cut_time = Phase.falling.start
 
-pub fn old_bridge_stands(time: Time) -> Bool { time < cut_time }
+// How much of each bridge shows, as the return fades the old one in and then the new one out.
+pub fn old_presence(time: Time) -> Share {
+  if is_returning(time) { Phase.restoring.fade(time) } else { whole }
+}
+
+pub fn new_presence(time: Time) -> Share { whole - Phase.clearing.fade(time) }
+
+// A bridge that's partly faded doesn't count as standing, or as woven.
+pub fn old_bridge_stands(time: Time) -> Bool {
+  if is_returning(time) { old_presence(time) == whole } else { time < cut_time }
+}
+
+// The milliseconds since a moment in the old bridge's life. In the return, that's still to come.
+pub fn since(moment: Time, time: Time) -> Int {
+  if is_returning(time) { time - round_length - moment } else { time - moment }
+}
 
 // The teams take in the slack with this many heaves, and rest after each.
 pub const heaves = 4
@@ -26,10 +41,11 @@ pub fn cables_are_tight(time: Time) -> Bool { hauled(time) == whole }
 pub fn reach(time: Time) -> Int { part(span / 2, Phase.weaving.progress(time)) }
 
 pub fn is_woven(x: Along, time: Time) -> Bool {
-  time > Phase.weaving.start and min(x, span - x) <= reach(time)
+  time > Phase.weaving.start and min(x, span - x) <= reach(time) and new_presence(time) == whole
 }
 
-// The old bridge falls only once the new one is tight, and woven from end to end.
+// The old bridge falls only once the new one is tight, and woven from end to end. The new one
+// starts to fade only once the old one is wholly back.
 pub proof fn banks_are_always_joined(time: Time, x: Along) {
   claim old_bridge_stands(time) or (cables_are_tight(time) and is_woven(x, time))
 }
@@ -43,9 +59,9 @@ pub proof fn weaving_needs_tight_cables(time: Time, x: Along) {
   claim if is_woven(x, time) { cables_are_tight(time) }
 }
 
-// Nothing that's tied comes undone, and the old bridge never comes back.
+// Until the return, nothing that's tied comes undone, and the old bridge never comes back.
 pub proof fn work_is_never_undone(earlier: Time, later: Time, x: Along) {
-  require earlier <= later
+  require earlier <= later <= story.length
   claim hauled(earlier) <= hauled(later)
   claim if is_woven(x, earlier) { is_woven(x, later) }
   claim if old_bridge_stands(later) { old_bridge_stands(earlier) }
@@ -71,18 +87,23 @@ pub fn old_curve(conditions: Conditions, time: Time) -> Curve {
   Curve(rest + left_gust + left_load, rest + right_gust + right_load)
 }
 
+// What comes loose from the old bridge falls from the shape that it had at that moment.
+pub fn old_curve_until(moment: Time, conditions: Conditions, time: Time) -> Curve {
+  old_curve(conditions, if since(moment, time) < 0 { time } else { moment })
+}
+
 pub fn new_curve(conditions: Conditions, time: Time) -> Curve {
   tight = 250 + 3 * conditions.slack
   rest = tight + part(850, whole - hauled(time))
   (left_gust, right_gust) = gusts(conditions, time)
-  (left_jolt, right_jolt) = if old_bridge_stands(time) { (0, 0) } else { jolt(conditions, time) }
+  (left_jolt, right_jolt) = if time < cut_time { (0, 0) } else { jolt(conditions, time) }
   Curve(rest + left_gust + left_jolt, rest + right_gust + right_jolt)
 }
 
 // From the first knot until the cut, the new footway hangs clear above the old handrail. The
 // new bridge's own rows are all above its footway, so this covers all four pairings.
 pub proof fn phrases_never_overlap(old_rows: Rows, conditions: Conditions, time: Time, x: Along) {
-  require cables_are_tight(time) and old_bridge_stands(time)
+  require cables_are_tight(time) and time < cut_time
   claim Level.terrace.y + new_curve(conditions, time).sag(x) + 500
     <= Level.landing.y + old_curve(conditions, time).sag(x) - old_rows.rail_height
 
@@ -94,7 +115,8 @@ type Load = Int where 0 <= it <= 1_000
 
 fn swing(amount: F64) -> Swing { amount.to_int_clamped(-1_000, 1_000) }
 
-// A wave that rises and falls `cycles` times during the last phase, so that phase loops seamlessly.
+// A wave that rises and falls `cycles` times while the new words hold, so that phase loops
+// seamlessly. So does a round, which is nine times as long.
 pub fn wave(time: Time, cycles: Int, offset: F64) -> F64 {
   period = F64(Phase.holding.end - Phase.holding.start)
   (2.0 * pi * F64(cycles) * F64(time) / period + offset).sin()

@@ -4,7 +4,12 @@
 // The story's length, in milliseconds.
 pub const length = 50_000
 
-pub type Time = Int where 0 <= it <= length
+// A repeating poster follows the story with a return to its start, and the two make a round.
+pub const round_length = 54_000
+
+pub type Time = Int where 0 <= it <= round_length
+
+pub fn is_returning(time: Time) -> Bool { time > length }
 
 // A Share is a part of a whole, in ten thousandths.
 pub const whole = 10_000
@@ -22,12 +27,18 @@ pub table Phase | start: Time | end: Time {
   cutting       | 37_500      | 39_800
   falling       | 39_800      | 44_000
   holding       | 44_000      | 50_000
+  restoring     | 50_000      | 51_400
+  clearing      | 51_400      | 52_800
+  readying      | 52_800      | 54_000
 }
 
+// The story keeps its own last moment, so the return starts just after that.
 pub fn phase_at(time: Time) -> Phase {
-  claim result.start <= time and (time < result.end or result == :holding)
+  claim result.start <= time <= result.end
+  claim (time == result.end) == (time == length or time == round_length)
 
-  Phase.all.first_where(phase => time < phase.end) else :holding
+  if time == length { return :holding }
+  Phase.all.first_where(phase => time < phase.end) else :readying
 }
 
 // How much of this phase has passed.
@@ -40,8 +51,22 @@ pub fn Phase.progress(self, time: Time) -> Share {
   (time - @start) * whole / (@end - @start)
 }
 
-// The same as a number from 0 to 1, for drawing.
-pub fn Phase.fraction(self, time: Time) -> F64 { F64(@progress(time)) / F64(whole) }
+// A share as a number from 0 to 1, for drawing.
+pub fn fraction_of(share: Share) -> F64 { F64(share) / F64(whole) }
+
+pub fn Phase.fraction(self, time: Time) -> F64 { fraction_of(@progress(time)) }
+
+// A fade keeps this many milliseconds from each end of its phase. Whatever changes place between
+// phases then does so unseen, even in a saved file, which slides it from one sample to the next.
+const fade_margin = 50
+
+// How far a fade in this phase has got.
+pub fn Phase.fade(self, time: Time) -> Share {
+  (start, end) = (@start + fade_margin, @end - fade_margin)
+  if time <= start { return 0 }
+  if time >= end { return whole }
+  (time - start) * whole / (end - start)
+}
 
 // The part of `amount` that a share stands for.
 pub fn part(amount: Int, share: Share) -> Int {

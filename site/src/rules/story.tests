@@ -1,11 +1,12 @@
 test "each phase starts where the last one ends" {
   var time = 0
   for phase in Phase.all {
-    expect phase.start == time and phase_at(time) == phase
+    expect phase.start == time and phase_at(time + 1) == phase
+    expect phase_at(time) == if time == length { :holding } else { phase }
     time = phase.end
   }
 
-  expect time == length
+  expect time == round_length and Phase.holding.end == length
 }
 
 expect Phase.weaving.progress(27_500) == 5_000

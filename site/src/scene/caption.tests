@@ -44,7 +44,7 @@ test "nothing that falls to the river reaches the credit" {
   words = phrase.known(List.filled(each(1, 2), "w".repeat(each(1, 13, 24))).join("|"))
   lettering = Lettering(words, words)
   conditions = Conditions { wind: each(0, 100), slack: 100 }
-  for time in 0..=story.length by 500 {
+  for time in 0..=story.round_length by 500 {
     for item in frame(lettering, conditions, time).filter(it => it.opacity > 0.0) {
       points = match item.shape {
         :stroke(stroke) => stroke.points

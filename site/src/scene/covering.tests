@@ -49,7 +49,8 @@ fn in_the_way(lettering: Lettering, conditions: Conditions, time: Time) -> List<
   var spots = List<Point>(), names = List<Text>()
   for item in frame(lettering, conditions, time).filter(it => it.opacity > 0.0) {
     if not spots.is_empty() and covers_any(item, spots) { names.push(item.name) }
-    is_hanging = item.name == "new-letter" or (item.name == "old-letter" and time <= cut_time)
+    has_fallen = cut_time < time <= story.length
+    is_hanging = item.name == "new-letter" or (item.name == "old-letter" and not has_fallen)
     if is_hanging and item.shape is :sprite(letter) {
       for tile in parts(letter.art, :tile) { spots.push(placed(middle_of(tile), letter.pose)) }
     }
@@ -64,7 +65,10 @@ test "nothing passes in front of a hanging letter, even as the old bridge falls"
   (old_text, new_text) = each((old_row, new_row), ("{"ç".repeat(24)}|ñ", "ç|{"é".repeat(24)}"))
   lettering = Lettering(known(old_text), known(new_text))
   conditions = Conditions { wind: each(0, 100), slack: each(0, 100) }
-  for time in 0..=story.length by 1_000 { expect in_the_way(lettering, conditions, time) == [] }
+  for time in 0..=story.round_length by 1_000 {
+    expect in_the_way(lettering, conditions, time) == []
+  }
+
   for time in cut_time..cut_time + 1_500 by 100 {
     expect in_the_way(lettering, conditions, time) == []
   }

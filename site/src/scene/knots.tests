@@ -54,8 +54,14 @@ test "any phrase is knotted on both bridges" (
   conditions: Conditions,
   time: Time,
 ) {
-  expect_knotted(phrase_of(keystrokes), "old", conditions, min(time, bridges.cut_time))
-  expect_knotted(phrase_of(keystrokes), "new", conditions, max(time, bridges.cut_time))
+  old_time = if time >= Phase.clearing.start { time } else { min(time, bridges.cut_time) }
+  expect_knotted(phrase_of(keystrokes), "old", conditions, old_time)
+  expect_knotted(
+    phrase_of(keystrokes),
+    "new",
+    conditions,
+    time.clamp(bridges.cut_time, Phase.clearing.start),
+  )
 }
 
 // Where the cords of a bridge's letters and netting meet a row's lower line so far, from left to

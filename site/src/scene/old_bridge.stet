@@ -1,19 +1,18 @@
 // The gray bridge, which carries the phrase to let go of.
 import ../drawing/geometry { Point }
-import ../drawing/piece { Piece, Sprite }
+import ../drawing/piece { Piece, Sprite, faded }
 import ../rules/bands { Rows, middle_height }
-import ../rules/bridges { Conditions, cut_time }
+import ../rules/bridges { Conditions, cut_time, since }
 import ../rules/gorge { span }
-import ../rules/story { Time }
+import ../rules/story { Time, fraction_of }
 import ./falling { Fall }
 import ./fraying
 import ./panels { Panel }
 import ./rope { cable, footway_width, middle_width, old_grass, rail_width }
 
 pub fn pieces(side: [Panel], rows: Rows, conditions: Conditions, time: Time) -> List<Piece> {
-  // It falls from the shape that it had when it was cut.
-  curve = bridges.old_curve(conditions, min(time, cut_time))
-  fall = Fall { seconds: F64(time - cut_time) / 1_000.0, seed: 0, wind: conditions.wind }
+  curve = bridges.old_curve_until(cut_time, conditions, time)
+  fall = Fall { seconds: F64(since(cut_time, time)) / 1_000.0, seed: 0, wind: conditions.wind }
   var all = fraying.pieces(conditions, time)
   rail = cable(curve, :landing, F64(rows.rail_height))
   all.push(worn_cable("old-rail", rail, rail_width, Fall { ..fall, seed: 1 }))
@@ -30,7 +29,7 @@ pub fn pieces(side: [Panel], rows: Rows, conditions: Conditions, time: Time) -> 
     all.push(own_fall.splash(pose.at))
   }
 
-  all
+  faded(all, fraction_of(bridges.old_presence(time)))
 }
 
 // With the tension gone, a falling cable buckles.

@@ -67,7 +67,7 @@ test "blades are out only for the cutting, and as the fall starts" {
 test "all through the story, a drawn bridge joins the banks and nobody falls" {
   conditions = Conditions { wind: each(0, 100), slack: each(0, 100) }
   words = lettered(Pairing { terrace: each(:one, :two), landing: each(:one, :two) })
-  for time in 0..=story.length by 100 {
+  for time in 0..=story.round_length by 100 {
     pieces = frame(words, conditions, time)
     expect_banks_joined(pieces, 8)
     expect_letters_hanging(pieces, 3)

@@ -1,5 +1,5 @@
 // What the wind and the water move: grass on the cliffs, chaff in the air and glints on the river.
-// All of it repeats exactly over the story's last phase.
+// All of it repeats exactly over the story's last phase, and so nine times in a round.
 import colors { Color }
 import math { pi }
 import ../drawing/geometry { Point, noise, rectangle }
@@ -18,7 +18,7 @@ pub fn pieces(wind: Percent, time: Time) -> List<Piece> {
     + List.filled_by(wind.ceil_div(4), index => chaff(index, wind, time))
 }
 
-// Runs from 0 to 1 this many times in the last phase.
+// Runs from 0 to 1 this many times in the story's last phase.
 fn cycle(time: Time, repeats: Int, seed: Int) -> F64 {
   (F64(time * repeats) / F64(Phase.holding.end - Phase.holding.start) + noise(seed, 10)).floor_mod(
     1.0

@@ -131,5 +131,7 @@ test "the cutters kneel until the old bridge has dropped, and then stand with th
 test "no limb is stretched, whichever bridge has two rows" {
   sample = Lettering(known(each("a", "a|b")), known(each("a", "a|b")))
   conditions = Conditions { wind: each(0, 100), slack: 100 }
-  for time in 0..=story.length by 50 { expect_no_limb_stretched(frame(sample, conditions, time)) }
+  for time in 0..=story.round_length by 50 {
+    expect_no_limb_stretched(frame(sample, conditions, time))
+  }
 }

@@ -1,0 +1,52 @@
+// A repeating poster eases back to its start.
+import ../drawing/piece { Piece }
+import ../frame_rules { expect_letters_hanging }
+import ../measuring { strokes }
+import ../rules/bridges { Conditions }
+import ../rules/phrase { known }
+import ../rules/story { round_length }
+import ./poster { Lettering, frame }
+
+const samples = [
+  Lettering(known("Old"), known("New words")),
+  Lettering(known("O|ld"), known("New|words")),
+]
+
+const gale = Conditions { wind: 100, slack: 100 }
+
+// The one opacity that all the pieces with these names have.
+fn shared_opacity(pieces: [Piece], names: [Str]) -> F64 {
+  opacities = pieces.filter(it => names.has(it.name)).map(it => it.opacity)
+  expect opacities.min() == opacities.max()
+  opacities[0]
+}
+
+test "the gray bridge fades in as one, and then the golden one out, each over a second or more" {
+  sample = samples[each(0, 1)]
+  var gray = List<F64>(), golden = List<F64>()
+  for time in story.length..=round_length by 10 {
+    pieces = frame(sample, gale, time)
+    gray.push(shared_opacity(pieces, [
+      "old-rail", "old-middle", "old-footway", "old-letter", "strand", "loose-tile",
+    ]))
+    golden.push(shared_opacity(pieces, ["new-rail", "new-middle", "new-footway", "new-letter"]))
+  }
+
+  expect (gray[0], golden[0], gray[400], golden[400]) == (0.0, 1.0, 1.0, 0.0)
+  for i in 1..=400 {
+    expect 0.0 <= gray[i] - gray[i - 1] <= 0.01 and 0.0 <= golden[i - 1] - golden[i] <= 0.01
+    expect gray[i] == 1.0 or golden[i] == 1.0
+  }
+}
+
+test "while either bridge fades, it hangs from the banks with its letters, clear of the other" {
+  sample = samples[each(0, 1)]
+  conditions = Conditions { wind: each(0, 100), slack: each(0, 100) }
+  for time in 50_100..=52_700 by 100 {
+    solid = frame(sample, conditions, time).map(it => Piece { ..it, opacity: it.opacity.ceil() })
+    (golden, gray) = (strokes(solid, "new-footway")[0], strokes(solid, "old-footway")[0])
+    expect (golden[0].y, golden[3].y, gray[0].y, gray[3].y) == (4_400.0, 4_400.0, 6_600.0, 6_600.0)
+    expect_letters_hanging(solid, 3)
+    for i, point in strokes(solid, "old-rail")[0] { expect point.y - golden[i].y >= 400.0 }
+  }
+}
