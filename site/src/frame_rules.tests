@@ -51,10 +51,28 @@ fn Floor.lies_below(self, point: Point, least: F64, most: F64) -> Bool {
   least - @leeway.length <= height <= most + @leeway.length
 }
 
-pub fn expect_nobody_falling(pieces: [Piece], leeway: Leeway = Leeway {}) {
+// Someone who's fading is held to the same rules as the rest. A fading bridge carries nobody.
+fn with_solid_people(frame: [Piece]) -> List<Piece> {
+  frame.map(item => {
+    if item.name is "person" | "arm" | "leg" {
+      Piece { ..item, opacity: item.opacity.ceil() }
+    } else {
+      item
+    }
+  })
+}
+
+// Only in the return may the courier fade, or be out of sight.
+pub fn expect_nobody_falling(frame: [Piece], is_returning: Bool, leeway: Leeway = Leeway {}) {
+  if not is_returning {
+    expect frame.all(it => it.opacity == 1.0 or it.name is not "person" | "arm" | "leg")
+  }
+
+  pieces = with_solid_people(frame)
+  away = if pieces.any(it => it.name == "person" and it.opacity == 0.0) { 1 } else { 0 }
   bodies = sprites(pieces, "person").map(body => body.pose)
   (legs, arms) = (strokes(pieces, "leg"), strokes(pieces, "arm"))
-  expect (bodies.size, legs.size, arms.size) == (14, 20, 28)
+  expect (bodies.size, legs.size, arms.size) == (14 - away, 20 - 2 * away, 28 - 2 * away)
   for body in bodies {
     expect body.turn.abs() <= 35.0 and body.shear == 0.0 and body.scale.y == 1.0
     expect 0.69 <= body.scale.x.abs() <= 1.0
@@ -65,7 +83,7 @@ pub fn expect_nobody_falling(pieces: [Piece], leeway: Leeway = Leeway {}) {
   for tier in Tier.all {
     floor = Floor { tier, footway: tier.footway(pieces), leeway }
     here = bodies.filter(body => floor.lies_below(body.at, 120.0, 850.0))
-    expect here.size == tier.people
+    expect here.size == tier.people - if tier == :landing { away } else { 0 }
     for body in here {
       floor.expect_carrying(body, starting_at(body.at, legs, leeway))
     }
@@ -75,7 +93,7 @@ pub fn expect_nobody_falling(pieces: [Piece], leeway: Leeway = Leeway {}) {
 // Neither bone of an arm is ever longer than 365, nor either of a leg than 400.
 pub fn expect_no_limb_stretched(pieces: [Piece], leeway: Leeway = Leeway {}) {
   for (name, bone) in [("arm", 365.0), ("leg", 400.0)] {
-    for limb in strokes(pieces, name) {
+    for limb in strokes(with_solid_people(pieces), name) {
       for i in 0..2 {
         expect (limb[i + 1] - limb[i]).length() <= bone + 0.01 + leeway.length
       }
@@ -146,5 +164,33 @@ pub fn expect_cut_by_hand(frames: [List<Piece>], leeway: Leeway = Leeway {}) {
     expect strokes(last, "arm").any(arm => {
       (arm[2] - handle).length() <= leeway.length and not (left_edge < arm[0].x < right_edge)
     })
+  }
+}
+
+// A stroke's points, or three that turn, lean and grow with a sprite.
+fn landmarks(item: Piece) -> List<Point> {
+  match item.shape {
+    :stroke(stroke) => stroke.points
+    :sprite(sprite) =>
+      [Point(0.0, 0.0), Point(200.0, 0.0), Point(0.0, -500.0)].map(it => placed(it, sprite.pose))
+  }
+}
+
+fn laid_layers(item: Piece) -> Int {
+  :sprite(sprite) = item.shape else return 0
+  sprite.art.value.count(layer => layer.is_laid(sprite.progress))
+}
+
+// Nothing that can be seen in either frame is further than `distance` from itself in the other,
+// gains or loses tiles, or differs in opacity by more than `fade`.
+pub fn expect_alike(before: [Piece], after: [Piece], distance: F64, fade: F64) {
+  expect before.size == after.size
+  for i, item in before {
+    other = after[i]
+    if item.opacity == 0.0 and other.opacity == 0.0 { continue }
+    (from, to) = (landmarks(item), landmarks(other))
+    moved = List.filled_by(from.size, j => (to[j] - from[j]).length())
+    expect item.name == other.name and moved.all(it => it <= distance)
+    expect item.opacity.is_near(other.opacity, fade) and laid_layers(item) == laid_layers(other)
   }
 }

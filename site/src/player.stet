@@ -36,16 +36,16 @@ pub fn show_old_phrase() {
 pub fn show_new_phrase() { @time = max(@time, Phase.holding.start) }
 
 table narration(phase: Phase) -> Str {
-  :fraying             => "The old words hang gray and frayed."
-  :crossing            => "The old words carry one last load: a golden cord."
-  :handing_up          => "The cord is handed up on the far bank."
-  :drawing             => "The cord draws the new cables over."
-  :hauling             => "Teams on both banks haul the cables tight."
-  :weaving             => "Weavers tie the new letters, working in from each end."
-  :meeting or :leaving => "The weavers have met, and walk back along their work."
-  :cutting             => "The new words are tied, so the old ones can be cut loose."
-  :falling             => "The old words fall. The new ones dip and shudder."
-  :holding             => "The new words hold."
+  :fraying                             => "The old words hang gray and frayed."
+  :crossing                            => "The old words carry one last load: a golden cord."
+  :handing_up                          => "The cord is handed up on the far bank."
+  :drawing                             => "The cord draws the new cables over."
+  :hauling                             => "Teams on both banks haul the cables tight."
+  :weaving                             => "Weavers tie the new letters, working in from each end."
+  :meeting or :leaving                 => "The weavers have met, and walk back along their work."
+  :cutting                             => "The new words are tied, so the old ones can be cut loose."
+  :falling                             => "The old words fall. The new ones dip and shudder."
+  :holding                             => "The new words hold."
   :restoring or :clearing or :readying => "The story begins again."
 }
 

@@ -2,7 +2,7 @@
 import math { pi }
 import ./bands { Rows }
 import ./gorge { Along, Curve, Level, span }
-import ./story { Phase, Share, Time, is_returning, part, round_length, whole }
+import ./story { Phase, Share, Time, is_returning, part, round_length, whole, work_time }
 
 pub type Percent = Int where 0 <= it <= 100
 pub data Conditions { wind: Percent, slack: Percent }
@@ -77,7 +77,9 @@ pub proof fn weaving_starts_from_the_banks(time: Time, x: Along) {
 // The courier starts at the left bank's edge, and stops this far beyond the right bank's.
 pub const courier_margin = 330
 
-pub fn courier_x(time: Time) -> Int { part(span + courier_margin, Phase.crossing.progress(time)) }
+pub fn courier_x(time: Time) -> Int {
+  part(span + courier_margin, Phase.crossing.progress(work_time(time)))
+}
 
 // A year has stretched the old cables, so they hang lower than the new ones will.
 pub fn old_curve(conditions: Conditions, time: Time) -> Curve {

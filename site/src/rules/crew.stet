@@ -1,7 +1,7 @@
 // Who is at work, and where each person stands.
 import ./bridges { Conditions }
 import ./gorge { Along, Level, bank_width, span }
-import ./story { Phase, Time, part, whole }
+import ./story { Phase, Share, Time, part, whole }
 
 pub table Side | toward_gorge: F64 {
   left         | 1.0
@@ -37,6 +37,13 @@ pub fn Person.place(self, conditions: Conditions, time: Time) -> Place {
 
   x = @x(time)
   Place { x, y: ground(@role.level, x, conditions, time) }
+}
+
+// How much of someone shows. In the return, the courier fades from the far bank, and in at the
+// start.
+pub fn Person.presence(self, time: Time) -> Share {
+  if self != courier { return whole }
+  max(whole - Phase.restoring.fade(time), Phase.readying.fade(time))
 }
 
 // The height of what's underfoot at `x`, which is stone on a bank and the footway between them.
@@ -92,9 +99,9 @@ pub proof fn nobody_goes_down_with_it(person: Person, conditions: Conditions, ti
   claim if 0 < place.x < span { person.role.level == :terrace }
 }
 
-// For two seconds before the cut, and ever after, nobody is behind the letters of either bridge.
+// From two seconds before the cut until the new bridge has faded, nobody is behind any letters.
 pub proof fn both_phrases_hang_clear(person: Person, conditions: Conditions, time: Time) {
-  require time >= bridges.cut_time - 2_000
+  require time >= bridges.cut_time - 2_000 and bridges.new_presence(time) > 0
 
   spec place = person.place(conditions, time)
   claim place.x <= -300 or place.x >= span + 300
@@ -104,13 +111,16 @@ pub proof fn both_phrases_hang_clear(person: Person, conditions: Conditions, tim
 pub proof fn the_courier_crosses_first(conditions: Conditions, time: Time) {
   spec place = courier.place(conditions, time)
   claim if time <= Phase.crossing.start { place.x <= 0 }
-  claim if time >= Phase.drawing.start or bridges.hauled(time) > 0 { place.x >= span }
+  spec has_cables = time >= Phase.drawing.start or bridges.hauled(time) > 0
+  claim if has_cables and bridges.new_presence(time) > 0 { place.x >= span }
 }
 
-// Nobody leaps along the way, which could otherwise take them over a gap.
+// Nobody leaps along the way, which could otherwise take them over a gap. The courier is put back
+// at the start while wholly unseen.
 pub proof fn nobody_leaps(person: Person, time: Time) {
   require time > 0
   claim (person.x(time) - person.x(time - 1)).abs() <= 2
+    or (person.presence(time - 1) == 0 and person.presence(time) == 0)
 }
 
 pub proof fn the_weavers_meet_and_never_pass(time: Time) {

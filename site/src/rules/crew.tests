@@ -13,7 +13,8 @@ test "everyone ends up on a bank" {
 test "nobody jumps or drops between one frame and the next" {
   conditions = Conditions { wind: each(0, 100), slack: each(0, 100) }
   for person in everyone {
-    for time in 20..=story.length by 20 {
+    for time in 20..=story.round_length by 20 {
+      if person.presence(time - 20) == 0 and person.presence(time) == 0 { continue }
       (before, after) = (person.place(conditions, time - 20), person.place(conditions, time))
       expect (after.x - before.x).abs() <= 20 and (after.y - before.y).abs() <= 40
     }

@@ -56,6 +56,11 @@ pub fn fraction_of(share: Share) -> F64 { F64(share) / F64(whole) }
 
 pub fn Phase.fraction(self, time: Time) -> F64 { fraction_of(@progress(time)) }
 
+// The time that the work has got to. The return's last phase finds all of it still to do.
+pub fn work_time(time: Time) -> Time {
+  if time >= Phase.readying.start { 0 } else { time }
+}
+
 // A fade keeps this many milliseconds from each end of its phase. Whatever changes place between
 // phases then does so unseen, even in a saved file, which slides it from one sample to the next.
 const fade_margin = 50

@@ -18,7 +18,7 @@ fn expect_rules_kept(design: Design, times: [Int]) {
     pieces = saved.map(item => item.at(time))
     expect_banks_joined(pieces, letter_count(design.new_phrase))
     expect_letters_hanging(pieces, letter_count(design.old_phrase), leeway: thinning)
-    expect_nobody_falling(pieces, leeway: thinning)
+    expect_nobody_falling(pieces, false, leeway: thinning)
     expect_no_limb_stretched(pieces, leeway: thinning)
   }
 

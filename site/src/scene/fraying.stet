@@ -2,7 +2,9 @@
 import ../drawing/geometry { Point, between, ease, mix, noise, rectangle }
 import ../drawing/paint { Patch, rounded }
 import ../drawing/piece { Pen, Piece, Pose, Sprite, Stroke, plain_art }
-import ../rules/bridges { Conditions, courier_margin, cut_time, gust, old_curve, old_curve_until, since }
+import ../rules/bridges {
+  Conditions, courier_margin, cut_time, gust, old_curve, old_curve_until, since,
+}
 import ../rules/gorge { Along, span }
 import ../rules/story { Phase, Time }
 import ./falling { Fall }

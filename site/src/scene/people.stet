@@ -2,12 +2,12 @@
 import colors { Color }
 import ../drawing/geometry { Point }
 import ../drawing/paint { hex, rounded }
-import ../drawing/piece { Pen, Piece, Pose, Sprite, Stroke }
+import ../drawing/piece { Pen, Piece, Pose, Sprite, Stroke, faded }
 import ../rules/bands { Pairing }
 import ../rules/bridges { Conditions }
 import ../rules/crew { Person, ground }
 import ../rules/gorge { bank_width }
-import ../rules/story { Time }
+import ../rules/story { Time, fraction_of }
 import ./clothes { outfits, skin }
 import ./rope { grout }
 import ./work
@@ -64,7 +64,7 @@ pub fn pieces(person: Person, pairing: Pairing, conditions: Conditions, time: Ti
   var parts = figure.arm(figure.far_hand, outfit.sleeve)
   if not outfit.is_seated { parts.append(figure.feet.map(foot => figure.leg(foot))) }
   parts.push(Piece { name: "person", shape: :sprite(Sprite { art: outfit.body, pose }) })
-  parts + figure.arm(figure.near_hand, outfit.sleeve)
+  faded(parts + figure.arm(figure.near_hand, outfit.sleeve), fraction_of(person.presence(time)))
 }
 
 fn Figure.arm(self, hand: Point, sleeve: Color) -> List<Piece> {

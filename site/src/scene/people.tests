@@ -6,7 +6,8 @@ test "a body's tiles stand on its hips, or sit on the ground" (
   conditions: Conditions,
   time: Time,
 ) {
-  drawn = pieces(person, pairing, conditions, time)
+  // The helpers would pass over a courier who's fading.
+  drawn = pieces(person, pairing, conditions, time).map(it => Piece { ..it, opacity: 1.0 })
   body = sprites(drawn, "person")[0]
   corners = art_polygons(body.art).flat_map(tile => tile.corners)
   bounds = Bounds(corners.map(corner => placed(corner, body.pose)))

@@ -71,7 +71,7 @@ test "all through the story, a drawn bridge joins the banks and nobody falls" {
     pieces = frame(words, conditions, time)
     expect_banks_joined(pieces, 8)
     expect_letters_hanging(pieces, 3)
-    expect_nobody_falling(pieces)
+    expect_nobody_falling(pieces, time > story.length)
     expect_no_limb_stretched(pieces)
   }
 }
@@ -80,7 +80,7 @@ test "the rules hold in any frame" (pairing: Pairing, conditions: Conditions, ti
   pieces = frame(lettered(pairing), conditions, time)
   expect_banks_joined(pieces, 8)
   expect_letters_hanging(pieces, 3)
-  expect_nobody_falling(pieces)
+  expect_nobody_falling(pieces, time > story.length)
   expect_no_limb_stretched(pieces)
 }
 

@@ -1,6 +1,6 @@
 // A repeating poster eases back to its start.
 import ../drawing/piece { Piece }
-import ../frame_rules { expect_letters_hanging }
+import ../frame_rules { expect_alike, expect_letters_hanging }
 import ../measuring { strokes }
 import ../rules/bridges { Conditions }
 import ../rules/phrase { known }
@@ -48,5 +48,46 @@ test "while either bridge fades, it hangs from the banks with its letters, clear
     expect (golden[0].y, golden[3].y, gray[0].y, gray[3].y) == (4_400.0, 4_400.0, 6_600.0, 6_600.0)
     expect_letters_hanging(solid, 3)
     for i, point in strokes(solid, "old-rail")[0] { expect point.y - golden[i].y >= 400.0 }
+  }
+}
+
+// A bridge's sag is a whole number, so the wind's last digit can move it by 1.
+test "a round ends just as it starts" (is_two_rows: Bool, conditions: Conditions) {
+  sample = samples[if is_two_rows { 1 } else { 0 }]
+  expect_alike(frame(sample, conditions, round_length), frame(sample, conditions, 0), 2.0, 0.000_1)
+}
+
+// The quickest are the chaff in a gale, which flies 9 units in 5 ms, and a weaver's hand.
+test "nothing jumps, appears or vanishes, from the story's end into the next round" {
+  sample = samples[each(0, 1)]
+  conditions = Conditions { wind: each(0, 100), slack: each(0, 100) }
+  var before = frame(sample, conditions, 49_900)
+  for time in 49_905..round_length + 100 by 5 {
+    after = frame(sample, conditions, time % round_length)
+    expect_alike(before, after, 12.0, 0.01)
+    before = after
+  }
+}
+
+test "the courier fades from the far bank, and fades in at the start with the cord in hand" {
+  sample = samples[each(0, 1)]
+  for (time, x, opacity) in [
+    (50_000, 10_130.0, 1.0),
+    (50_700, 10_130.0, 0.5),
+    (52_000, 10_130.0, 0.0),
+    (53_400, 2_200.0, 0.5),
+    (54_000, 2_200.0, 1.0),
+  ] {
+    pieces = frame(sample, gale, time)
+    body = pieces.filter(it => it.name == "person")[11]
+    expect body.opacity == opacity and body.shape is :sprite(sprite) and sprite.pose.at.x == x
+    expect shared_opacity(pieces, ["cord"]) == if x == 2_200.0 { opacity } else { 0.0 }
+  }
+
+  for time in 52_900..=round_length by 100 {
+    solid = frame(sample, gale, time).map(it => Piece { ..it, opacity: it.opacity.ceil() })
+    (cord, ropes) = (strokes(solid, "cord")[0], strokes(solid, "tail"))
+    expect ropes.map(rope => rope[0]) == [cord[0]]
+    expect strokes(solid, "hand").any(hand => hand[1] == cord[3])
   }
 }

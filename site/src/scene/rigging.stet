@@ -6,7 +6,7 @@ import ../rules/bands { Pairing, Rows, middle_height }
 import ../rules/bridges { Conditions }
 import ../rules/crew { Person, Role, Side, courier }
 import ../rules/gorge { span }
-import ../rules/story { Phase, Time, whole }
+import ../rules/story { Phase, Time, fraction_of, work_time }
 import ./banks { on_bank }
 import ./people { Figure }
 import ./rope { footway_width, fresh_grass, grout, hang, middle_width, rail_width }
@@ -23,15 +23,17 @@ pub fn cord(pairing: Pairing, conditions: Conditions, time: Time) -> Piece {
   (from, to) = (cable_tips(pairing.terrace, time), cord_end(pairing, conditions, time))
   pull =
     (to.x - from.x) / F64(span) * (420.0 + F64(conditions.wind) * 3.0 * bridges.gust(time, -0.6))
-  Piece { name: "cord", shape: golden_cord(:curved, hang(from, to, pull, pull)) }.shown_if(
-    time < Phase.drawing.end
-  )
+  Piece {
+    name: "cord",
+    shape: golden_cord(:curved, hang(from, to, pull, pull)),
+    opacity: fraction_of(courier.presence(time)),
+  }.shown_if(work_time(time) < Phase.drawing.end)
 }
 
 fn cord_end(pairing: Pairing, conditions: Conditions, time: Time) -> Point {
   giver = Figure(courier, pairing, conditions, time).near_hand
   taker = Figure(Person { role: :weaver, side: :right }, pairing, conditions, time).near_hand
-  handed = Phase.handing_up.fraction(time)
+  handed = Phase.handing_up.fraction(work_time(time))
   giver
     .toward(taker, ease(between(handed, 0.3, 0.5)))
     .toward(rail_end(:right, pairing.terrace, time), between(handed, 0.8, 1.0))
@@ -44,8 +46,12 @@ fn cable_tips(rows: Rows, time: Time) -> Point {
     + Point(0.0, 3_000.0 * across * (1.0 - across))
 }
 
-fn drawn(time: Time) -> F64 { ease(Phase.drawing.fraction(time)) }
-fn hauled(time: Time) -> F64 { F64(bridges.hauled(time)) / F64(whole) }
+fn drawn(time: Time) -> F64 { ease(Phase.drawing.fraction(work_time(time))) }
+
+// At the end of the return, the left bank's rope is let back down to hand height.
+fn hauled(time: Time) -> F64 {
+  fraction_of(bridges.hauled(time)) * (1.0 - ease(Phase.readying.fraction(time)))
+}
 
 // The cables come over at hand height, and are worked apart as they're hauled.
 fn rail_end(side: Side, rows: Rows, time: Time) -> Point {
@@ -79,9 +85,11 @@ pub fn tails(pairing: Pairing, conditions: Conditions, time: Time) -> List<Piece
     Piece { name: "tail", shape: golden_cord(:straight, right) }.shown_if(
       story.phase_at(time) == :drawing
     ),
-    Piece { name: "tail", shape: rope.tiled(:straight, right, rail_width, fresh_grass) }.shown_if(
-      time >= Phase.drawing.end
-    ),
+    Piece {
+      name: "tail",
+      shape: rope.tiled(:straight, right, rail_width, fresh_grass),
+      opacity: fraction_of(bridges.new_presence(time)),
+    }.shown_if(time >= Phase.drawing.end),
   ]
 }
 

@@ -22,13 +22,14 @@ type Job =
 
 table job(role: Role, side: Side, phase: Phase) -> Job {
   :first_twister or :second_twister | _      | _                                    => :twist
-  :cutter                           | :right | :fraying or :crossing                => :carry
+  :cutter                           | :right | :fraying or :crossing or :readying   => :carry
   :cutter                           | :right | :handing_up                          => :hand_up
   :cutter                           | _      | :cutting or :falling                 => :cut
   :cutter                           | _      | _                                    => :wait
   _                                 | _      | :drawing                             => :pass_rope
   _                                 | _      | :hauling                             => :heave
   :weaver                           | :left  | :fraying or :crossing or :handing_up => :pass_rope
+  :weaver                           | :left  | :readying                            => :pass_rope
   :weaver                           | :right | :handing_up                          => :reach_down
   :weaver                           | _      | :weaving                             => :tie
   :weaver                           | _      | :meeting                             => :hold_rail
