@@ -33,7 +33,10 @@ pub fn show_old_phrase() {
   if @time > Phase.cutting.start { @time = 0 }
 }
 
-pub fn show_new_phrase() { @time = max(@time, Phase.holding.start) }
+pub fn show_new_phrase() { @time = @time.clamp(Phase.holding.start, story.length) }
+
+// A poster that no longer repeats has no return to be in.
+pub fn keep_on_timeline() { @time = min(@time, studio.ending.ends_at) }
 
 table narration(phase: Phase) -> Str {
   :fraying                             => "The old words hang gray and frayed."
@@ -70,7 +73,7 @@ pub view Transport() {
         aria-label="Moment in the story"
         aria-valuetext="{@time / 1_000} seconds. {@told}"
         min="0"
-        max={story.length}
+        max={studio.ending.ends_at}
         step="100"
         value={edit @time}
         on.input={@is_playing = false}

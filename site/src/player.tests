@@ -1,7 +1,9 @@
-import test_tabs { css, open_blank_tab, wait }
-import ./reading { moment, open_page, seek }
+import test_tabs { BrowserTab, css, open_blank_tab, wait }
+import ./reading { expect_bridge, moment, open_page, read, seek }
 
 with test_tabs
+
+const repeat_switch = "Repeat the story when it ends"
 
 test "the story plays by itself, and can be paused and started again" {
   tab = open_page()
@@ -29,9 +31,114 @@ test "the new words go on holding, unless the story is set to repeat" {
   tab.click("Play")
   wait(3s)
   expect tab.is_visible("The new words hold.")
-  tab.click("Repeat the story when it ends")
+  tab.click(repeat_switch)
   wait(5s)
+  expect tab.is_visible("The story begins again.")
+  wait(4s)
   expect tab.is_visible("The old words hang gray and frayed.")
+}
+
+fn timeline_end(tab: BrowserTab) -> Text? { tab.attribute("Moment in the story", "max") }
+
+// A page from a link that repeats.
+fn repeating_at(paused_at: Int) -> BrowserTab {
+  tab = open_page(address: "/?ending=repeat")
+  seek(tab, paused_at)
+  tab
+}
+
+fn expect_finished_poster(tab: BrowserTab, letters: Int = 15) {
+  expect moment(tab) == 50_000 and tab.is_visible("The new words hold.")
+  expect_bridge(tab, "new", letters)
+  expect tab.count(css(".new-letter[opacity='1']")) == letters
+    and tab.count(css(".old-letter")) == 0
+}
+
+test "with Repeat on, the timeline runs on through a return, and can be paused there" {
+  tab = repeating_at(50_000)
+  expect timeline_end(tab) == "54000"
+  expect_finished_poster(tab)
+  for time in [50_100, 52_000, 53_900, 54_000] {
+    seek(tab, time)
+    wait(1s)
+    expect moment(tab) == time and tab.is_visible("The story begins again.")
+  }
+
+  tab.click(repeat_switch)
+  expect timeline_end(tab) == "50000"
+}
+
+test "the page fades the gray words in, and then the golden ones out" {
+  tab = repeating_at(50_700)
+  expect tab.count(css(".old-letter[opacity='0.5']")) == 14
+  expect tab.count(css(".new-letter[opacity='1']")) == 15
+  seek(tab, 52_100)
+  expect tab.count(css(".old-letter[opacity='1']")) == 14
+  expect tab.count(css(".new-letter[opacity='0.5']")) == 15
+}
+
+test "six seconds after 49 s, a repeating poster is a second into its next round, in every round" {
+  tab = repeating_at(49_000)
+  tab.click("Play")
+  wait(6s)
+  for _ in 0..2 {
+    expect moment(tab) == 1_000 and tab.count(css(".new-letter")) == 0
+    expect_bridge(tab, "old", 14)
+    wait(52s)
+    expect moment(tab) == 53_000 and tab.is_visible("The story begins again.")
+    wait(2s)
+  }
+}
+
+test "with Repeat off, those six seconds end with the golden words swaying" {
+  tab = open_page()
+  seek(tab, 49_000)
+  tab.click("Play")
+  wait(6s)
+  expect moment(tab) == 49_000 and tab.count(css(".old-letter")) == 0
+  expect_bridge(tab, "new", 15)
+  footway = read(tab, "new-footway", "d")
+  wait(500ms)
+  expect read(tab, "new-footway", "d") != footway
+}
+
+test "in the return, turning Repeat off or typing the new phrase goes back to the finished poster" {
+  paused_at = each(50_100, 53_900, 54_000)
+  tab = repeating_at(paused_at)
+  tab.click(repeat_switch)
+  expect_finished_poster(tab)
+
+  tab.click(repeat_switch)
+  seek(tab, paused_at)
+  tab.type("A phrase to take its place", "We hold each other!")
+  expect_finished_poster(tab, letters: 16)
+  expect tab.name_of(css(".poster")).ends_with("“WE HOLD EACH OTHER!”.")
+
+  seek(tab, paused_at)
+  tab.type("A phrase to let go of", "I must do it alone!")
+  expect moment(tab) == 0
+  expect_bridge(tab, "old", 15)
+}
+
+test "in the return, the buttons that start the story over go to its start" {
+  tab = repeating_at(each(50_100, 53_900))
+  tab.click(each("Start again", "Weave it across", "Let this one go next"))
+  expect moment(tab) == 0
+}
+
+test "turning Repeat off leaves the story where it is, and a playing return goes back to swaying" {
+  tab = repeating_at(20_000)
+  tab.click(repeat_switch)
+  expect moment(tab) == 20_000
+
+  tab.click(repeat_switch)
+  seek(tab, 51_000)
+  tab.click("Play")
+  wait(1s)
+  tab.click(repeat_switch)
+  expect_finished_poster(tab)
+  wait(1s)
+  expect moment(tab) == 45_000
 }
 
 test "the story waits while the tab is hidden" {

@@ -96,6 +96,7 @@ pub fn set_daylight(choice: Light) {
 
 pub fn set_ending(choice: Ending) {
   @ending = choice
+  player.keep_on_timeline()
   update_address()
 }
 

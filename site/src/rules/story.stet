@@ -83,17 +83,17 @@ pub fn part(amount: Int, share: Share) -> Int {
   amount * share / whole
 }
 
-// After the story's end, either its last phase repeats or all of it does.
-pub table Ending | resumes_at: Time {
-  hold           | Phase.holding.start
-  repeat         | 0
+// After the story's end, either its last phase repeats, or the return leads back to its start.
+pub table Ending | resumes_at: Time    | ends_at: Time {
+  hold           | Phase.holding.start | length
+  repeat         | 0                   | round_length
 }
 
 pub fn advance(time: Time, milliseconds: u16, ending: Ending) -> Time {
-  claim if time + milliseconds <= length { result == time + milliseconds }
-  claim if time + milliseconds > length { result >= ending.resumes_at }
+  claim if time + milliseconds <= ending.ends_at { result == time + milliseconds }
+  claim if time + milliseconds > ending.ends_at { result >= ending.resumes_at }
 
   later = time + milliseconds
-  if later <= length { return later }
-  ending.resumes_at + (later - length) % (length - ending.resumes_at)
+  if later <= ending.ends_at { return later }
+  ending.resumes_at + (later - ending.ends_at) % (ending.ends_at - ending.resumes_at)
 }

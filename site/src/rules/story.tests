@@ -12,4 +12,5 @@ test "each phase starts where the last one ends" {
 expect Phase.weaving.progress(27_500) == 5_000
 expect part(300, 2_500) == 75
 expect advance(49_990, 30, :hold) == 44_020
-expect advance(49_990, 30, :repeat) == 20
+expect advance(49_990, 30, :repeat) == 50_020
+expect advance(53_990, 30, :repeat) == 20
