@@ -31,7 +31,7 @@ await withPage(async ({ page, save }) => {
 
   await page.run(() => document.querySelector("[role=switch]").click());
   const repeating = await save("abcdefghijklmnopqrstuvwx-bridge.svg");
-  await compare(page, 8000, repeating, 58000);
+  await compare(page, 8000, repeating, 62000);
   await compareStill(page, save, "abcdefghijklmnopqrstuvwx-bridge.svg");
 
   // In still air the most is thinned away, and short phrases leave the most netting.

@@ -176,21 +176,23 @@ fn landmarks(item: Piece) -> List<Point> {
   }
 }
 
-fn laid_layers(item: Piece) -> Int {
+fn missing_layers(item: Piece) -> Int {
   :sprite(sprite) = item.shape else return 0
-  sprite.art.value.count(layer => layer.is_laid(sprite.progress))
+  sprite.art.value.count(layer => not layer.is_laid(sprite.progress))
 }
 
 // Nothing that can be seen in either frame is further than `distance` from itself in the other,
-// gains or loses tiles, or differs in opacity by more than `fade`.
-pub fn expect_alike(before: [Piece], after: [Piece], distance: F64, fade: F64) {
+// gains or loses tiles, or differs in opacity by more than `fade`. An opacity up to `unseen` is
+// too faint to count.
+pub fn expect_alike(before: [Piece], after: [Piece], distance: F64, fade: F64, unseen: F64 = 0.0) {
   expect before.size == after.size
   for i, item in before {
     other = after[i]
-    if item.opacity == 0.0 and other.opacity == 0.0 { continue }
+    if max(item.opacity, other.opacity) <= unseen { continue }
     (from, to) = (landmarks(item), landmarks(other))
     moved = List.filled_by(from.size, j => (to[j] - from[j]).length())
     expect item.name == other.name and moved.all(it => it <= distance)
-    expect item.opacity.is_near(other.opacity, fade) and laid_layers(item) == laid_layers(other)
+    expect item.opacity.is_near(other.opacity, fade)
+      and missing_layers(item) == missing_layers(other)
   }
 }

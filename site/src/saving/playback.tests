@@ -57,10 +57,10 @@ const names: List<Literal> = [
 ]
 
 // Each piece has a line of its own. The still, which comes last, is hidden while the story plays.
-pub fn read_pieces(svg: Str) -> List<SavedPiece> {
+pub fn read_pieces(svg: Str, wanted: [Literal] = names) -> List<SavedPiece> {
   (playing, _) = svg.cut_text("<g id='still' display='none'>")
   playing.lines().filter_map(line => {
-    name = try names.first_where(it => line.contains("class='{it}'"))
+    name = try wanted.first_where(it => line.contains("class='{it}'"))
     SavedPiece { name, attributes: read_attributes(line) }
   })
 }
@@ -85,6 +85,9 @@ pub fn SavedPiece.at(self, time: Int) -> Piece {
   shape = if values.size == 2 { stroke_of(values[1]) } else { sprite_of(values[1..]) }
   Piece { name: @name, shape, opacity: values[0][0] }
 }
+
+// What a viewer that can't animate shows.
+pub fn SavedPiece.at_rest(self) -> Piece { @at(-1) }
 
 fn stroke_of(path: [F64]) -> Shape {
   points = path.chunks(2).map(pair => Point(pair[0], pair[1]))

@@ -1,4 +1,4 @@
-// Plays the whole story, and records how each piece moves.
+// Plays the whole story and any return, and records how each piece moves.
 import ../drawing/piece { Course, Piece }
 import ../rules/bridges { cut_time }
 import ../rules/story { Ending, Time }
@@ -28,7 +28,7 @@ pub fn Recorded.new(first: Piece) -> Recorded {
 // `frame` has to give the same pieces in the same order at every time.
 pub fn record(ending: Ending, frame: fn(Time) -> List<Piece>) -> List<Recorded> {
   var recorded = frame(0).map(first => Recorded(first))
-  for time in step..=story.length by step {
+  for time in step..=ending.ends_at by step {
     for i, item in frame(time) {
       for j, (channel, values) in sample(item) {
         edit motion = recorded[i].tracks[j].1
@@ -40,7 +40,8 @@ pub fn record(ending: Ending, frame: fn(Time) -> List<Piece>) -> List<Recorded> 
         }
 
         // Without a keyframe at the cut, the start of the fall is spread over the time before it.
-        if time == cut_time or time == ending.resumes_at { motion.pin() }
+        // The one at the story's end keeps the return out of the story in the same way.
+        if time == cut_time or time == ending.resumes_at or time == story.length { motion.pin() }
       }
     }
   }

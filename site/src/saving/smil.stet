@@ -20,8 +20,10 @@ pub fn group(channel: Channel, motion: Track, ending: Ending, content: Str) -> T
   }
 }
 
+// The value as the story ends, before any return.
 pub fn final_value(channel: Channel, motion: Track) -> Text {
-  written(channel, motion.keyframes[motion.keyframes.size - 1].values)
+  in_story = motion.keyframes.partition_point(it => it.time <= story.length)
+  written(channel, motion.keyframes[in_story - 1].values)
 }
 
 // One animation plays the story up to where it resumes, and another repeats the rest forever.

@@ -1,14 +1,20 @@
 import ../frame_rules {
-  Leeway, expect_banks_joined, expect_cut_by_hand, expect_letters_hanging, expect_no_limb_stretched,
-  expect_nobody_falling,
+  Leeway, expect_alike, expect_banks_joined, expect_cut_by_hand, expect_letters_hanging,
+  expect_no_limb_stretched, expect_nobody_falling,
 }
+import ../drawing/piece { Piece }
 import ../measuring { sprites, strokes }
 import ../rules/bridges { cut_time }
 import ../samples { Keystrokes, full_rows, letter_count, phrase_of }
-import ./playback { read_pieces }
+import ./playback { SavedPiece, read_pieces }
 
 // Each piece is thinned by itself, so two that touch can drift apart by about a pixel.
 const thinning = Leeway { length: 15.0, angle: 0.6 }
+
+// Thinning can also leave this much opacity to a piece that the page hides.
+const residue = 0.01
+
+const gale = Conditions { wind: 100, slack: 100 }
 
 fn expect_rules_kept(design: Design, times: [Int]) {
   svg = design.svg()
@@ -18,7 +24,8 @@ fn expect_rules_kept(design: Design, times: [Int]) {
     pieces = saved.map(item => item.at(time))
     expect_banks_joined(pieces, letter_count(design.new_phrase))
     expect_letters_hanging(pieces, letter_count(design.old_phrase), leeway: thinning)
-    expect_nobody_falling(pieces, false, leeway: thinning)
+    is_returning = design.ending == :repeat and time % 54_000 > 50_000
+    expect_nobody_falling(pieces, is_returning, leeway: thinning)
     expect_no_limb_stretched(pieces, leeway: thinning)
   }
 
@@ -35,7 +42,7 @@ test "the saved file keeps the rules between its samples, at the cut and as it l
     ending: each(Ending.hold, Ending.repeat),
   }
 
-  seams = [cut_time, story.Phase.holding.start, story.length]
+  seams = [cut_time, story.Phase.holding.start, story.length, 51_400, 52_800, 54_000]
   every_millisecond = seams.flat_map(seam => List.filled_by(200, i => seam - 100 + i))
   expect_rules_kept(design, List.filled_by(2_500, i => 23 * i) + every_millisecond)
 }
@@ -47,7 +54,7 @@ test "so does a file with two full rows on either bridge or both, in under 5 MB"
     new_phrase: phrase.known(new_text),
     conditions: Conditions { wind: 100, slack: 100 },
     light: :dawn,
-    ending: :hold,
+    ending: each(Ending.hold, Ending.repeat),
   }
 
   expect_rules_kept(design, List.filled_by(600, i => 97 * i))
@@ -63,6 +70,55 @@ test "any saved poster keeps the rules" (
   (old_phrase, new_phrase) = (phrase_of(old_keys), phrase_of(new_keys))
   design = Design { old_phrase, new_phrase, conditions, light: :noon, ending }
   expect_rules_kept(design, List.filled_by(230, i => Int(start) + 257 * i))
+}
+
+// Saves a poster in a gale, and reads back every piece, down to the tufts, the chaff and the
+// glints.
+fn saved_in_a_gale(words: Phrase, ending: Ending) -> List<SavedPiece> {
+  design = Design { old_phrase: words, new_phrase: words, conditions: gale, light: :dawn, ending }
+  names = poster.frame(Lettering(words, words), gale, 0).map(item => item.name)
+  read_pieces(design.svg(), wanted: names)
+}
+
+fn played(saved: [SavedPiece], time: Int) -> List<Piece> { saved.map(item => item.at(time)) }
+
+test "in every round, the file returns as the page does" {
+  words = phrase.known(each("We hold each other", full_rows))
+  (saved, lettering) = (saved_in_a_gale(words, :repeat), Lettering(words, words))
+  for time in 49_975..54_600 by 25 {
+    on_page = poster.frame(lettering, gale, time % 54_000)
+    for round in [0, 1, 1_000] {
+      expect_alike(
+        on_page,
+        played(saved, time + 54_000 * round),
+        thinning.length,
+        0.03,
+        unseen: residue,
+      )
+    }
+  }
+
+  for time in [61_000, 115_000] {
+    expect_alike(played(saved, 7_000), played(saved, time), 0.001, 0.001)
+  }
+}
+
+// In 5 ms, the chaff flies 9 units.
+test "nothing in the file jumps, appears or vanishes, from the story's end into the next round" {
+  saved = saved_in_a_gale(phrase.known(each("We hold each other", "a|b")), :repeat)
+  var before = played(saved, 49_900)
+  for time in 49_905..54_100 by 5 {
+    after = played(saved, time)
+    expect_alike(before, after, 12.0, 0.01, unseen: residue)
+    before = after
+  }
+}
+
+test "a viewer that can't animate shows the finished poster, even of one that repeats" {
+  words = phrase.known("a|b")
+  saved = saved_in_a_gale(words, each(Ending.hold, Ending.repeat))
+  finished = poster.frame(Lettering(words, words), gale, story.length)
+  expect_alike(finished, saved.map(item => item.at_rest()), 2.0, 0.01)
 }
 
 test "the weavers keep their bodies as they turn to leave the bridge" {
