@@ -55,6 +55,23 @@ pub proof fn the_new_bridge_replaces_the_old(x: Along) {
   claim not old_bridge_stands(story.length) and is_woven(x, story.length)
 }
 
+// The return leaves the story alone, and takes the bridges from its end to its start.
+pub proof fn the_return_restores_the_old_bridge(time: Time, x: Along) {
+  claim if time <= 50_000 { old_presence(time) == whole and new_presence(time) == whole }
+  claim old_presence(50_001) == 0 and new_presence(50_001) == whole
+  claim old_presence(54_000) == whole and new_presence(54_000) == 0
+  claim old_bridge_stands(54_000) and not is_woven(x, 54_000)
+}
+
+// The bridges are never both faded. Neither flickers, or fades by more than a thousandth in a
+// millisecond, so each takes at least a second.
+pub proof fn the_bridges_fade_gently(time: Time) {
+  require time > 50_001
+  claim old_presence(time) == whole or new_presence(time) == whole
+  claim 0 <= old_presence(time) - old_presence(time - 1) <= whole / 1_000
+  claim 0 <= new_presence(time - 1) - new_presence(time) <= whole / 1_000
+}
+
 pub proof fn weaving_needs_tight_cables(time: Time, x: Along) {
   claim if is_woven(x, time) { cables_are_tight(time) }
 }
@@ -112,6 +129,24 @@ pub proof fn phrases_never_overlap(old_rows: Rows, conditions: Conditions, time:
   gorge.more_pull_hangs_lower(new_curve(conditions, time), old_curve(conditions, time), x)
 }
 
+// They're clear in the return too, though by then the new bridge has settled lower.
+pub proof fn phrases_stay_apart_in_the_return(
+  old_rows: Rows,
+  conditions: Conditions,
+  time: Time,
+  x: Along,
+) {
+  require is_returning(time)
+  claim Level.terrace.y + new_curve(conditions, time).sag(x) + 400
+    <= Level.landing.y + old_curve(conditions, time).sag(x) - old_rows.rail_height
+
+  gorge.a_little_more_pull_hangs_little_lower(
+    new_curve(conditions, time),
+    old_curve(conditions, time),
+    x,
+  )
+}
+
 type Swing = Int where -1_000 <= it <= 1_000
 type Load = Int where 0 <= it <= 1_000
 
@@ -143,9 +178,11 @@ fn courier_load(time: Time) -> (Load, Load) {
 
 // After the cut, the new bridge dips past its final sag, shudders and comes to rest.
 fn jolt(conditions: Conditions, time: Time) -> (Swing, Swing) {
+  at_rest = 60 + 5 * conditions.slack
+  if time >= Phase.falling.end { return (at_rest, at_rest) }
   seconds = F64(time - cut_time) / 1_000.0
   energy = (1.0 - Phase.falling.fraction(time)).powi(2)
-  settled = F64(60 + 5 * conditions.slack) * (1.0 - energy.powi(4))
+  settled = F64(at_rest) * (1.0 - energy.powi(4))
   dip = 480.0 * energy * min(seconds * 2.0, 1.0) * (seconds * 3.2).sin()
   shudder = 170.0 * energy * min(seconds, 1.5) * (seconds * 19.0).sin()
   (swing(settled + dip + shudder), swing(settled + dip - shudder))

@@ -129,3 +129,16 @@ pub proof fn the_weavers_meet_and_never_pass(time: Time) {
   claim gap >= 660
   claim if time == Phase.weaving.end { gap == 660 }
 }
+
+// Only the courier fades, and only in the return, by at most a thousandth in a millisecond.
+pub proof fn nobody_vanishes(person: Person, time: Time) {
+  claim if person != courier or time <= 50_000 { person.presence(time) == whole }
+  claim if time > 0 {
+    (person.presence(time) - person.presence(time - 1)).abs() <= whole / 1_000
+  }
+}
+
+pub proof fn everyone_ends_a_round_where_they_start(person: Person, conditions: Conditions) {
+  claim person.place(conditions, 54_000) == person.place(conditions, 0)
+  claim person.presence(54_000) == person.presence(0)
+}

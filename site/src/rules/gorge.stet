@@ -52,6 +52,18 @@ pub proof fn more_pull_hangs_lower(upper: Curve, lower: Curve, x: Along) {
   )
 }
 
+pub proof fn a_little_more_pull_hangs_little_lower(upper: Curve, lower: Curve, x: Along) {
+  require upper.left <= lower.left + 60 and upper.right <= lower.right + 60
+  claim upper.sag(x) <= lower.sag(x) + 60
+
+  rest = span - x
+  mul_monotonic(
+    upper.left * rest + upper.right * x,
+    lower.left * rest + lower.right * x + 60 * span,
+    3 * x * rest,
+  )
+}
+
 // How far the curve drops for each thousand units to the right.
 pub fn Curve.slope(self, x: Along) -> Int {
   // A letter is sheared by this slope, and 600 is about 31 degrees.

@@ -93,6 +93,10 @@ pub fn advance(time: Time, milliseconds: u16, ending: Ending) -> Time {
   claim if time + milliseconds <= ending.ends_at { result == time + milliseconds }
   claim if time + milliseconds > ending.ends_at { result >= ending.resumes_at }
 
+  // No time is skipped or played twice, and only a poster that repeats gets to the return.
+  claim ending == :repeat or not is_returning(result)
+  claim (time + milliseconds - result) % (if ending == :repeat { 54_000 } else { 6_000 }) == 0
+
   later = time + milliseconds
   if later <= ending.ends_at { return later }
   ending.resumes_at + (later - ending.ends_at) % (ending.ends_at - ending.resumes_at)
