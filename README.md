@@ -21,7 +21,7 @@ Nobody has checked the communities' names against a source, and every poster car
   from the alphabet below.
 - Set the wind, the slack and the light. You can pause, move along the timeline and zoom in. No button
   covers the poster.
-- **Save the animated poster** downloads an SVG of 2.5 to 3.5 MB, which plays in a browser with no script.
+- **Save the animated poster** downloads an SVG of about 2 to 3.5 MB, which plays in a browser with no script.
   Like the page, it ends with the new words swaying, unless you've set the story to repeat. In a browser
   that asks for less motion, either kind shows the finished poster, wholly still.
 - **Let this one go next** makes the new phrase the old one, ready for another. **Undo** is then offered
@@ -97,18 +97,24 @@ pasted text, are ignored, and a run of spaces counts as one.
 
 ### Proved
 
-These are proved of the model in site/src/rules, for every millisecond of the story, every wind and
-slack, and every phrase, in one row or two.
+These are proved of the model in site/src/rules, for every millisecond of the story and its return,
+every wind and slack, and every phrase, in one row or two.
 
 - **The banks are always joined.** The old bridge stands until the new cables are tight and woven from
-  end to end. The weaving grows from the banks and never comes undone. By the story's end the old
-  bridge has been cut, and the new one is whole. The courier is across before the cables start over.
+  end to end. The weaving grows from the banks, and never comes undone before the return. By the story's
+  end the old bridge has been cut, and the new one is whole. The courier is across before the cables
+  start over. In the return, the two bridges are never both faded.
+- **The return is gentle, and ends at the start.** The old bridge fades wholly in and the new one wholly
+  out, each steadily and over at least a second. Of the people, only the courier fades, and as slowly.
+  No fade starts before 50 s, and at 54 s everyone is where they are at 0. A round takes 54 s, and
+  playing with Repeat off never reaches the return. That the poses, the ropes, the wind and the river
+  join up too, and that the controls leave the return, are only tested.
 - **Letters stay readable.** Each row is centered, and runs in order between the banks, with gaps, in
   columns no narrower than 1/240 of the poster. A capital's tiles, with their grout, take over 3% of the
   poster's height, or 4% on one row. Between any two points, a hanging bridge is no steeper than 31
   degrees, give or take a unit of rounding in a poster 12,000 wide. The slope that a letter is given
   keeps within 10 units of the footway across the widest letter. From the first knot until the cut,
-  the new footway is clear above the old handrail, at either of its heights.
+  and again in the return, the new footway is clear above the old handrail, at either of its heights.
 - **Rows never touch.** However a bridge hangs, every tile, with accents and tails, is at least 70 units
   from the middle of the lines above and below it, and 140 from the other row.
 - **The rows spell the phrase.** Once it's been tidied, a phrase is accepted exactly when it isn't blank,
@@ -118,9 +124,10 @@ slack, and every phrase, in one row or two.
   spaces, quotes, ligatures and invisible characters), which tiles a character has, and which reason
   a refusal gives, are only tested.
 - **No person ever falls.** Everyone stands on their own level of a bank, or on that level's bridge:
-  the old footway before the cut, or a woven part of the new one. Nobody leaps along the way, and nobody
-  is on the old bridge once the cutting starts. The weavers meet, and never pass each other.
-  From two seconds before the cut, everyone stands on a bank, back from its edge.
+  the old footway before the cut, or a woven part of the new one. Nobody leaps while they can be seen,
+  and from the start of the cutting to the round's end, nobody is out on the old bridge. The weavers meet,
+  and never pass each other. From two seconds before the cut until the new bridge has faded, everyone
+  stands on a bank, back from its edge.
   That a footway doesn't lurch under them is only tested.
 
 The proofs stop at the model. They say nothing of how it's drawn or saved, and don't rule out a panic:
@@ -132,6 +139,9 @@ an index or a sum that the compiler can't prove safe is checked at run time.
 |-|-|-|
 | A drawn bridge joins the banks, its letters hang upright, every body stands or sits on something, and no limb is stretched | frame_rules.tests, scene/poster.tests and people.tests | In all four pairings of rows, each tenth of a second at the extremes of wind and slack, and generated frames |
 | Two full rows are tied from both ends, all before the cut, and fall with their middle cord | scene/poster.tests | On either bridge and both, in a gale |
+| Each bridge fades as one, and hangs with its letters as it does. A round's last frame is its first, to within 2 units, and nothing jumps, appears or vanishes on the way | scene/returning.tests | Every 5 or 10 ms of the return, in one row and two, and generated wind and slack |
+| The timeline, the narration, Repeat and the fields treat the return as this page says | player.tests and test/repeating.mjs | Playing and paused, over two rounds |
+| Trousers are far from skin in hue, have a contrast of 3 with the rock behind them, and show in a screenshot | scene/coloring.tests and test/on_screen.mjs | At 47 s, in each light |
 | There's stone where people stand | scene/banks.tests | At dawn |
 | Nothing visible is dropped: it's woven or refused, as the alphabet above says | rules/alphabet.tests | Every character in Unicode, and generated text |
 | A phrase breaks, or is refused with the right reason, as a model written from this page says | rules/alphabet.tests, breaking.tests and controls.tests | Three words of every length, and generated text |
@@ -146,6 +156,7 @@ an index or a sum that the compiler can't prove safe is checked at run time.
 | Both blades are in the old footway as it parts, on the page and in the file. The cutters stand up afterward | scene/poster.tests, work.tests and saving/svg_file.tests | Across the range of wind and slack, and generated posters |
 | The credit names the communities, fits the poster and stands out | scene/caption.tests | Every light |
 | The saved file keeps the rules at the top of this table, to within about a pixel, and is under 5 MB | saving/svg_file.tests | Every 23 ms, every millisecond around the cut and the loops, and generated posters |
+| The saved file returns as the page does, with no jump in anything over 1% opaque. A viewer that can't animate shows the finished poster | saving/svg_file.tests and test/repeating.mjs | In a gale, through the return, across both of its ends and in later rounds, with up to four full rows |
 | The address opens the same page | studio.tests and rules/draft.tests | After each control is used, and generated text |
 | Undo restores the fields, the bridges and the address, and leaves the settings | studio.tests | Good, refused, blank and overlong fields |
 | In Chromium, the file shows what the page does | test/saved_poster.mjs and two_rows_saved.mjs | Two posters, in each phase, between samples, and around the cut and the turns. Three with two full rows, at six moments |
