@@ -97,41 +97,42 @@ pasted text, are ignored, and a run of spaces counts as one.
 
 ### Proved
 
-These are proved of the model in site/src/rules, for every millisecond of the story and its return,
-every wind and slack, and every phrase, in one row or two.
+These are proved of the model in site/src/rules, which says where the bridges, the letters and the people
+are. They hold for every millisecond of the story and its return, every wind and slack, and every phrase.
+Lengths are in units, and the poster is 12,000 wide.
 
-- **The banks are always joined.** The old bridge stands until the new cables are tight and woven from
-  end to end. The weaving grows from the banks, and never comes undone before the return. By the story's
-  end the old bridge has been cut, and the new one is whole. The courier is across before the cables
-  start over. In the return, the two bridges are never both faded.
-- **The return is gentle, and ends at the start.** The old bridge fades wholly in and the new one wholly
-  out, each steadily and over at least a second. Of the people, only the courier fades, and as slowly.
-  No fade starts before 50 s, and at 54 s everyone is where they are at 0. A round takes 54 s, and
-  playing with Repeat off never reaches the return. That the poses, the ropes, the wind and the river
-  join up too, and that the controls leave the return, are only tested.
-- **Letters stay readable.** Each row is centered, and runs in order between the banks, with gaps, in
-  columns no narrower than 1/240 of the poster. A capital's tiles, with their grout, take over 3% of the
-  poster's height, or 4% on one row. Between any two points, a hanging bridge is no steeper than 31
-  degrees, give or take a unit of rounding in a poster 12,000 wide. The slope that a letter is given
-  keeps within 10 units of the footway across the widest letter. From the first knot until the cut,
-  and again in the return, the new footway is clear above the old handrail, at either of its heights.
-- **Rows never touch.** However a bridge hangs, every tile, with accents and tails, is at least 70 units
-  from the middle of the lines above and below it, and 140 from the other row.
-- **The rows spell the phrase.** Once it's been tidied, a phrase is accepted exactly when it isn't blank,
-  all its characters but a bar have tiles, and it fits one row or divides into two by the rules above.
-  It breaks where those say. Read from the top, each character gets its own letter, in order, and only
-  the break's space or bar is left out, so no word is split without a bar. The tidying (capitals,
-  spaces, quotes, ligatures and invisible characters), which tiles a character has, and which reason
-  a refusal gives, are only tested.
-- **No person ever falls.** Everyone stands on their own level of a bank, or on that level's bridge:
-  the old footway before the cut, or a woven part of the new one. Nobody leaps while they can be seen,
-  and from the start of the cutting to the round's end, nobody is out on the old bridge. The weavers meet,
-  and never pass each other. From two seconds before the cut until the new bridge has faded, everyone
-  stands on a bank, back from its edge.
-  That a footway doesn't lurch under them is only tested.
+That the page and the saved file draw what the model says is only tested. So are the letters' shapes,
+and that each one's tiles, with any accent or tail, fit the room that the model gives it. The proofs
+don't rule out a panic: an index or a sum that the compiler can't prove safe is checked at run time.
 
-The proofs stop at the model. They say nothing of how it's drawn or saved, and don't rule out a panic:
-an index or a sum that the compiler can't prove safe is checked at run time.
+- **The banks are always joined.** The courier is across before the new cables leave the bank. The
+  weaving grows from the banks, and never comes undone before the return. The old bridge stands until
+  the new one is tight and woven from end to end, and it's cut by the story's end. In the return, one
+  bridge or the other is always whole.
+- **The return is gentle, and ends at the start.** A round takes 54 s, and playing with Repeat off never
+  reaches the return. After 50 s, the old bridge fades wholly in and the new one wholly out. Of the
+  people, only the courier fades. Each fade takes at least a second, and at 54 s everyone stands where
+  they started. That their poses, the ropes, the sway and the river also end as they start is only tested.
+- **Letters are large and in order, however they sag.** Each row is centered between the banks, with gaps
+  between its letters. A column of tiles is at least 50 units wide, and a capital is over 3% of the
+  poster's height, or 4% on one row. A hanging bridge is nowhere steeper than about 31 degrees, and each
+  letter follows its slope to within 10 units. That letters stand out in color, and that nothing hides
+  them, are only tested.
+- **The phrases and their rows never touch.** From the first knot until the cut, and again in the return,
+  the new footway is clear above the old handrail. However a bridge hangs, a letter's room is at least
+  70 units above the middle of the line under it, and as far below the one over it. Two rows are at least
+  140 apart.
+- **The rows spell the phrase.** A phrase is accepted exactly when it isn't blank, every character but a
+  bar has tiles, and it fits one row or divides as "Two rows" says. It breaks where that says. Each
+  character gets its own letter, in order, and only the spaces or bar at the break are left out. So no
+  word is split without a bar. All this is of the text once it's been tidied. The tidying (capitals,
+  spaces, quotes, ligatures and invisible characters), what counts as one character, which characters
+  have tiles, and the reason given for a refusal are only tested.
+- **No person ever falls.** Everyone stands on their own level: on a bank, on the old footway before the
+  cutting starts, or on a woven part of the new one. Nobody leaps along the way while they can be seen,
+  and the weavers meet without passing each other. From two seconds before the cut until the new bridge
+  has faded, everyone is on a bank, back from its edge. That a footway doesn't lurch under them is only
+  tested.
 
 ### Only tested
 
