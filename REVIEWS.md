@@ -1,5 +1,37 @@
 # Reviews
 
+## 2027-01-08, of b80f92f
+
+**No bug found.** This review looked where the one below didn't, in the released page and its saved files,
+in Chromium.
+
+### Tried
+
+- **Against the page before the ticket** (d02d558): apart from the legs, three posters were drawn exactly
+  alike at 166 moments of the first 50 seconds, and a file saved with Repeat off was the same line for line.
+- **Changing earlier choices:** 560 random edits, slides, seeks and undos in one tab. After every eighth, its
+  poster and form matched those of a new tab at the same address. Also Back, with the browser's cache of
+  pages turned off.
+- **Touch and keys:** seven sizes of phone and tablet, drags of the timeline that are canceled or end where
+  they began, and tabbing through every control. Also forced colors, doubled text, and the credit in a
+  wider font.
+- **A saved poster inside another page,** as an image, an object and a background. It played in each, and was
+  wholly still with less motion asked for. Left to play as an image, one repeated for two rounds and
+  another held.
+- **On a wall:** the largest file ran at 49 frames a second or more, at up to 3840 by 2160. The page ran at
+  60, and still kept time on a processor slowed six times, at 11 to 16.
+- **The story before the return,** in frames 16 ms apart, with one row over two and two over one, in a gale.
+  No person, rope or letter jumped: the longest step was 89 units of 12,000.
+
+### For the owner to decide
+
+The five questions below are still open. This one is small, and loses nothing.
+
+1. **Should Undo keep clear of the finger on a touch screen?** At 390 by 844, tap the right end of "Let this
+   one go next". That button drops to a second line and Undo takes the spot, so a second tap there after
+   half a second undoes the first. A quick double tap doesn't. Undo lands there at 360, 412, 932 and 1,024
+   pixels wide too.
+
 ## 2027-01-08, of 54ead73
 
 **No bug found.** The built page and its saved files were tried in Chromium.
