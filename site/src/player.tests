@@ -3,6 +3,8 @@ import ./reading { expect_bridge, moment, open_page, read, seek }
 
 with test_tabs
 
+const old_field = "A phrase to let go of"
+const new_field = "A phrase to take its place"
 const repeat_switch = "Repeat the story when it ends"
 
 test "the story plays by itself, and can be paused and started again" {
@@ -110,12 +112,12 @@ test "in the return, turning Repeat off or typing the new phrase goes back to th
 
   tab.click(repeat_switch)
   seek(tab, paused_at)
-  tab.type("A phrase to take its place", "We hold each other!")
+  tab.type(new_field, "We hold each other!")
   expect_finished_poster(tab, letters: 16)
   expect tab.name_of(css(".poster")).ends_with("“WE HOLD EACH OTHER!”.")
 
   seek(tab, paused_at)
-  tab.type("A phrase to let go of", "I must do it alone!")
+  tab.type(old_field, "I must do it alone!")
   expect moment(tab) == 0
   expect_bridge(tab, "old", 15)
 }
@@ -139,6 +141,50 @@ test "turning Repeat off leaves the story where it is, and a playing return goes
   expect_finished_poster(tab)
   wait(1s)
   expect moment(tab) == 45_000
+}
+
+fn play_from(tab: BrowserTab, time: Int) {
+  seek(tab, time)
+  tab.click("Play")
+}
+
+test "with Repeat on, typing the new phrase pauses the story, until Play or Enter" {
+  tab = open_page(address: "/?ending=repeat")
+  play_from(tab, 52_000)
+  tab.press_in(new_field, "!")
+  expect moment(tab) == 50_000 and tab.is_visible("Play")
+  wait(10s)
+  expect_finished_poster(tab, letters: 16)
+  tab.click("Play")
+  wait(1s)
+  expect tab.is_visible("The story begins again.")
+
+  play_from(tab, 5_000)
+  tab.press_in(new_field, "~")
+  wait(1s)
+  expect moment(tab) == 44_000 and tab.is_visible("Play")
+  expect tab.name_of(css(".poster")).ends_with("“WE HOLD EACH OTHER!”.")
+  tab.press("backspace")
+  tab.press("enter")
+  expect moment(tab) == 0
+  wait(1s)
+  expect moment(tab) > 0
+}
+
+test "with Repeat off, or in the old phrase's field, typing leaves the story playing" {
+  tab = open_page()
+  play_from(tab, 5_000)
+  tab.press_in(new_field, "!")
+  expect moment(tab) == 44_000 and tab.is_visible("Pause")
+  footway = read(tab, "new-footway", "d")
+  wait(1s)
+  expect moment(tab) == 45_000 and read(tab, "new-footway", "d") != footway
+
+  tab.click(repeat_switch)
+  tab.press_in(old_field, "!")
+  expect moment(tab) == 0 and tab.is_visible("Pause")
+  wait(1s)
+  expect moment(tab) > 0
 }
 
 test "the story waits while the tab is hidden" {
