@@ -1,5 +1,6 @@
 import test_tabs { BrowserTab, css, open_blank_tab, wait }
 import ./reading { expect_bridge, moment, open_page, read, seek }
+import ./rules/story { Ending }
 
 with test_tabs
 
@@ -185,6 +186,39 @@ test "with Repeat off, or in the old phrase's field, typing leaves the story pla
   expect moment(tab) == 0 and tab.is_visible("Pause")
   wait(1s)
   expect moment(tab) > 0
+}
+
+type Edit = letter | refused | deletion | long_paste | clearing
+
+fn make_edit(tab: BrowserTab, change: Edit) {
+  match change {
+    :letter => tab.press_in(new_field, "s")
+    :refused => tab.press_in(new_field, "~")
+    :deletion => tab.press_in(new_field, "backspace")
+    :long_paste => tab.paste(new_field, "x".repeat(201))
+    :clearing => tab.type(new_field, "")
+  }
+}
+
+test "after any edit in any part of a round, the new phrase stays whole while it's left alone" {
+  set_time_limit(120s)
+  (ending, was_playing) = (each(Ending.hold, Ending.repeat), each(true, false))
+  typed_at = min(each(100, 43_900, 47_000, 50_000, 52_000, 54_000), ending.ends_at)
+  tab = open_page(address: "/?ending={ending.name}")
+  for change in Edit.all {
+    seek(tab, 20_000)
+    if was_playing { play_from(tab, typed_at) } else { seek(tab, typed_at) }
+    make_edit(tab, change)
+    expect moment(tab) == typed_at.clamp(44_000, 50_000)
+
+    // In eight seconds, a repeating story could play from 44 s into the golden bridge's fade.
+    for _ in 0..(if ending == :repeat { 8 } else { 1 }) {
+      wait(1s)
+      expect tab.count(css(".new-letter[opacity='1']")) == 16 and tab.count(css(".old-letter")) == 0
+    }
+
+    expect tab.is_visible("Pause") == (was_playing and ending == :hold)
+  }
 }
 
 test "the story waits while the tab is hidden" {
