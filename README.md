@@ -50,8 +50,11 @@ and in the saved poster, so the poster never jumps as it starts over. Links that
 - Each fade takes over a second. The landscape and the credit don't fade, and the wind and the river go on.
 - The timeline runs to 54 s, and can be paused in the return, whose narration is "The story begins again."
   At 50 s exactly, the poster is still the finished one.
-- During the return, turning Repeat off or typing in the new phrase's field goes back to 50 s. Typing in
-  the old phrase's field goes to the start, as do **Start again** and **Weave it across**.
+- During the return, turning Repeat off goes back to 50 s. Typing in the old phrase's field goes to the
+  start, as do **Start again** and **Weave it across**.
+- Any edit to the new phrase's field, woven or refused, goes to 44 s from anywhere earlier and to 50 s from
+  the return. With Repeat on it also pauses the story, so the phrase never fades while you type it. Play,
+  **Start again** and **Weave it across** set it going again. No other typing pauses it.
 
 ## Two rows
 
@@ -142,6 +145,7 @@ don't rule out a panic: an index or a sum that the compiler can't prove safe is 
 | Two full rows are tied from both ends, all before the cut, and fall with their middle cord | scene/poster.tests | On either bridge and both, in a gale |
 | Each bridge fades as one, and hangs with its letters as it does. A round's last frame is its first, to within 2 units, and nothing jumps, appears or vanishes on the way | scene/returning.tests | Every 5 or 10 ms of the return, in one row and two, and generated wind and slack |
 | The timeline, the narration, Repeat and the fields treat the return as this page says | player.tests and test/repeating.mjs | Playing and paused, over two rounds |
+| The new phrase never fades by itself after an edit, which pauses the story only with Repeat on | player.tests | Generated moments and edits, playing and paused |
 | Trousers are far from skin in hue, have a contrast of 3 with the rock behind them, and show in a screenshot | scene/coloring.tests and test/on_screen.mjs | At 47 s, in each light |
 | There's stone where people stand | scene/banks.tests | At dawn |
 | Nothing visible is dropped: it's woven or refused, as the alphabet above says | rules/alphabet.tests | Every character in Unicode, and generated text |

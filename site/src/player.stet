@@ -33,7 +33,12 @@ pub fn show_old_phrase() {
   if @time > Phase.cutting.start { @time = 0 }
 }
 
-pub fn show_new_phrase() { @time = @time.clamp(Phase.holding.start, story.length) }
+pub fn show_new_phrase() {
+  @time = @time.clamp(Phase.holding.start, story.length)
+
+  // A story that repeats would play on into the return, where the phrase fades away.
+  if studio.ending == :repeat { @is_playing = false }
+}
 
 // A poster that no longer repeats has no return to be in.
 pub fn keep_on_timeline() { @time = min(@time, studio.ending.ends_at) }
