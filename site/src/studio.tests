@@ -104,7 +104,7 @@ test "while any control is kept busy, the address follows it every 300 to 500 ms
 
 fn fields(tab: BrowserTab) -> (Text, Text) { (tab.value(old_field), tab.value(new_field)) }
 
-test "Undo brings back both phrases, until a field is edited" {
+test "Undo brings back both phrases, and they outlast a reload" {
   tab = open_page()
   tab.type(old_field, "I am not good enough")
   tab.type(new_field, "One day at a time")
@@ -119,10 +119,43 @@ test "Undo brings back both phrases, until a field is edited" {
     wait(1s)
     tab.reload()
   }
+}
+
+fn messages(tab: BrowserTab) -> List<Text> {
+  tab.texts(css(".phrase small")).filter(message => not message.is_empty())
+}
+
+test "Undo stays while the next phrase is typed, and takes its place" {
+  tab = open_page()
+  tab.type(old_field, "My own long | careful words")
+  tab.click("Let this one go next")
+  tab.type(new_field, "x~")
+  tab.type("Wind", "80")
+  expect messages(tab) == ["There are no tiles for “~”. Try A to Z, or digits."]
+  tab.click("Undo")
+  expect fields(tab) == ("My own long | careful words", "We hold each other")
+  expect messages(tab).is_empty() and tab.value("Wind") == "80" and not tab.is_visible("Undo")
+  seek(tab, 38_800)
+  expect_bridge(tab, "old", 12, above: 9)
+  expect_bridge(tab, "new", 15)
+}
+
+test "Undo goes back one press, and ends with a weave or an edit of the old phrase" {
+  tab = open_page()
+  tab.click("Let this one go next")
+  tab.type(new_field, "Again")
+  tab.click("Let this one go next")
+  tab.click("Undo")
+  expect fields(tab) == ("We hold each other", "Again") and not tab.is_visible("Undo")
 
   tab.click("Let this one go next")
+  tab.type(new_field, "Onward")
   expect tab.is_visible("Undo")
-  tab.type(new_field, "x")
+  tab.press("enter")
+  expect not tab.is_visible("Undo")
+
+  tab.click("Let this one go next")
+  tab.press_in(old_field, "!")
   expect not tab.is_visible("Undo")
 }
 
@@ -208,13 +241,13 @@ test "after Undo, the page and its address are as if only the settings had been 
   expect shown(tab) == shown(untouched)
 }
 
-test "Undo is offered for as long as it takes, until an edit or a reload" {
+test "Undo is offered for as long as it takes, until the old field is edited or a reload" {
   tab = open_page()
   tab.click("Pause")
   tab.click("Let this one go next")
   wait(1h)
   expect tab.is_visible("Undo")
-  match each(old_field, new_field, "reload") {
+  match each(old_field, "reload") {
     "reload" => tab.reload()
     field => tab.type(field, "#")
   }
