@@ -254,3 +254,55 @@ test "Undo is offered for as long as it takes, until the old field is edited or 
 
   expect not tab.is_visible("Undo")
 }
+
+type Step = next | undo | old_key | new_key | refused_key | clear | enter | weave | restart | dusk
+
+test "whatever the next phrase is and whatever is done to it, Undo follows README.md's rule" {
+  set_time_limit(120s)
+  (typing, then) =
+    (each(Step.new_key, Step.refused_key, Step.clear), Step.all[each(0..Step.all.size)])
+  tab = open_page()
+  var expected = fields(tab), before_next: (Text, Text)? = none
+  for step in [Step.next, typing, then, Step.undo] {
+    (old_text, new_text) = copy expected
+    is_woven = not new_text.is_empty() and not new_text.has('~')
+    match step {
+      :next if is_woven => {
+        tab.click("Let this one go next")
+        before_next = (old_text, new_text)
+        expected = (new_text, "")
+      }
+      :undo if before_next is not none => {
+        tab.click("Undo")
+        expected = before_next.take() else panic("there's nothing to undo")
+      }
+      :old_key => {
+        tab.press_in(old_field, "o")
+        expected.0 += "o"
+        before_next = none
+      }
+      :new_key | :refused_key => {
+        key = if step == :new_key { "n" } else { "~" }
+        tab.press_in(new_field, key)
+        expected.1 += key
+      }
+      :clear => {
+        tab.type(new_field, "")
+        expected.1 = ""
+      }
+      :enter => {
+        tab.press_in(new_field, "enter")
+        if is_woven { before_next = none }
+      }
+      :weave if is_woven => {
+        tab.click("Weave it across")
+        before_next = none
+      }
+      :restart => tab.click("Start again")
+      :dusk => tab.click("Dusk")
+      :next | :undo | :weave => continue
+    }
+
+    expect fields(tab) == expected and tab.is_visible("Undo") == (before_next is not none)
+  }
+}
