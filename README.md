@@ -24,9 +24,10 @@ Nobody has checked the communities' names against a source, and every poster car
 - **Save the animated poster** downloads an SVG of about 2 to 3.5 MB, which plays in a browser with no script.
   Like the page, it ends with the new words swaying, unless you've set the story to repeat. In a browser
   that asks for less motion, either kind shows the finished poster, wholly still.
-- **Let this one go next** makes the new phrase the old one, ready for another. **Undo** is then offered
-  until you edit either field or reload. It restores both fields as typed, with their bridges and the
-  address, and leaves the settings as they are.
+- **Let this one go next** makes the new phrase the old one, ready for another. **Undo** is then offered,
+  whatever you type in the new field, until you use it, edit the old field, weave or reload. It restores
+  both fields as they were just before the latest press, with their bridges and the address, and leaves
+  the settings as they are. Enter weaves nothing while a field is blank or refused, so Undo then stays.
 - The address holds the phrases and all the settings, so you can send it to a friend. That also puts
   the phrases in your browser's history, and the site's host sees them when that address is loaded.
   It follows a change within 400 ms. Of a field with over 200 bytes, it holds just the bridge's phrase.
@@ -164,6 +165,7 @@ don't rule out a panic: an index or a sum that the compiler can't prove safe is 
 | The saved file returns as the page does, with no jump in anything over 1% opaque. A viewer that can't animate shows the finished poster | saving/svg_file.tests and test/repeating.mjs | In a gale, through the return, across both of its ends and in later rounds, with up to four full rows |
 | The address opens the same page | studio.tests and rules/draft.tests | After each control is used, and generated text |
 | Undo restores the fields, the bridges and the address, and leaves the settings | studio.tests | Good, refused, blank and overlong fields |
+| Undo stays while the next phrase is typed, and goes when this page says | studio.tests | Ten kinds of key and press, with that phrase woven, refused and blank |
 | In Chromium, the file shows what the page does | test/saved_poster.mjs and two_rows_saved.mjs | Two posters, in each phase, between samples, and around the cut and the turns. Three with two full rows, at six moments |
 | With less motion asked for, the file shows the story's end, and nothing moves | The same two, and test/on_screen.mjs | Holding and repeating posters |
 | The letters, people and credit show in screenshots of the page and the file | test/on_screen.mjs | One poster as the weavers meet, and the letters of one with tails at 1280 by 800 |

@@ -1,6 +1,5 @@
 // The form beside the poster.
 import icons { Icon }
-import ./player
 import ./rules/bridges { Percent }
 import ./rules/draft { Draft }
 import ./rules/phrase { Problem, max_letters }
@@ -56,7 +55,7 @@ pub view Controls() {
 
 view Phrases() {
   fn weave() {
-    player.restart()
+    studio.weave()
     Window.scroll_into_view("stage")
   }
 

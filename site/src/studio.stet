@@ -15,7 +15,7 @@ import ./scene/poster { Lettering }
 pub var old_draft = linked_draft("old", "I must do it alone")
 pub var new_draft = linked_draft("new", "We hold each other")
 
-// Both drafts as `start_next_year` found them, until either is edited.
+// Both drafts as `start_next_year` found them, until the old one is edited or the two are woven.
 var last_year: (Draft, Draft)? = none
 
 pub var conditions = Conditions {
@@ -59,9 +59,13 @@ pub fn type_old(text: Str) {
 
 pub fn type_new(text: Str) {
   @new_draft = @new_draft.retyped(text)
-  @last_year = none
   player.show_new_phrase()
   update_address()
+}
+
+pub fn weave() {
+  @last_year = none
+  player.restart()
 }
 
 // This year's bridge is the one that next year's is carried over.
