@@ -14,6 +14,14 @@ pub fn moment(tab: BrowserTab) -> Int {
 
 pub fn seek(tab: BrowserTab, time: Int) { tab.type("Moment in the story", "{time}") }
 
+pub fn fields(tab: BrowserTab) -> (Text, Text) {
+  (tab.value("A phrase to let go of"), tab.value("A phrase to take its place"))
+}
+
+pub fn messages(tab: BrowserTab) -> List<Text> {
+  tab.texts(css(".phrase small")).filter(message => not message.is_empty())
+}
+
 // The numbers in path data or a transform.
 pub fn numbers(text: Str) -> List<F64> {
   spaced = text.bytes.map(byte => if byte is '0'..='9' | '.' | '-' { byte } else { ' ' })

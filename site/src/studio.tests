@@ -1,6 +1,6 @@
 // Nothing that someone has chosen is lost when the page is loaded again.
 import test_tabs { BrowserTab, css, wait }
-import ./reading { expect_bridge, open_page, seek }
+import ./reading { expect_bridge, fields, messages, open_page, seek }
 
 with test_tabs
 
@@ -102,8 +102,6 @@ test "while any control is kept busy, the address follows it every 300 to 500 ms
   }
 }
 
-fn fields(tab: BrowserTab) -> (Text, Text) { (tab.value(old_field), tab.value(new_field)) }
-
 test "Undo brings back both phrases, and they outlast a reload" {
   tab = open_page()
   tab.type(old_field, "I am not good enough")
@@ -119,10 +117,6 @@ test "Undo brings back both phrases, and they outlast a reload" {
     wait(1s)
     tab.reload()
   }
-}
-
-fn messages(tab: BrowserTab) -> List<Text> {
-  tab.texts(css(".phrase small")).filter(message => not message.is_empty())
 }
 
 test "Undo stays while the next phrase is typed, and takes its place" {

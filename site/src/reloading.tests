@@ -1,0 +1,70 @@
+// A reload brings back what was typed, and a link shows only what it holds.
+import test_tabs { BrowserTab, css, wait }
+import ./reading { fields, messages, open_page }
+
+with test_tabs
+
+const old_field = "A phrase to let go of"
+const new_field = "A phrase to take its place"
+const old_example = "I must do it alone"
+const too_long = "x".repeat(201)
+
+fn paste_over(tab: BrowserTab, field: Str, text: Str) {
+  tab.type(field, "")
+  tab.paste(field, text)
+}
+
+fn expect_bridges(tab: BrowserTab, from: Str, to: Str) {
+  expect tab.name_of(css(".poster")).ends_with("“{from}” with one that reads “{to}”.")
+}
+
+test "a paste that's too long for the address outlasts a reload, but isn't in a new tab" {
+  set_time_limit(120s)
+  tab = open_page(address: "/?new=base")
+  paste_over(tab, new_field, too_long)
+  for _ in 0..2 {
+    wait(1s)
+    tab.reload()
+    expect fields(tab) == (old_example, too_long)
+    expect messages(tab) == ["These 201 characters must divide into two rows of at most 24."]
+    expect_bridges(tab, "I MUST DO IT ALONE", "BASE")
+  }
+
+  other = open_page(address: tab.address())
+  expect fields(other) == (old_example, "BASE") and messages(other).is_empty()
+
+  longest = "x".repeat(10_000)
+  for field in [old_field, new_field] { paste_over(tab, field, longest) }
+  tab.reload()
+  expect fields(tab) == (longest, longest)
+}
+
+test "a reload straight after a change keeps it, and the address then catches up" {
+  set_time_limit(120s)
+  tab = open_page()
+  paste_over(tab, new_field, "Fresh words")
+  tab.click("Dusk")
+  tab.reload()
+  expect_fresh_words_at_dusk(tab)
+  wait(1s)
+  expect_fresh_words_at_dusk(open_page(address: tab.address()))
+}
+
+fn expect_fresh_words_at_dusk(tab: BrowserTab) {
+  expect fields(tab) == (old_example, "Fresh words")
+  expect_bridges(tab, "I MUST DO IT ALONE", "FRESH WORDS")
+  expect tab.attribute("Dusk", "aria-pressed") == "true"
+}
+
+test "a link that's opened in the same tab shows what it holds, before and after a reload" {
+  set_time_limit(120s)
+  tab = open_page()
+  paste_over(tab, new_field, too_long)
+  wait(each(0s, 1s))
+  tab.visit("/?old=Fear&new=Trust&wind=10")
+  for _ in 0..2 {
+    expect fields(tab) == ("Fear", "Trust") and messages(tab).is_empty()
+    expect tab.value("Wind") == "10"
+    tab.reload()
+  }
+}
