@@ -85,6 +85,24 @@ test "after each choice, the address opens the same page, but with nothing to un
   }
 }
 
+// The same without its first line, which is the address, and without Undo, which a reload ends.
+fn contents(tab: BrowserTab) -> Text { shown(tab).lines()[1..].join("\n").replace("[Undo] ", "") }
+
+fn expect_reload_to_keep_all(tab: BrowserTab) {
+  before = (fields(tab), contents(tab))
+  tab.reload()
+  expect (fields(tab), contents(tab)) == before
+}
+
+test "after each choice, a reload at once brings back the same page" {
+  set_time_limit(120s)
+  tab = open_page()
+  for (control, entry) in choices {
+    if entry is some(text) { tab.type(control, text) } else { tab.click(control) }
+    expect_reload_to_keep_all(tab)
+  }
+}
+
 // Safari allows 100 changes of address in 30 seconds.
 test "while any control is kept busy, the address follows it every 300 to 500 ms" {
   control = each(old_field, new_field, "Wind", "Slack")
@@ -212,6 +230,21 @@ test "no button loses what's in the fields, unless Undo brings it back" {
     if fields(tab) != entry { tab.click("Undo") }
     expect fields(tab) == entry
   }
+}
+
+test "whatever is in the fields, a reload keeps it, and a link shows none of it" {
+  set_time_limit(120s)
+  link = "/?old=Fear&new=Trust"
+  tab = filled_page(entries[each(0..entries.size)])
+  expect_reload_to_keep_all(tab)
+  tab.click("Let this one go next")
+  wait(1s)
+  tab.click("Undo")
+  expect_reload_to_keep_all(tab)
+  expect tab.stored_keys(:local).is_empty()
+
+  tab.visit(link)
+  expect shown(tab) == shown(open_page(address: link))
 }
 
 test "after Undo, the page and its address are as if only the settings had been changed" {
