@@ -33,9 +33,23 @@ Nobody has checked the communities' names against a source, and every poster car
   It follows a change within 400 ms. Of a field with over 200 bytes, it holds just the bridge's phrase.
   The same goes for a refused field, if it and that phrase come to over 320. An old link whose field
   was refused for its length, or for a bar, now weaves it if it divides into two rows.
+- A reload brings back both fields exactly as typed, with their messages, their bridges and the settings,
+  however soon it follows a change. See "Reloading".
 
 It's written in Stet, whose pages are experimental. The page and its saved files have been tried only
 in Chromium.
+
+## Reloading
+
+- Each change is kept at once in the tab's session storage. Beyond the address, nothing that you type is
+  sent anywhere, or stored anywhere else. A browser may hold on to that storage so that it can reopen a
+  closed tab, but the page doesn't show it then, and writes over it.
+- An address that's opened in a new tab, or a different one in this tab, shows just what it holds. Loading
+  the very address that the tab is showing counts as a reload, once that address has followed the last
+  change. So does trying again after a reload has failed.
+- Each field can have at least 100,000 characters. The only limit is the browser's room, which in Chromium
+  is about 5 million plain letters for the two together. Past that, or in a browser that won't let the page
+  keep anything, a reload shows what the address holds.
 
 ## Repeating
 
@@ -138,6 +152,9 @@ don't rule out a panic: an index or a sum that the compiler can't prove safe is 
   has faded, everyone is on a bank, back from its edge. That a footway doesn't lurch under them is only
   tested.
 
+One more is proved of the page itself: **its code stores text only in the tab's session storage.** What it
+keeps there, and when it brings that back, are only tested.
+
 ### Only tested
 
 | What | Where | When |
@@ -164,6 +181,8 @@ don't rule out a panic: an index or a sum that the compiler can't prove safe is 
 | The saved file keeps the rules at the top of this table, to within about a pixel, and is under 5 MB | saving/svg_file.tests | Every 23 ms, every millisecond around the cut and the loops, and generated posters |
 | The saved file returns as the page does, with no jump in anything over 1% opaque. A viewer that can't animate shows the finished poster | saving/svg_file.tests and test/repeating.mjs | In a gale, through the return, across both of its ends and in later rounds, with up to four full rows |
 | The address opens the same page | studio.tests and rules/draft.tests | After each control is used, and generated text |
+| A reload brings back the same page at once, and a link shows only what it holds | studio.tests, reloading.tests and rules/draft.tests | After each control is used, for each kind of field, in two tabs, and with storage full or damaged |
+| The same, however the page is loaded | test/reloading.mjs | Slow and failed reloads, Back, a tab that's opened from this one, the largest fields, and no storage |
 | Undo restores the fields, the bridges and the address, and leaves the settings | studio.tests | Good, refused, blank and overlong fields |
 | Undo stays while the next phrase is typed, and goes when this page says | studio.tests | Ten kinds of key and press, with that phrase woven, refused and blank |
 | In Chromium, the file shows what the page does | test/saved_poster.mjs and two_rows_saved.mjs | Two posters, in each phase, between samples, and around the cut and the turns. Three with two full rows, at six moments |

@@ -3,8 +3,13 @@ import widgets/toasts { ToastList }
 import ./controls { Controls }
 import ./picture { Backdrop, Foreground }
 import ./player { Transport }
+import ./reloading
 import ./scene/poster
 import ./studio
+
+// The page stores nothing where another tab could read it, or where it would outlast this one.
+claim before Storage.set(area, _, _) { area == :session }
+claim never uses Storage except [reloading.keep, reloading.restored]
 
 view Page() {
   <main class="dark">

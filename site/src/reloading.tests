@@ -68,3 +68,41 @@ test "a link that's opened in the same tab shows what it holds, before and after
     tab.reload()
   }
 }
+
+test "with no room in the tab, a reload shows what the address holds, and nothing older" {
+  set_time_limit(120s)
+  tab = open_page()
+  paste_over(tab, new_field, "older")
+  tab.set_storage_full(true)
+  paste_over(tab, new_field, "base")
+  paste_over(tab, new_field, too_long)
+  wait(1s)
+  tab.reload()
+  expect fields(tab) == (old_example, "BASE") and tab.count(css(".toast")) == 0
+}
+
+test "a reload shows what the address holds if what was kept can't be read" {
+  set_time_limit(120s)
+  tab = open_page(address: "/?new=base")
+  tab.store(:session, storage_key, each("", "[", `{"choices":{}}`))
+  tab.reload()
+  expect fields(tab) == (old_example, "base")
+}
+
+test "a reload of a page that nobody has changed leaves its address alone" {
+  set_time_limit(120s)
+  tab = open_page(address: "/?new=base")
+  tab.reload()
+  wait(1s)
+  expect tab.address() == "/?new=base"
+}
+
+test "two tabs that are typed in by turns each get their own words back" {
+  set_time_limit(120s)
+  (first, second) = (open_page(), open_page())
+  paste_over(first, new_field, too_long)
+  paste_over(second, new_field, "Second")
+  paste_over(first, old_field, "First")
+  for tab in [second, first] { tab.reload() }
+  expect fields(first) == ("First", too_long) and fields(second) == (old_example, "Second")
+}

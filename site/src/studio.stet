@@ -1,10 +1,11 @@
-// The choices that make up the poster. They're kept in the address, so that they outlast a reload
-// and can be sent to a friend.
+// The choices that make up the poster. They're kept in the address, so that they can be sent to a
+// friend, and in the tab, so that they outlast a reload.
 import browser
 import router
 import worker
 import widgets/toasts
 import ./player
+import ./reloading { Choices, Kept }
 import ./rules/bridges { Conditions, Percent }
 import ./rules/draft { Draft, Linked }
 import ./rules/story { Ending }
@@ -12,31 +13,71 @@ import ./saving/svg_file { Design }
 import ./scene/light { Light }
 import ./scene/poster { Lettering }
 
-pub var old_draft = linked_draft("old", "I must do it alone")
-pub var new_draft = linked_draft("new", "We hold each other")
+const old_example = "I must do it alone"
+const new_example = "We hold each other"
+
+// What the page opened with.
+var opening = reloading.restored() else Kept { choices: linked_choices(), address: router.url }
+
+pub var old_draft = @opening.choices.old_field.draft(old_example)
+pub var new_draft = @opening.choices.new_field.draft(new_example)
 
 // Both drafts as `start_next_year` found them, until the old one is edited or the two are woven.
 var last_year: (Draft, Draft)? = none
 
-pub var conditions = Conditions {
-  wind: linked_percent("wind") else 35,
-  slack: linked_percent("slack") else 60,
-}
-
-pub var daylight = Light.from_name(router.query("light") else "") else Light.dawn
-pub var ending = Ending.from_name(router.query("ending") else "") else Ending.hold
+pub var conditions = @opening.choices.conditions
+pub var daylight = @opening.choices.light
+pub var ending = @opening.choices.ending
 
 pub live lettering = Lettering(@old_draft.phrase, @new_draft.phrase)
 pub live is_ready = @old_draft.problem is none and @new_draft.problem is none
 pub live can_undo = @last_year is not none
 
-fn linked_draft(name: Str, example: Str) -> Draft {
-  typed = router.query(name) else example
-  kept = router.query("{name}_kept") else ""
-  Linked { typed, kept }.draft(example)
+live to_keep = Kept {
+  choices: Choices {
+    old_field: @old_draft.in_full(),
+    new_field: @new_draft.in_full(),
+    conditions: @conditions,
+    light: @daylight,
+    ending: @ending,
+  },
+  address: if update_address.running { none } else { router.url },
+}
+
+fn linked_choices() -> Choices {
+  Choices {
+    old_field: linked_field("old", old_example),
+    new_field: linked_field("new", new_example),
+    conditions: Conditions {
+      wind: linked_percent("wind") else 35,
+      slack: linked_percent("slack") else 60,
+    },
+    light: Light.from_name(router.query("light") else "") else Light.dawn,
+    ending: Ending.from_name(router.query("ending") else "") else Ending.hold,
+  }
+}
+
+fn linked_field(name: Str, example: Str) -> Linked {
+  Linked { typed: router.query(name) else example, kept: router.query("{name}_kept") else "" }
 }
 
 fn linked_percent(name: Str) -> Percent? { Percent.of(try router.query(name)?.to_int()) }
+
+// A reload may have come before the address had followed the last change.
+task catch_up {
+  if @opening.address != router.url { update_address() }
+}
+
+task keep_for_reload {
+  restart on @to_keep
+
+  loop {
+    reloading.keep(@to_keep)
+
+    // Back can show this page again, after another in the same tab has kept its own choices.
+    _ = await window.next_pageshow()
+  }
+}
 
 // It gathers changes for a moment, since browsers limit how often a page may change its address.
 action update_address() {

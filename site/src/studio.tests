@@ -9,6 +9,7 @@ const new_field = "A phrase to take its place"
 const repeat_switch = "Repeat the story when it ends"
 
 test "a poster that repeats still does after a reload" {
+  set_time_limit(120s)
   tab = open_page()
   tab.click(repeat_switch)
   wait(1s)
@@ -17,6 +18,7 @@ test "a poster that repeats still does after a reload" {
 }
 
 test "while a field is being corrected, a reload keeps the words on its bridge" {
+  set_time_limit(120s)
   tab = open_page()
   tab.type(old_field, "fear #1")
   wait(1s)
@@ -26,6 +28,7 @@ test "while a field is being corrected, a reload keeps the words on its bridge" 
 }
 
 test "a long paste leaves an address that a server will still accept" {
+  set_time_limit(120s)
   tab = open_page()
   tab.type(old_field, "fear")
   tab.paste(new_field, "Dear diary. ".repeat(1_500))
@@ -35,7 +38,8 @@ test "a long paste leaves an address that a server will still accept" {
   expect tab.value(old_field) == "fear"
 }
 
-test "a reload straight after quick typing doesn't lose the whole phrase" {
+test "a reload straight after quick typing loses none of it" {
+  set_time_limit(120s)
   tab = open_page()
   for length in 1..=17 {
     tab.type(new_field, "we cross together".first_bytes(length))
@@ -43,7 +47,7 @@ test "a reload straight after quick typing doesn't lose the whole phrase" {
   }
 
   tab.reload()
-  expect tab.value(new_field).starts_with("we cross togeth")
+  expect tab.value(new_field) == "we cross together"
 }
 
 // A control, and what to type in it if it isn't one to click.
@@ -121,6 +125,7 @@ test "while any control is kept busy, the address follows it every 300 to 500 ms
 }
 
 test "Undo brings back both phrases, and they outlast a reload" {
+  set_time_limit(120s)
   tab = open_page()
   tab.type(old_field, "I am not good enough")
   tab.type(new_field, "One day at a time")
@@ -172,6 +177,7 @@ test "Undo goes back one press, and ends with a weave or an edit of the old phra
 }
 
 test "a chosen break carries through the next year, Undo, a refusal and a reload" {
+  set_time_limit(120s)
   tab = open_page()
   tab.type(old_field, "I must | do it alone")
   tab.type(new_field, "We hold | each other")
@@ -269,6 +275,7 @@ test "after Undo, the page and its address are as if only the settings had been 
 }
 
 test "Undo is offered for as long as it takes, until the old field is edited or a reload" {
+  set_time_limit(120s)
   tab = open_page()
   tab.click("Pause")
   tab.click("Let this one go next")

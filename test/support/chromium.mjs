@@ -8,8 +8,13 @@ import { extname, join } from "node:path";
 export const executable = [process.env.CHROME, process.env.CHROME_PATH, "chromium", "google-chrome"]
   .find((name) => name && spawnSync(name, ["--version"]).status === 0);
 
+// A script can change these, to make the server slow or unreachable.
+export const network = { delay: 0, isDown: false };
+
 export async function serve(folder) {
   const server = createServer(async (request, response) => {
+    if (network.isDown) return request.socket.destroy();
+    await new Promise((resolve) => setTimeout(resolve, network.delay));
     const path = request.url.split("?")[0].replace(/^\/$/, "/index.html");
     const body = await readFile(join(folder, path)).catch(() => null);
     const type = extname(path) === ".js" ? "text/javascript" : "text/html";

@@ -37,5 +37,8 @@ pub fn Draft.linked(self) -> Linked {
   Linked { typed: @typed, kept: @phrase.text }
 }
 
+// The same with nothing left out, for where there's room.
+pub fn Draft.in_full(self) -> Linked { Linked { typed: @typed, kept: @phrase.text } }
+
 // The example stands in if the link has no phrase that can be woven.
 pub fn Linked.draft(self, example: Str) -> Draft { Draft(example).retyped(@kept).retyped(@typed) }

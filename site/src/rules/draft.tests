@@ -27,6 +27,17 @@ test "a link brings back the field, its problem and its bridge" (entries: List<E
   expect draft.linked().draft("Example") == expected
 }
 
+test "a draft that's kept in full comes back the same, however long it is" (
+  entries: List<Entry>,
+  pasted: Text,
+  copies: u8,
+) {
+  draft = after(entries)
+  for kept in [draft, draft.retyped(pasted.repeat(Int(copies)) + draft.typed)] {
+    expect kept.in_full().draft("Other") == kept
+  }
+}
+
 // Some servers refuse a query of over 2,048 bytes, which two fields and the settings have to share.
 test "however much is in a field, its link is short and gives the same bridge" (
   keys: Keystrokes,
