@@ -1,5 +1,5 @@
-import test_tabs { css, open_tab, wait }
-import ./reading { expect_bridge, open_page }
+import test_tabs { BrowserTab, css, open_blank_tab, open_tab, wait }
+import ./reading { expect_bridge, fields, open_page }
 
 with test_tabs
 
@@ -77,4 +77,32 @@ test "no button covers the poster or another control, zoomed in or not" {
     boxes = tab.bounding_boxes(css(".zoomable-frame, button, .narration, .transport input"))
     for i, box in boxes { expect not boxes[..i].any(other => other.overlaps(box)) }
   }
+}
+
+// Presses near the button's right end, and again at that spot a second later.
+fn press_twice(tab: BrowserTab, button: Str) {
+  tab.hover(button)
+  box = tab.bounding_box(button)
+  tab.point_at(button, box.width - 6.0, box.height / 2.0)
+  for _ in 0..2 {
+    tab.pointer_down()
+    tab.pointer_up()
+    wait(1s)
+  }
+}
+
+test "a second press where Let this one go next or Undo was does nothing more" {
+  set_time_limit(120s)
+  (width, height) = each((320, 640), (390, 844), (1_024, 768), (1_280, 800))
+  tab = open_blank_tab()
+  if each(true, false) { tab.add_touch_screen() }
+  tab.resize(width, height)
+  tab.visit("/")
+  tab.click("Pause")
+  press_twice(tab, "Let this one go next")
+  expect fields(tab) == ("We hold each other", "") and tab.is_visible("Undo")
+
+  // Weave would start the story.
+  press_twice(tab, "Undo")
+  expect fields(tab) == ("I must do it alone", "We hold each other") and tab.is_visible("Play")
 }
