@@ -28,6 +28,8 @@ Nobody has checked the communities' names against a source, and every poster car
   whatever you type in the new field, until you use it, edit the old field, weave or reload. It restores
   both fields as they were just before the latest press, with their bridges and the address, and leaves
   the settings as they are. Enter weaves nothing while a field is blank or refused, so Undo then stays.
+- After you press either of those two, no other working button lies in any part of the place that it had on
+  the page. Undo's place is left empty while it's away, and on a narrow screen the labels take two lines.
 - The address holds the phrases and all the settings, so you can send it to a friend. That also puts
   the phrases in your browser's history, and the site's host sees them when that address is loaded.
   It follows a change within 400 ms. Of a field with over 200 bytes, it holds just the bridge's phrase.
@@ -182,13 +184,14 @@ keeps there, and when it brings that back, are only tested.
 | The saved file returns as the page does, with no jump in anything over 1% opaque. A viewer that can't animate shows the finished poster | saving/svg_file.tests and test/repeating.mjs | In a gale, through the return, across both of its ends and in later rounds, with up to four full rows |
 | The address opens the same page | studio.tests and rules/draft.tests | After each control is used, and generated text |
 | A reload brings back the same page at once, and a link shows only what it holds | studio.tests, reloading.tests and rules/draft.tests | After each control is used, for each kind of field, in two tabs, and with storage full or damaged |
-| The same, however the page is loaded | test/reloading.mjs | Slow and failed reloads, Back, a tab that's opened from this one, the largest fields, and no storage |
+| The same, in the other ways that Chromium loads a page | test/reloading.mjs | Slow and failed reloads, Back, a tab that's opened from this one, the largest fields, and no storage |
 | Undo restores the fields, the bridges and the address, and leaves the settings | studio.tests | Good, refused, blank and overlong fields |
 | Undo stays while the next phrase is typed, and goes when this page says | studio.tests | Ten kinds of key and press, with that phrase woven, refused and blank |
 | In Chromium, the file shows what the page does | test/saved_poster.mjs and two_rows_saved.mjs | Two posters, in each phase, between samples, and around the cut and the turns. Three with two full rows, at six moments |
 | With less motion asked for, the file shows the story's end, and nothing moves | The same two, and test/on_screen.mjs | Holding and repeating posters |
 | The letters, people and credit show in screenshots of the page and the file | test/on_screen.mjs | One poster as the weavers meet, and the letters of one with tails at 1280 by 800 |
 | Two rows show in those screenshots, with their tails and accents, and everyone is on a bank | test/two_rows_on_screen.mjs | A second before the cut, at 1280 by 800, in each light, with no wind or slack and with the most |
+| No working button takes the place of **Let this one go next** or **Undo** | test/buttons.mjs and app.tests | Every width from 320 to 1,920, with a mouse and a touch screen, and every tenth with other messages showing |
 | No button covers the poster, zoomed in or not | app.tests | At 1280 by 800 and 390 by 844 |
 
 Also only tested are smooth movement, the fraying, the dip and shudder, and the controls. Nothing checks

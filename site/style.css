@@ -6,6 +6,9 @@
 
 html, body { background: #0f0b14 }
 
+/* A message can make the page long enough to scroll, which mustn't push the buttons sideways. */
+html { scrollbar-gutter: stable }
+
 main {
   display: grid;
   gap: 1.1rem 2.75rem;
@@ -71,7 +74,12 @@ input[type="range"] { display: block; width: 100% }
 
 .controls { display: grid; gap: 0.8rem }
 .controls form { gap: 0.2rem; padding-bottom: 1.1rem; border-bottom: 1px solid #2c2233 }
-.controls .primary { flex: 1 }
+
+/* Each button keeps a column of its own, and Undo's is left empty while it's away. So none can take
+   another's place under a finger, even as a message moves the row. Where it's narrow, labels wrap. */
+.actions { display: grid; grid-template-columns: 1fr 3.6em fit-content(45%); gap: 0.5rem }
+.actions button { height: auto; padding: 0.25rem 6px; white-space: normal }
+.actions .ghost { grid-column: 3 }
 
 .phrase { display: grid; gap: 0.25rem }
 .phrase input { width: 100%; font: 1.2rem var(--font-heading) }

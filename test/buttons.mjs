@@ -5,15 +5,23 @@ import assert from "node:assert/strict";
 import { until } from "./support/chromium.mjs";
 import { withPage } from "./support/poster.mjs";
 
-const [narrowest, widest] = [320, 1920];
+const everyWidth = Array.from({ length: 1601 }, (_, step) => 320 + step);
+const someWidths = everyWidth.filter((width) => width % 10 === 0);
 
-// These have no message, a long one, and one that quotes a single character of any length. Messages
-// come and go with a press, and move whatever is under them.
-const entries = ["Fear", "a|b|c", "ᄀ".repeat(300)];
+// Messages come and go with a press, and move whatever is under them. Each row has the old field as
+// "Let this one go next" is pressed, and the new one as Undo is. The tallest message quotes one character.
+const [twoLines, tallest] = ["x".repeat(10_000), "ᄀ".repeat(300)];
+const entries = [
+  [twoLines, "Love", everyWidth],
+  ["Fear", twoLines, someWidths],
+  ["Fear", tallest, someWidths],
+  [tallest, "", someWidths],
+];
 
 // The next four run in the browser. The page is in a frame, which is far quicker to resize than a window.
 function addFrame() {
-  document.body.innerHTML = "<iframe src='/' style='height: 740px; border: 0'></iframe>";
+  // At this height, a second line in a message is enough to give the page a scroll bar.
+  document.body.innerHTML = "<iframe src='/' style='height: 725px; border: 0'></iframe>";
 }
 
 function type(selector, value) {
@@ -30,10 +38,13 @@ function press(label) {
 }
 
 // For each width, where the working buttons are on the page.
-function measure(from, to) {
+function measure(widths) {
   const [frame, page] = [document.querySelector("iframe"), frames[0]];
-  return Array.from({ length: to - from + 1 }, (_, step) => {
-    frame.style.width = `${from + step}px`;
+
+  // The artwork moves nothing else, and laying it out would take most of the time.
+  for (const layer of page.document.querySelectorAll(".poster svg")) layer.style.display = "none";
+  return widths.map((width) => {
+    frame.style.width = `${width}px`;
     return [...page.document.querySelectorAll("button:enabled, [role=switch]")].map((button) => {
       const { left, right, top, bottom } = button.getBoundingClientRect();
       const label = button.ariaLabel ?? button.textContent;
@@ -51,14 +62,14 @@ await withPage(async ({ browser, page }) => {
   // Any document of the site will do to hold the frame.
   const holder = await browser.open(`${site}icon.svg`, "body", { lessMotion: true });
 
-  async function expectClear(label, situation) {
-    const before = await holder.run(measure, narrowest, widest);
+  async function expectClear(label, widths, situation) {
+    const before = await holder.run(measure, widths);
     await holder.run(press, label);
-    const after = await holder.run(measure, narrowest, widest);
+    const after = await holder.run(measure, widths);
     for (const [step, buttons] of after.entries()) {
       const place = before[step].find((button) => button.label === label);
       const intruder = buttons.find((button) => button.label !== label && overlap(button, place));
-      const complaint = `At ${narrowest + step} pixels, ${situation}, "${intruder?.label}" is where "${label}" was.`;
+      const complaint = `At ${widths[step]} pixels, ${situation}, "${intruder?.label}" is where "${label}" was.`;
       assert.ok(!intruder, complaint);
     }
   }
@@ -68,15 +79,15 @@ await withPage(async ({ browser, page }) => {
     await holder.run(addFrame);
     await until(() => holder.run(() => !!frames[0].document.querySelector("#new-phrase")));
     assert.equal(await holder.run(() => frames[0].matchMedia("(pointer: coarse)").matches), device !== "a mouse");
-    for (const [i, entry] of entries.entries()) {
+    for (const [i, [oldText, newText, widths]] of entries.entries()) {
       const situation = `with ${device} and entry ${i}`;
-      await holder.run(type, "#old-phrase", entry);
+      await holder.run(type, "#old-phrase", oldText);
 
       // The longest narration gives way to the first one.
       await holder.run(type, ".transport input", 39000);
-      await expectClear("Let this one go next", situation);
-      await holder.run(type, "#new-phrase", entries.at(i - 1));
-      await expectClear("Undo", situation);
+      await expectClear("Let this one go next", widths, situation);
+      await holder.run(type, "#new-phrase", newText);
+      await expectClear("Undo", widths, situation);
     }
   }
 });

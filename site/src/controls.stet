@@ -85,9 +85,8 @@ view Phrases() {
     <small id="break-hint">
       "A long phrase breaks into two rows. To choose where, type a bar, as in “let | go”."
     </small>
-    <div class="row">
+    <div class="actions">
       <button class="primary" disabled={not studio.is_ready}>"Weave it across"</button>
-      // It comes before the button that it undoes, so as not to take its place under the pointer.
       if studio.can_undo { <button type="button" on.click={undo()}>"Undo"</button> }
       <button
         type="button"
