@@ -1,5 +1,7 @@
 # Reviews
 
+The owner has answered all six of the questions below, and README.md gives the rules as they now are.
+
 ## 2027-01-08, of b80f92f
 
 **No bug found.** This review looked where the one below didn't, in the released page and its saved files,
