@@ -154,8 +154,9 @@ don't rule out a panic: an index or a sum that the compiler can't prove safe is 
   has faded, everyone is on a bank, back from its edge. That a footway doesn't lurch under them is only
   tested.
 
-One more is proved of the page itself: **its code stores text only in the tab's session storage.** What it
-keeps there, and when it brings that back, are only tested.
+One more is proved of the page itself: **its code writes to no browser storage but the tab's session
+storage.** That says nothing of cookies, of which it sets none. What it keeps, when it brings that back,
+and the rules for pausing, Undo and the buttons' places are only tested.
 
 ### Only tested
 
@@ -165,7 +166,7 @@ keeps there, and when it brings that back, are only tested.
 | Two full rows are tied from both ends, all before the cut, and fall with their middle cord | scene/poster.tests | On either bridge and both, in a gale |
 | Each bridge fades as one, and hangs with its letters as it does. A round's last frame is its first, to within 2 units, and nothing jumps, appears or vanishes on the way | scene/returning.tests | Every 5 or 10 ms of the return, in one row and two, and generated wind and slack |
 | The timeline, the narration, Repeat and the fields treat the return as this page says | player.tests and test/repeating.mjs | Playing and paused, over two rounds |
-| The new phrase never fades by itself after an edit, which pauses the story only with Repeat on | player.tests | Generated moments and edits, playing and paused |
+| The new phrase never fades by itself after an edit, which pauses the story only with Repeat on | player.tests | Five kinds of edit at six moments, playing and paused |
 | Trousers are far from skin in hue, have a contrast of 3 with the rock behind them, and show in a screenshot | scene/coloring.tests and test/on_screen.mjs | At 47 s, in each light |
 | There's stone where people stand | scene/banks.tests | At dawn |
 | Nothing visible is dropped: it's woven or refused, as the alphabet above says | rules/alphabet.tests | Every character in Unicode, and generated text |
@@ -220,4 +221,5 @@ are both made from those frames.
 
 The page uses Stet's look, icons, toasts and extra/zoomable. It leaves widgets/range_slider, which is
 for two thumbs, and uses the browser's own sliders. Undo is a plain button, since a toast's could be
-dismissed while it still has to be offered.
+dismissed while it still has to be offered. What's kept for a reload goes straight to Storage, and not
+through storage.slot, since it's read just once and has to be removed if there's no room to replace it.

@@ -3,13 +3,12 @@ import widgets/toasts { ToastList }
 import ./controls { Controls }
 import ./picture { Backdrop, Foreground }
 import ./player { Transport }
-import ./reloading
 import ./scene/poster
 import ./studio
 
-// The page stores nothing where another tab could read it, or where it would outlast this one.
+// The page writes to no storage but this tab's own.
 claim before Storage.set(area, _, _) { area == :session }
-claim never uses Storage except [reloading.keep, reloading.restored]
+claim never uses Storage except [Storage.get, Storage.set]
 
 view Page() {
   <main class="dark">
