@@ -1,5 +1,6 @@
 import test_tabs { BrowserTab, css, open_blank_tab, open_tab, wait }
-import ./reading { expect_bridge, fields, open_page }
+import ./reading { expect_bridge }
+import ./using { fields, new_field, old_field, open_page }
 
 with test_tabs
 
@@ -10,9 +11,9 @@ test "the caption credits the communities who renew the real bridge" {
 
 test "the address carries the poster to a friend" {
   tab = open_page()
-  tab.type("A phrase to take its place", "you & I + 1")
+  tab.type(new_field, "you & I + 1")
   tab.click("Let this one go next")
-  tab.type("A phrase to take its place", "¿Qué tal?")
+  tab.type(new_field, "¿Qué tal?")
   tab.type("Wind", "80")
   tab.type("Slack", "5")
   tab.click("Noon")
@@ -20,7 +21,7 @@ test "the address carries the poster to a friend" {
   expect tab.is_focused("Noon")
 
   friend = open_tab(tab.address(), browser: "friend")
-  fields = ["A phrase to let go of", "A phrase to take its place", "Wind", "Slack"]
+  fields = [old_field, new_field, "Wind", "Slack"]
   expect fields.map(field => friend.value(field)) == ["you & I + 1", "¿Qué tal?", "80", "5"]
   expect friend.attribute("Noon", "aria-pressed") == "true"
 }

@@ -1,10 +1,9 @@
 import test_tabs { BrowserTab, css, wait }
-import ./reading { expect_bridge, height_at, moment, open_page, read, seek }
+import ./measuring { height_at }
+import ./reading { expect_bridge, expect_description, read }
+import ./using { moment, new_field, old_field, open_page, paste_over, seek }
 
 with test_tabs
-
-const old_field = "A phrase to let go of"
-const new_field = "A phrase to take its place"
 
 fn middle_height(tab: BrowserTab) -> F64 { height_at(read(tab, "new-footway", "d"), 6_000.0) }
 
@@ -14,7 +13,7 @@ test "each phrase shows as it's typed, and Enter plays the story" {
   expect_bridge(tab, "new", 9)
   tab.type(old_field, "mañana")
   expect_bridge(tab, "old", 6)
-  expect tab.name_of(css(".poster")).ends_with("“MAÑANA” with one that reads “YES, TODAY”.")
+  expect_description(tab, "MAÑANA", "YES, TODAY")
   seek(tab, 9_000)
   tab.press_in(new_field, "enter")
   expect moment(tab) == 0 and tab.is_visible("Pause")
@@ -78,9 +77,7 @@ test "a phrase that can't be divided is explained, leaves both rows up, and can'
   tab = open_page()
   tab.type(new_field, "let|go")
   for (typed, reason) in refusals {
-    // Key by key, the start of a phrase would be woven before the rest was refused.
-    tab.type(new_field, "")
-    tab.paste(new_field, typed)
+    paste_over(tab, new_field, typed)
     expect tab.texts(css("#new-phrase-advice")) == [reason]
     expect tab.attribute(new_field, "aria-invalid") == "true"
     expect tab.is_disabled("Save the animated poster")

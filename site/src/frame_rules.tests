@@ -129,12 +129,18 @@ pub fn expect_letters_hanging(pieces: [Piece], old_letters: Int, leeway: Leeway 
     for i, (lower, upper) in rows {
       expect (upper.points[0].x, upper.points[3].x) == (left_edge, right_edge)
       poses = lower.carrying(pieces, name).map(letter => letter.pose)
-      expect_row_hanging(poses, lower.points, upper.points, heights[i], leeway)
+      expect_row_hanging(poses, lower.points, upper.points, heights[i], leeway: leeway)
     }
   }
 }
 
-fn expect_row_hanging(poses: [Pose], lower: [Point], upper: [Point], height: F64, leeway: Leeway) {
+pub fn expect_row_hanging(
+  poses: [Pose],
+  lower: [Point],
+  upper: [Point],
+  height: F64,
+  leeway: Leeway = Leeway {},
+) {
   var last_x = left_edge
   for pose in poses {
     expect last_x < pose.at.x < right_edge

@@ -4,7 +4,6 @@ import ./drawing/geometry { Point }
 import ./drawing/mosaic { Tile }
 import ./drawing/paint { Patch, rounded }
 import ./drawing/piece { Art, Piece, Pose, Sprite }
-import ./reading { height_at, numbers }
 import ./scene/rope { grout }
 
 pub data Bounds { left: F64, top: F64, right: F64, bottom: F64 }
@@ -29,6 +28,12 @@ pub fn Bounds.new(points: [Point]) -> Bounds {
 
 pub fn Bounds.has(self, point: Point) -> Bool {
   @left <= point.x <= @right and @top <= point.y <= @bottom
+}
+
+// The numbers in path data or a transform.
+pub fn numbers(text: Str) -> List<F64> {
+  spaced = text.bytes.map(byte => if byte is '0'..='9' | '.' | '-' { byte } else { ' ' })
+  spaced.utf8_lossy().words().list().filter_map(word => word.to_float())
 }
 
 pub fn path_points(path: Str) -> List<Point> {
@@ -66,6 +71,16 @@ pub fn placed(point: Point, pose: Pose) -> Point {
   scaled = Point(point.x * pose.scale.x, point.y * pose.scale.y)
   sheared = Point(scaled.x, scaled.y + scaled.x * pose.shear.to_radians().tan())
   pose.at + sheared.turned(pose.turn.to_radians())
+}
+
+// The height at `x` of a cable that's drawn with these Bézier points.
+pub fn height_at(cable: [F64], x: F64) -> F64 {
+  t = (x - cable[0]) / (cable[6] - cable[0])
+  s = 1.0 - t
+  s * s * s * cable[1]
+    + 3.0 * s * s * t * cable[3]
+    + 3.0 * s * t * t * cable[5]
+    + t * t * t * cable[7]
 }
 
 // How far below a cable with these Bézier points a point lies.

@@ -1,5 +1,7 @@
 import test_tabs { css }
-import ./reading { expect_bridge, height_at, open_page, read, seek }
+import ./measuring { height_at }
+import ./reading { expect_bridge, read }
+import ./using { open_page, seek }
 
 with test_tabs
 

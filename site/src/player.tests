@@ -1,12 +1,9 @@
 import test_tabs { BrowserTab, css, open_blank_tab, wait }
-import ./reading { expect_bridge, moment, open_page, read, seek }
+import ./reading { expect_bridge, read }
 import ./rules/story { Ending }
+import ./using { moment, new_field, old_field, open_page, play_from, repeat_switch, seek, timeline }
 
 with test_tabs
-
-const old_field = "A phrase to let go of"
-const new_field = "A phrase to take its place"
-const repeat_switch = "Repeat the story when it ends"
 
 test "the story plays by itself, and can be paused and started again" {
   tab = open_page()
@@ -41,7 +38,7 @@ test "the new words go on holding, unless the story is set to repeat" {
   expect tab.is_visible("The old words hang gray and frayed.")
 }
 
-fn timeline_end(tab: BrowserTab) -> Text? { tab.attribute("Moment in the story", "max") }
+fn timeline_end(tab: BrowserTab) -> Text? { tab.attribute(timeline, "max") }
 
 // A page from a link that repeats.
 fn repeating_at(paused_at: Int) -> BrowserTab {
@@ -142,11 +139,6 @@ test "turning Repeat off leaves the story where it is, and a playing return goes
   expect_finished_poster(tab)
   wait(1s)
   expect moment(tab) == 45_000
-}
-
-fn play_from(tab: BrowserTab, time: Int) {
-  seek(tab, time)
-  tab.click("Play")
 }
 
 test "with Repeat on, typing the new phrase pauses the story, until Play or Enter" {

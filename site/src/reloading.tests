@@ -1,22 +1,12 @@
 // A reload brings back what was typed, and a link shows only what it holds.
 import test_tabs { BrowserTab, css, wait }
-import ./reading { fields, messages, open_page }
+import ./reading { expect_description }
+import ./using { fields, messages, new_field, old_field, open_page, paste_over }
 
 with test_tabs
 
-const old_field = "A phrase to let go of"
-const new_field = "A phrase to take its place"
 const old_example = "I must do it alone"
 const too_long = "x".repeat(201)
-
-fn paste_over(tab: BrowserTab, field: Str, text: Str) {
-  tab.type(field, "")
-  tab.paste(field, text)
-}
-
-fn expect_bridges(tab: BrowserTab, from: Str, to: Str) {
-  expect tab.name_of(css(".poster")).ends_with("“{from}” with one that reads “{to}”.")
-}
 
 test "a paste that's too long for the address outlasts a reload, but isn't in a new tab" {
   set_time_limit(120s)
@@ -27,7 +17,7 @@ test "a paste that's too long for the address outlasts a reload, but isn't in a 
     tab.reload()
     expect fields(tab) == (old_example, too_long)
     expect messages(tab) == ["These 201 characters must divide into two rows of at most 24."]
-    expect_bridges(tab, "I MUST DO IT ALONE", "BASE")
+    expect_description(tab, "I MUST DO IT ALONE", "BASE")
   }
 
   other = open_page(address: tab.address())
@@ -52,7 +42,7 @@ test "a reload straight after a change keeps it, and the address then catches up
 
 fn expect_fresh_words_at_dusk(tab: BrowserTab) {
   expect fields(tab) == (old_example, "Fresh words")
-  expect_bridges(tab, "I MUST DO IT ALONE", "FRESH WORDS")
+  expect_description(tab, "I MUST DO IT ALONE", "FRESH WORDS")
   expect tab.attribute("Dusk", "aria-pressed") == "true"
 }
 

@@ -1,12 +1,9 @@
 // Nothing that someone has chosen is lost when the page is loaded again.
 import test_tabs { BrowserTab, css, wait }
-import ./reading { expect_bridge, fields, messages, open_page, seek }
+import ./reading { expect_bridge }
+import ./using { fields, messages, new_field, old_field, open_page, repeat_switch, seek }
 
 with test_tabs
-
-const old_field = "A phrase to let go of"
-const new_field = "A phrase to take its place"
-const repeat_switch = "Repeat the story when it ends"
 
 test "a poster that repeats still does after a reload" {
   set_time_limit(120s)

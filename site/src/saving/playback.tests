@@ -3,7 +3,7 @@
 import html { Tag }
 import ../drawing/geometry { Point }
 import ../drawing/piece { Layer, Piece, Pose, Shape, Sprite, Stroke }
-import ../reading { numbers }
+import ../measuring { numbers }
 
 data Animation { begin: F64, length: F64, repeats: Bool, times: List<F64>, values: List<List<F64>> }
 

@@ -1,4 +1,4 @@
-import ../reading { numbers }
+import ../measuring { numbers }
 
 // Reads a letter's bright, square tiles back as rows of text.
 fn picture(panel: Panel) -> Text {
