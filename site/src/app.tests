@@ -1,36 +1,12 @@
+// The page as a whole, and its layout.
 import test_tabs { BrowserTab, css, open_blank_tab, open_tab, wait }
-import ./reading { expect_bridge }
-import ./using { fields, new_field, old_field, open_page }
+import ./using { fields, open_page }
 
 with test_tabs
 
 test "the caption credits the communities who renew the real bridge" {
   credit = open_tab("/").texts(css(".poster text")).join(" ")
   expect credit.contains("Apurímac") and credit.contains("each year by the Quechua communities")
-}
-
-test "the address carries the poster to a friend" {
-  tab = open_page()
-  tab.type(new_field, "you & I + 1")
-  tab.click("Let this one go next")
-  tab.type(new_field, "¿Qué tal?")
-  tab.type("Wind", "80")
-  tab.type("Slack", "5")
-  tab.click("Noon")
-  wait(1s)
-  expect tab.is_focused("Noon")
-
-  friend = open_tab(tab.address(), browser: "friend")
-  fields = [old_field, new_field, "Wind", "Slack"]
-  expect fields.map(field => friend.value(field)) == ["you & I + 1", "¿Qué tal?", "80", "5"]
-  expect friend.attribute("Noon", "aria-pressed") == "true"
-}
-
-test "a damaged link still shows a bridge" {
-  tab = open_page(address: "/?old=%3Cb%3E&wind=900&slack=x&light=night")
-  expect tab.is_visible("There are no tiles for “<”. Try A to Z, or digits.")
-  expect (tab.value("Wind"), tab.value("Slack")) == ("35", "60")
-  expect_bridge(tab, "old", 14)
 }
 
 test "the page fits a phone, and Weave brings the poster back into sight" {

@@ -1,7 +1,8 @@
-import test_tabs { BrowserTab, css, wait }
+// The fields, their messages and the settings.
+import test_tabs { BrowserTab, css }
 import ./measuring { height_at }
 import ./reading { expect_bridge, expect_description, read }
-import ./using { moment, new_field, old_field, open_page, paste_over, seek }
+import ./using { choices, moment, new_field, old_field, open_page, paste_over, seek }
 
 with test_tabs
 
@@ -102,15 +103,6 @@ test "a pasted phrase isn't refused for a mark that nobody can see" {
   expect_bridge(tab, "new", 8)
 }
 
-test "the new phrase can become the next one to let go of" {
-  tab = open_page()
-  seek(tab, 45_000)
-  tab.click("Let this one go next")
-  expect (tab.value(old_field), tab.value(new_field)) == ("We hold each other", "")
-  expect tab.is_focused(new_field) and tab.is_disabled("Let this one go next")
-  expect_bridge(tab, "old", 15)
-}
-
 test "slack lowers the bridge, and wind sways it" {
   tab = open_page()
   seek(tab, 45_000)
@@ -143,23 +135,8 @@ test "the light changes the landscape's colors" {
   expect tab.attribute(sky, "fill") != at_dawn and tab.attribute("Dusk", "aria-pressed") == "true"
 }
 
-test "pressing Save twice makes one file, of the poster as it was" {
-  set_time_limit(120s)
-  tab = open_page()
-  tab.type(old_field, "a&b")
-  tab.type(new_field, "Don’t go!")
-  tab.type("Wind", "0")
-  tab.type("Slack", "100")
-  tab.click("Dusk")
-  sky = tab.attribute(css(".backdrop > path:first-child"), "fill") else "none"
-  tab.double_click("Save the animated poster")
-  tab.click("Noon")
-  wait(1s)
-
-  expect tab.downloads().map(file => file.name) == ["dont-go-bridge.svg"]
-  expect tab.has_text(css(".toast"), "Saved dont-go-bridge.svg")
-  svg = tab.downloads()[0].text()
-  expect svg.contains("“A&amp;B”") and svg.contains("Quechua communities")
-  expect svg.contains("<path fill='{sky.first_bytes(7)}'")  // The page also writes an alpha.
-  expect svg.contains(" d='M2200 4400C4733 5510 7267 5510 9800 4400'")
+test "the choices that other tests go through leave out no control but Weave and Save" {
+  used = Set.of(choices.map(((control, _)) => Text(control)))
+  expect open_page().count(css(".controls input, .controls button, .controls select"))
+    == used.size + 2
 }

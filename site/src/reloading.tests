@@ -1,12 +1,62 @@
 // A reload brings back what was typed, and a link shows only what it holds.
 import test_tabs { BrowserTab, css, wait }
 import ./reading { expect_description }
-import ./using { fields, messages, new_field, old_field, open_page, paste_over }
+import ./using {
+  choices, choose, entries, fields, filled_page, messages, new_field, old_field, open_page,
+  paste_over, shown,
+}
 
 with test_tabs
 
 const old_example = "I must do it alone"
 const too_long = "x".repeat(201)
+
+// What the page shows, less its first line, which is the address, and Undo, which a reload ends.
+fn contents(tab: BrowserTab) -> Text { shown(tab).lines()[1..].join("\n").replace("[Undo] ", "") }
+
+fn expect_reload_to_keep_all(tab: BrowserTab) {
+  before = (fields(tab), contents(tab))
+  tab.reload()
+  expect (fields(tab), contents(tab)) == before
+}
+
+test "after each choice, a reload brings back the same page, at once or a second later" {
+  set_time_limit(120s)
+  delay = each(0s, 1s)
+  tab = open_page()
+  for choice in choices {
+    choose(tab, choice)
+    wait(delay)
+    expect_reload_to_keep_all(tab)
+  }
+}
+
+test "whatever is in the fields, a reload keeps it, and a link shows none of it" {
+  set_time_limit(120s)
+  link = "/?old=Fear&new=Trust"
+  tab = filled_page(entries[each(0..entries.size)])
+  expect_reload_to_keep_all(tab)
+  tab.click("Let this one go next")
+  wait(1s)
+  tab.click("Undo")
+  expect_reload_to_keep_all(tab)
+  expect tab.stored_keys(:local).is_empty()
+
+  tab.visit(link)
+  expect shown(tab) == shown(open_page(address: link))
+}
+
+test "a reload straight after quick typing loses none of it" {
+  set_time_limit(120s)
+  tab = open_page()
+  for length in 1..=17 {
+    tab.type(new_field, "we cross together".first_bytes(length))
+    wait(200ms)
+  }
+
+  tab.reload()
+  expect tab.value(new_field) == "we cross together"
+}
 
 test "a paste that's too long for the address outlasts a reload, but isn't in a new tab" {
   set_time_limit(120s)

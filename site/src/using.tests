@@ -33,3 +33,48 @@ pub fn fields(tab: BrowserTab) -> (Text, Text) { (tab.value(old_field), tab.valu
 pub fn messages(tab: BrowserTab) -> List<Text> {
   tab.texts(css(".phrase small")).filter(message => not message.is_empty())
 }
+
+// All that the page shows, at one moment of the story.
+pub fn shown(tab: BrowserTab) -> Text {
+  seek(tab, 33_000)
+  tab.screen()
+}
+
+// A control, and what to type in it if it isn't one to click.
+pub const choices: List<(Str, Str?)> = [
+  (repeat_switch, none),
+  (old_field, "¿50% & a+b?"),
+  (new_field, "Señor, and far too much besides"),
+  (old_field, "fe|ar"),
+  (old_field, "fear #1"),
+  ("Wind", "0"),
+  ("Slack", "100"),
+  ("Noon", none),
+  ("Dusk", none),
+  (new_field, "it’s ♥"),
+  ("Let this one go next", none),
+  ("Dawn", none),
+  (repeat_switch, none),
+]
+
+pub fn choose(tab: BrowserTab, choice: (Str, Str?)) {
+  (control, entry) = choice
+  if entry is some(text) { tab.type(control, text) } else { tab.click(control) }
+}
+
+// Fields that are good, untidy, refused, blank, too long for the address, and in two rows.
+pub const entries: List<(Text, Text)> = [
+  ("Fear", "Love"),
+  ("  mAñana… ", "it’s  ♥ "),
+  ("fear #1", "Love"),
+  ("", "Love"),
+  ("Dear diary. ".repeat(20), "Love"),
+  ("a|b|c", "I am allowed to take up space"),
+]
+
+pub fn filled_page(entry: (Text, Text)) -> BrowserTab {
+  tab = open_page(address: "/?old=&old_kept=before&new=")
+  tab.paste(old_field, entry.0)
+  tab.paste(new_field, entry.1)
+  tab
+}

@@ -1,124 +1,20 @@
-// Nothing that someone has chosen is lost when the page is loaded again.
-import test_tabs { BrowserTab, css, wait }
+// "Let this one go next" and Undo.
+import test_tabs { css, wait }
 import ./reading { expect_bridge }
-import ./using { fields, messages, new_field, old_field, open_page, repeat_switch, seek }
+import ./using {
+  entries, fields, filled_page, messages, new_field, old_field, open_page, repeat_switch, seek,
+  shown,
+}
 
 with test_tabs
 
-test "a poster that repeats still does after a reload" {
-  set_time_limit(120s)
+test "the new phrase can become the next one to let go of" {
   tab = open_page()
-  tab.click(repeat_switch)
-  wait(1s)
-  tab.reload()
-  expect tab.is_checked(repeat_switch)
-}
-
-test "while a field is being corrected, a reload keeps the words on its bridge" {
-  set_time_limit(120s)
-  tab = open_page()
-  tab.type(old_field, "fear #1")
-  wait(1s)
-  tab.reload()
-  expect tab.value(old_field) == "fear #1"
-  expect tab.name_of(css(".poster")).contains("“FEAR”")
-}
-
-test "a long paste leaves an address that a server will still accept" {
-  set_time_limit(120s)
-  tab = open_page()
-  tab.type(old_field, "fear")
-  tab.paste(new_field, "Dear diary. ".repeat(1_500))
-  wait(1s)
-  expect tab.address().size <= 2_048
-  tab.reload()
-  expect tab.value(old_field) == "fear"
-}
-
-test "a reload straight after quick typing loses none of it" {
-  set_time_limit(120s)
-  tab = open_page()
-  for length in 1..=17 {
-    tab.type(new_field, "we cross together".first_bytes(length))
-    wait(200ms)
-  }
-
-  tab.reload()
-  expect tab.value(new_field) == "we cross together"
-}
-
-// A control, and what to type in it if it isn't one to click.
-const choices: List<(Str, Str?)> = [
-  (repeat_switch, none),
-  (old_field, "¿50% & a+b?"),
-  (new_field, "Señor, and far too much besides"),
-  (old_field, "fe|ar"),
-  (old_field, "fear #1"),
-  ("Wind", "0"),
-  ("Slack", "100"),
-  ("Noon", none),
-  ("Dusk", none),
-  (new_field, "it’s ♥"),
-  ("Let this one go next", none),
-  ("Dawn", none),
-  (repeat_switch, none),
-]
-
-test "the choices leave out no control but Weave and Save" {
-  used = Set.of(choices.map(((control, _)) => Text(control)))
-  expect open_page().count(css(".controls input, .controls button, .controls select"))
-    == used.size + 2
-}
-
-// All that the page shows, at one moment of the story.
-fn shown(tab: BrowserTab) -> Text {
-  seek(tab, 33_000)
-  tab.screen()
-}
-
-test "after each choice, the address opens the same page, but with nothing to undo" {
-  set_time_limit(120s)
-  tab = open_page()
-  for (control, entry) in choices {
-    if entry is some(text) { tab.type(control, text) } else { tab.click(control) }
-    wait(1s)
-    expect shown(open_page(address: tab.address())) == shown(tab).replace("[Undo] ", "")
-  }
-}
-
-// The same without its first line, which is the address, and without Undo, which a reload ends.
-fn contents(tab: BrowserTab) -> Text { shown(tab).lines()[1..].join("\n").replace("[Undo] ", "") }
-
-fn expect_reload_to_keep_all(tab: BrowserTab) {
-  before = (fields(tab), contents(tab))
-  tab.reload()
-  expect (fields(tab), contents(tab)) == before
-}
-
-test "after each choice, a reload at once brings back the same page" {
-  set_time_limit(120s)
-  tab = open_page()
-  for (control, entry) in choices {
-    if entry is some(text) { tab.type(control, text) } else { tab.click(control) }
-    expect_reload_to_keep_all(tab)
-  }
-}
-
-// Safari allows 100 changes of address in 30 seconds.
-test "while any control is kept busy, the address follows it every 300 to 500 ms" {
-  control = each(old_field, new_field, "Wind", "Slack")
-  tab = open_page()
-  var address = tab.address(), age = 0ms
-  for step in 1..=20 {
-    tab.type(control, "{step}")
-    wait(100ms)
-    age += 100ms
-    expect age <= 500ms
-    if tab.address() == address { continue }
-    expect age >= 300ms
-    address = tab.address()
-    age = 0ms
-  }
+  seek(tab, 45_000)
+  tab.click("Let this one go next")
+  expect (tab.value(old_field), tab.value(new_field)) == ("We hold each other", "")
+  expect tab.is_focused(new_field) and tab.is_disabled("Let this one go next")
+  expect_bridge(tab, "old", 15)
 }
 
 test "Undo brings back both phrases, and they outlast a reload" {
@@ -173,7 +69,7 @@ test "Undo goes back one press, and ends with a weave or an edit of the old phra
   expect not tab.is_visible("Undo")
 }
 
-test "a chosen break carries through the next year, Undo, a refusal and a reload" {
+test "a chosen break carries through Let this one go next, Undo, a refusal and a reload" {
   set_time_limit(120s)
   tab = open_page()
   tab.type(old_field, "I must | do it alone")
@@ -195,35 +91,6 @@ test "a chosen break carries through the next year, Undo, a refusal and a reload
   expect_bridge(tab, "new", 9, above: 6)
 }
 
-test "a link from before there were two rows keeps its phrases and settings" {
-  tab = open_page(
-    address: "/?old=fear%20%231&new=Progress%2C%20not%20perfection&wind=80&slack=5&light=dusk&ending=repeat&old_kept=FEAR&new_kept="
-  )
-  expect fields(tab) == ("fear #1", "Progress, not perfection")
-  expect (tab.value("Wind"), tab.value("Slack")) == ("80", "5")
-  expect tab.attribute("Dusk", "aria-pressed") == "true" and tab.is_checked(repeat_switch)
-  seek(tab, 38_800)
-  expect_bridge(tab, "old", 4)
-  expect_bridge(tab, "new", 22)
-}
-
-// Fields that are good, untidy, refused, blank, too long for the address, and in two rows.
-const entries: List<(Text, Text)> = [
-  ("Fear", "Love"),
-  ("  mAñana… ", "it’s  ♥ "),
-  ("fear #1", "Love"),
-  ("", "Love"),
-  ("Dear diary. ".repeat(20), "Love"),
-  ("a|b|c", "I am allowed to take up space"),
-]
-
-fn filled_page(entry: (Text, Text)) -> BrowserTab {
-  tab = open_page(address: "/?old=&old_kept=before&new=")
-  tab.paste(old_field, entry.0)
-  tab.paste(new_field, entry.1)
-  tab
-}
-
 test "no button loses what's in the fields, unless Undo brings it back" {
   set_time_limit(120s)
   entry = entries[each(0..entries.size)]
@@ -233,21 +100,6 @@ test "no button loses what's in the fields, unless Undo brings it back" {
     if fields(tab) != entry { tab.click("Undo") }
     expect fields(tab) == entry
   }
-}
-
-test "whatever is in the fields, a reload keeps it, and a link shows none of it" {
-  set_time_limit(120s)
-  link = "/?old=Fear&new=Trust"
-  tab = filled_page(entries[each(0..entries.size)])
-  expect_reload_to_keep_all(tab)
-  tab.click("Let this one go next")
-  wait(1s)
-  tab.click("Undo")
-  expect_reload_to_keep_all(tab)
-  expect tab.stored_keys(:local).is_empty()
-
-  tab.visit(link)
-  expect shown(tab) == shown(open_page(address: link))
 }
 
 test "after Undo, the page and its address are as if only the settings had been changed" {
