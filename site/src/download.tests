@@ -24,3 +24,19 @@ test "pressing Save twice makes one file, of the poster as it was" {
   expect svg.contains("<path fill='{sky.first_bytes(7)}'")  // The page also writes an alpha.
   expect svg.contains(" d='M2200 4400C4733 5510 7267 5510 9800 4400'")
 }
+
+test "a file is named for the new phrase, and saving it leaves Undo on offer" {
+  set_time_limit(120s)
+  (typed, name) = each(
+    ("Onward", "onward-bridge.svg"),
+    ("Señor, 50% ♥", "señor-50-bridge.svg"),
+    ("rock & roll/jazz", "rock-roll-jazz-bridge.svg"),
+    ("♥", "bridge.svg"),
+  )
+  tab = open_page()
+  tab.click("Let this one go next")
+  tab.type(new_field, typed)
+  tab.click("Save the animated poster")
+  wait(1s)
+  expect tab.downloads().map(file => file.name) == [name] and tab.is_visible("Undo")
+}

@@ -2,8 +2,8 @@
 import test_tabs { css, wait }
 import ./reading { expect_bridge }
 import ./using {
-  entries, fields, filled_page, messages, new_field, old_field, open_page, repeat_switch, seek,
-  shown,
+  entries, fields, filled_page, messages, moment, new_field, old_field, open_page, play_from,
+  repeat_switch, seek, shown,
 }
 
 with test_tabs
@@ -188,4 +188,20 @@ test "whatever the next phrase is and whatever is done to it, Undo follows READM
 
     expect fields(tab) == expected and tab.is_visible("Undo") == (before_next is not none)
   }
+}
+
+test "with Repeat on, Let this one go next doesn't pause the story, and Undo doesn't move it" {
+  tab = open_page()
+  tab.click(repeat_switch)
+  play_from(tab, 20_000)
+  tab.click("Let this one go next")
+  expect moment(tab) == 20_000
+  wait(1s)
+  expect moment(tab) > 20_000 and tab.is_visible("Pause")
+
+  seek(tab, 30_000)
+  tab.click("Undo")
+  wait(1s)
+  expect fields(tab) == ("I must do it alone", "We hold each other")
+  expect moment(tab) == 30_000 and tab.is_visible("Play")
 }

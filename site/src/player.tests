@@ -25,6 +25,32 @@ test "moving the timeline pauses at that moment" {
   expect moment(tab) == 20_000 and tab.is_visible("Teams on both banks haul the cables tight.")
 }
 
+test "the narration changes with the work" {
+  tab = open_page()
+  for (time, narration) in [
+    (12_500, "The cord is handed up on the far bank."),
+    (14_000, "The cord draws the new cables over."),
+    (22_000, "Weavers tie the new letters, working in from each end."),
+    (33_000, "The weavers have met, and walk back along their work."),
+    (37_400, "The weavers have met, and walk back along their work."),
+    (37_500, "The new words are tied, so the old ones can be cut loose."),
+    (39_700, "The new words are tied, so the old ones can be cut loose."),
+    (39_800, "The old words fall. The new ones dip and shudder."),
+  ] {
+    seek(tab, time)
+    expect tab.texts(css(".narration")) == [narration]
+  }
+}
+
+test "editing the old phrase goes to the start only once the cutting has begun" {
+  (paused_at, expected) = each((37_500, 37_500), (37_600, 0))
+  tab = open_page()
+  seek(tab, paused_at)
+  tab.press_in(old_field, "!")
+  wait(1s)
+  expect moment(tab) == expected and tab.is_visible("Play")
+}
+
 test "the new words go on holding, unless the story is set to repeat" {
   tab = open_page()
   seek(tab, 49_000)

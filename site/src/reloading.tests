@@ -2,8 +2,8 @@
 import test_tabs { BrowserTab, css, wait }
 import ./reading { expect_description }
 import ./using {
-  choices, choose, entries, fields, filled_page, messages, new_field, old_field, open_page,
-  paste_over, shown,
+  choices, choose, entries, fields, filled_page, messages, moment, new_field, old_field, open_page,
+  paste_over, repeat_switch, seek, shown,
 }
 
 with test_tabs
@@ -145,4 +145,29 @@ test "two tabs that are typed in by turns each get their own words back" {
   paste_over(first, old_field, "First")
   for tab in [second, first] { tab.reload() }
   expect fields(first) == ("First", too_long) and fields(second) == (old_example, "Second")
+}
+
+test "a reload plays the story from its start" {
+  set_time_limit(120s)
+  tab = open_page()
+  seek(tab, 30_000)
+  tab.reload()
+  expect moment(tab) == 0 and tab.is_visible("Pause")
+}
+
+// A tab may be reloaded into a newer version of the page, so this text has to stay readable.
+const stored_earlier = `{"choices":{"old_field":{"typed":"x~","kept":"FEAR"},`
+  + `"new_field":{"typed":"Love","kept":"LOVE"},"conditions":{"wind":80,"slack":5},`
+  + `"light":"dusk","ending":"repeat"},"address":"/"}`
+
+test "a reload brings back what an earlier version of the page stored" {
+  set_time_limit(120s)
+  tab = open_page()
+  tab.store(:session, "choices", stored_earlier)
+  tab.reload()
+  expect fields(tab) == ("x~", "Love")
+  expect_description(tab, "FEAR", "LOVE")
+  expect (tab.value("Wind"), tab.value("Slack")) == ("80", "5")
+  expect tab.attribute("Dusk", "aria-pressed") == "true" and tab.is_checked(repeat_switch)
+  expect tab.stored(:session, "choices") == stored_earlier
 }
