@@ -4,12 +4,13 @@ import browser
 import router
 import worker
 import widgets/toasts
+import ./design { Design }
 import ./player
-import ./reloading { Choices, Kept }
+import ./reloading { Snapshot }
 import ./rules/bridges { Conditions, Percent }
-import ./rules/draft { Draft, Linked }
+import ./rules/draft { Draft, DraftText }
 import ./rules/story { Ending }
-import ./saving/svg_file { Design }
+import ./saving/svg_file
 import ./scene/light { Light }
 import ./scene/poster { Lettering }
 
@@ -17,37 +18,36 @@ const old_example = "I must do it alone"
 const new_example = "We hold each other"
 
 // What the page opened with.
-var opening = reloading.restored() else Kept { choices: linked_choices(), address: router.url }
+var opening = reloading.restored() else Snapshot { design: linked_design(), address: router.url }
 
-pub var old_draft = @opening.choices.old_field.draft(old_example)
-pub var new_draft = @opening.choices.new_field.draft(new_example)
+pub var current = @opening.design.with_words(
+  @opening.design.old_words.draft(old_example),
+  @opening.design.new_words.draft(new_example),
+)
+
+// Each has a name of its own, so that what's drawn from one isn't made again when another changes.
+pub live old_draft = @current.old_words
+pub live new_draft = @current.new_words
+pub live conditions = @current.conditions
+pub live daylight = @current.light
+pub live ending = @current.ending
 
 // Both drafts as `start_next_year` found them, until the old one is edited or the two are woven.
 var last_year: (Draft, Draft)? = none
-
-pub var conditions = @opening.choices.conditions
-pub var daylight = @opening.choices.light
-pub var ending = @opening.choices.ending
 
 pub live lettering = Lettering(@old_draft.phrase, @new_draft.phrase)
 pub live is_ready = @old_draft.problem is none and @new_draft.problem is none
 pub live can_undo = @last_year is not none
 
-live to_keep = Kept {
-  choices: Choices {
-    old_field: @old_draft.in_full(),
-    new_field: @new_draft.in_full(),
-    conditions: @conditions,
-    light: @daylight,
-    ending: @ending,
-  },
+live snapshot = Snapshot {
+  design: @current.map_words(it => it.in_full()),
   address: if update_address.running { none } else { router.url },
 }
 
-fn linked_choices() -> Choices {
-  Choices {
-    old_field: linked_field("old", old_example),
-    new_field: linked_field("new", new_example),
+fn linked_design() -> Design<DraftText> {
+  Design {
+    old_words: linked_field("old", old_example),
+    new_words: linked_field("new", new_example),
     conditions: Conditions {
       wind: linked_percent("wind") else 35,
       slack: linked_percent("slack") else 60,
@@ -57,8 +57,11 @@ fn linked_choices() -> Choices {
   }
 }
 
-fn linked_field(name: Str, example: Str) -> Linked {
-  Linked { typed: router.query(name) else example, kept: router.query("{name}_kept") else "" }
+fn linked_field(name: Str, example: Str) -> DraftText {
+  DraftText {
+    typed: router.query(name) else example,
+    on_bridge: router.query("{name}_kept") else "",
+  }
 }
 
 fn linked_percent(name: Str) -> Percent? { Percent.of(try router.query(name)?.to_int()) }
@@ -69,10 +72,10 @@ task catch_up {
 }
 
 task keep_for_reload {
-  restart on @to_keep
+  restart on @snapshot
 
   loop {
-    reloading.keep(@to_keep)
+    reloading.store(@snapshot)
 
     // Back can show this page again, after another in the same tab has kept its own choices.
     _ = await window.next_pageshow()
@@ -84,22 +87,22 @@ action update_address() {
   skip if running
 
   await sleep(400ms)
-  (from, to) = (@old_draft.linked(), @new_draft.linked())
+  (from, to) = (@old_draft.for_link(), @new_draft.for_link())
   (wind, slack) = (@conditions.wind, @conditions.slack)
   router.replace(
-    "?old={from.typed}&new={to.typed}&wind={wind}&slack={slack}&light={@daylight.name}&ending={@ending.name}&old_kept={from.kept}&new_kept={to.kept}"
+    "?old={from.typed}&new={to.typed}&wind={wind}&slack={slack}&light={@daylight.name}&ending={@ending.name}&old_kept={from.on_bridge}&new_kept={to.on_bridge}"
   )
 }
 
 pub fn type_old(text: Str) {
-  @old_draft = @old_draft.retyped(text)
+  @current.old_words = @old_draft.retyped(text)
   @last_year = none
   player.show_old_phrase()
   update_address()
 }
 
 pub fn type_new(text: Str) {
-  @new_draft = @new_draft.retyped(text)
+  @current.new_words = @new_draft.retyped(text)
   player.show_new_phrase()
   update_address()
 }
@@ -113,34 +116,34 @@ pub fn weave() {
 pub fn start_next_year() {
   drafts = (@old_draft, @new_draft)
   type_old(copy @new_draft.typed)
-  @new_draft = @new_draft.retyped("")
+  @current.new_words = @new_draft.retyped("")
   @last_year = drafts
 }
 
 pub fn undo_next_year() {
   drafts = @last_year.take() else return
-  @old_draft = drafts.0
-  @new_draft = drafts.1
+  @current.old_words = drafts.0
+  @current.new_words = drafts.1
   update_address()
 }
 
 pub fn set_wind(wind: Percent) {
-  @conditions.wind = wind
+  @current.conditions.wind = wind
   update_address()
 }
 
 pub fn set_slack(slack: Percent) {
-  @conditions.slack = slack
+  @current.conditions.slack = slack
   update_address()
 }
 
 pub fn set_daylight(choice: Light) {
-  @daylight = choice
+  @current.light = choice
   update_address()
 }
 
 pub fn set_ending(choice: Ending) {
-  @ending = choice
+  @current.ending = choice
   player.keep_on_timeline()
   update_address()
 }
@@ -149,19 +152,13 @@ pub fn set_ending(choice: Ending) {
 pub action save() {
   skip if running
 
-  design = Design {
-    old_phrase: @old_draft.phrase,
-    new_phrase: @new_draft.phrase,
-    conditions: @conditions,
-    light: @daylight,
-    ending: @ending,
-  }
-
-  svg = await worker.run(() => design.svg()) else {
+  chosen = @current.map_words(it => it.phrase)
+  svg = await worker.run(() => svg_file.text(chosen)) else {
     toasts.show("The poster couldn’t be made. Check your connection, and try again.", kind: :error)
     return
   }
 
-  Files.download(File([svg], design.file_name(), type: "image/svg+xml"))
-  toasts.show("Saved {design.file_name()}. Open it in a browser to see it play.", kind: :success)
+  name = svg_file.name(chosen)
+  Files.download(File([svg], name, type: "image/svg+xml"))
+  toasts.show("Saved {name}. Open it in a browser to see it play.", kind: :success)
 }

@@ -1,4 +1,5 @@
 // What's in a phrase's field.
+import json { Json }
 import ./phrase { Phrase, Problem }
 
 // While the text has a problem, `phrase` is the last one that didn't, so there's always a bridge.
@@ -22,23 +23,26 @@ pub fn Draft.retyped(self, typed: Str) -> Draft {
   Draft { typed, phrase: woven, problem: none }
 }
 
-// What a link holds of a draft. `kept` is the phrase on the bridge, unless `typed` gives it.
-pub data Linked { typed: Text, kept: Text = "" }
+// A draft as plain text, for a link or for storage. `on_bridge` is the text of its phrase, and may
+// be empty if `typed` gives that.
+pub data DraftText { typed: Text, on_bridge: Text = "" }
+DraftText is Json { on_bridge as "kept" }
+
+pub fn Draft.in_full(self) -> DraftText { DraftText { typed: @typed, on_bridge: @phrase.text } }
 
 // A server refuses a long address. So a text of more bytes than this gives way to the phrase on the
 // bridge, and so does a refused one if the two together are too long.
 const longest_linked = 200
-const longest_with_kept = 320
+const longest_with_bridge = 320
 
-pub fn Draft.linked(self) -> Linked {
-  if @typed.size > longest_linked { return Linked { typed: @phrase.text } }
-  if @problem is none { return Linked { typed: @typed } }
-  if @typed.size + @phrase.text.size > longest_with_kept { return Linked { typed: @phrase.text } }
-  Linked { typed: @typed, kept: @phrase.text }
+pub fn Draft.for_link(self) -> DraftText {
+  just_the_bridge = DraftText { typed: @phrase.text }
+  if @typed.size > longest_linked { return just_the_bridge }
+  if @problem is none { return DraftText { typed: @typed } }
+  if @typed.size + @phrase.text.size > longest_with_bridge { just_the_bridge } else { @in_full() }
 }
 
-// The same with nothing left out, for where there's room.
-pub fn Draft.in_full(self) -> Linked { Linked { typed: @typed, kept: @phrase.text } }
-
-// The example stands in if the link has no phrase that can be woven.
-pub fn Linked.draft(self, example: Str) -> Draft { Draft(example).retyped(@kept).retyped(@typed) }
+// The example stands in if neither text can be woven.
+pub fn DraftText.draft(self, example: Str) -> Draft {
+  Draft(example).retyped(@on_bridge).retyped(@typed)
+}

@@ -17,24 +17,24 @@ fn after(entries: [Entry]) -> Draft {
 
 test "a link brings back the field, its problem and its bridge" (entries: List<Entry>) {
   draft = after(entries)
-  kept_size = if draft.problem is none { 0 } else { draft.phrase.text.size }
-  expected = if draft.typed.size <= min(200, 320 - kept_size) {
+  bridge_size = if draft.problem is none { 0 } else { draft.phrase.text.size }
+  expected = if draft.typed.size <= min(200, 320 - bridge_size) {
     draft
   } else {
     Draft(draft.phrase.text)
   }
 
-  expect draft.linked().draft("Example") == expected
+  expect draft.for_link().draft("Example") == expected
 }
 
-test "a draft that's kept in full comes back the same, however long it is" (
+test "a draft that's stored in full comes back the same, however long it is" (
   entries: List<Entry>,
   pasted: Text,
   copies: u8,
 ) {
   draft = after(entries)
-  for kept in [draft, draft.retyped(pasted.repeat(Int(copies)) + draft.typed)] {
-    expect kept.in_full().draft("Other") == kept
+  for stored in [draft, draft.retyped(pasted.repeat(Int(copies)) + draft.typed)] {
+    expect stored.in_full().draft("Other") == stored
   }
 }
 
@@ -47,8 +47,8 @@ test "however much is in a field, its link is short and gives the same bridge" (
   words = phrase_of(keys).text
   for extra in [pasted, " ", "\u{a0}", "橋"] {
     draft = after([:good(keys), :other(extra.repeat(Int(copies)) + words)])
-    linked = draft.linked()
-    address: Href = "?typed={linked.typed}&kept={linked.kept}"
+    linked = draft.for_link()
+    address: Href = "?typed={linked.typed}&kept={linked.on_bridge}"
     expect "{address}".size <= 980
     expect linked.draft("Example").phrase == draft.phrase
   }
@@ -58,8 +58,8 @@ test "a link is short even with two full rows of the bulkiest character, and a r
   row = "♥\u{301}".repeat(24)
   bridge = Draft("{row} | {row}")
   for size in 0..=70 {
-    linked = bridge.retyped("橋".repeat(size)).linked()
-    address: Href = "?typed={linked.typed}&kept={linked.kept}"
+    linked = bridge.retyped("橋".repeat(size)).for_link()
+    address: Href = "?typed={linked.typed}&kept={linked.on_bridge}"
     expect "{address}".size <= 980
     expect linked.draft("Example").phrase == bridge.phrase
   }

@@ -1,31 +1,22 @@
 // Writes the poster as one animated SVG file, from the same frames that the page draws.
 import markup
 import unicode
+import ../design { Design }
 import ../drawing/paint { Patch }
 import ../drawing/piece { Pen, Sprite, Stroke }
-import ../rules/bridges { Conditions }
 import ../rules/gorge { poster_size }
 import ../rules/phrase { Phrase }
 import ../rules/story { Ending }
 import ../scene/caption
-import ../scene/light { Light }
 import ../scene/poster { Lettering }
 import ../scene/rope { grout }
 import ./recording { Channel, Recorded, pose_tracks, record }
 import ./smil
 import ./track { Track }
 
-pub data Design {
-  old_phrase: Phrase,
-  new_phrase: Phrase,
-  conditions: Conditions,
-  light: Light,
-  ending: Ending,
-}
-
-pub fn Design.file_name(self) -> Text {
+pub fn name(design: Design<Phrase>) -> Text {
   words = unicode.split_where(
-    unicode.lower(@new_phrase.wording().replace("'", "")),
+    unicode.lower(design.new_words.wording().replace("'", "")),
     it => not unicode.is_word_char(it),
   )
   (words.filter(word => not word.is_empty()) + ["bridge.svg"]).join("-")
@@ -37,9 +28,10 @@ const less_motion_style = "<style>@media (prefers-reduced-motion: reduce) "
 
 // An Html can't take data in an <animate>, so the file is built as text. The title is the only part
 // that holds anything typed, and it goes through an Html to be escaped.
-pub fn Design.svg(self) -> Text {
-  title: Html = "<title>{poster.description(@old_phrase, @new_phrase)}</title>"
-  lettering = Lettering(@old_phrase, @new_phrase)
+pub fn text(design: Design<Phrase>) -> Text {
+  Design { old_words, new_words, conditions, light, ending } = design
+  title: Html = "<title>{poster.description(old_words, new_words)}</title>"
+  lettering = Lettering(old_words, new_words)
   var lines: List<Text> = [
     "<svg xmlns='http://www.w3.org/2000/svg' viewBox='0 0 {poster_size} {poster_size}' role='img'",
     "  style='background:{grout}'>",
@@ -48,15 +40,15 @@ pub fn Design.svg(self) -> Text {
     // Tiles run over the edge, and would show in a window that isn't square.
     "<clipPath id='edge'><rect width='{poster_size}' height='{poster_size}'/></clipPath>",
     "<g clip-path='url(#edge)' stroke-linejoin='round'>",
-    "<g style='will-change:transform'>{paths(poster.backdrop(@light))}{credit()}</g>",
+    "<g style='will-change:transform'>{paths(poster.backdrop(light))}{credit()}</g>",
   ]
-  moving = record(@ending, time => poster.frame(lettering, @conditions, time))
+  moving = record(ending, time => poster.frame(lettering, conditions, time))
   lines.push("<g id='story'>")
-  for index, item in moving { lines.push(element(item, "line{index}", @ending)) }
+  for index, item in moving { lines.push(element(item, "line{index}", ending)) }
 
-  finished = poster.frame(lettering, @conditions, story.length).filter(item => item.opacity > 0.0)
+  finished = poster.frame(lettering, conditions, story.length).filter(item => item.opacity > 0.0)
   lines.push("</g><g id='still' display='none'>")
-  for index, item in finished { lines.push(element(Recorded(item), "still{index}", @ending)) }
+  for index, item in finished { lines.push(element(Recorded(item), "still{index}", ending)) }
 
   lines.push("</g></g></svg>\n")
   lines.join("\n")

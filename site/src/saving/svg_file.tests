@@ -4,7 +4,7 @@ import ../frame_rules {
 }
 import ../drawing/piece { Piece }
 import ../measuring { sprites, strokes }
-import ../rules/bridges { cut_time }
+import ../rules/bridges { Conditions, cut_time }
 import ../samples { Keystrokes, full_rows, letter_count, phrase_of }
 import ./playback { SavedPiece, read_pieces }
 
@@ -16,14 +16,14 @@ const residue = 0.01
 
 const gale = Conditions { wind: 100, slack: 100 }
 
-fn expect_rules_kept(design: Design, times: [Int]) {
-  svg = design.svg()
+fn expect_rules_kept(design: Design<Phrase>, times: [Int]) {
+  svg = text(design)
   expect svg.size < 5_000_000
   saved = read_pieces(svg)
   for time in times {
     pieces = saved.map(item => item.at(time))
-    expect_banks_joined(pieces, letter_count(design.new_phrase))
-    expect_letters_hanging(pieces, letter_count(design.old_phrase), leeway: thinning)
+    expect_banks_joined(pieces, letter_count(design.new_words))
+    expect_letters_hanging(pieces, letter_count(design.old_words), leeway: thinning)
     is_returning = design.ending == :repeat and time % 54_000 > 50_000
     expect_nobody_falling(pieces, is_returning, leeway: thinning)
     expect_no_limb_stretched(pieces, leeway: thinning)
@@ -35,8 +35,8 @@ fn expect_rules_kept(design: Design, times: [Int]) {
 
 test "the saved file keeps the rules between its samples, at the cut and as it loops" {
   design = Design {
-    old_phrase: phrase.known("I must do it alone"),
-    new_phrase: phrase.known("We hold each other"),
+    old_words: phrase.known("I must do it alone"),
+    new_words: phrase.known("We hold each other"),
     conditions: Conditions { wind: each(0, 100), slack: each(0, 100) },
     light: :dawn,
     ending: each(Ending.hold, Ending.repeat),
@@ -50,8 +50,8 @@ test "the saved file keeps the rules between its samples, at the cut and as it l
 test "so does a file with two full rows on either bridge or both, in under 5 MB" {
   (old_text, new_text) = each((full_rows, "yes"), ("yes", full_rows), (full_rows, full_rows))
   design = Design {
-    old_phrase: phrase.known(old_text),
-    new_phrase: phrase.known(new_text),
+    old_words: phrase.known(old_text),
+    new_words: phrase.known(new_text),
     conditions: Conditions { wind: 100, slack: 100 },
     light: :dawn,
     ending: each(Ending.hold, Ending.repeat),
@@ -67,17 +67,17 @@ test "any saved poster keeps the rules" (
   ending: Ending,
   start: u8,
 ) {
-  (old_phrase, new_phrase) = (phrase_of(old_keys), phrase_of(new_keys))
-  design = Design { old_phrase, new_phrase, conditions, light: :noon, ending }
+  (old_words, new_words) = (phrase_of(old_keys), phrase_of(new_keys))
+  design = Design { old_words, new_words, conditions, light: :noon, ending }
   expect_rules_kept(design, List.filled_by(230, i => Int(start) + 257 * i))
 }
 
 // Saves a poster in a gale, and reads back every piece, down to the tufts, the chaff and the
 // glints.
 fn saved_in_a_gale(words: Phrase, ending: Ending) -> List<SavedPiece> {
-  design = Design { old_phrase: words, new_phrase: words, conditions: gale, light: :dawn, ending }
+  design = Design { old_words: words, new_words: words, conditions: gale, light: :dawn, ending }
   names = poster.frame(Lettering(words, words), gale, 0).map(item => item.name)
-  read_pieces(design.svg(), wanted: names)
+  read_pieces(text(design), wanted: names)
 }
 
 fn played(saved: [SavedPiece], time: Int) -> List<Piece> { saved.map(item => item.at(time)) }
@@ -124,8 +124,8 @@ test "a viewer that can't animate shows the finished poster, even of one that re
 test "the weavers keep their bodies as they turn to leave the bridge" {
   words = phrase.known("a")
   conditions = Conditions { wind: 0, slack: 0 }
-  design = Design { old_phrase: words, new_phrase: words, conditions, light: :dawn, ending: :hold }
-  bodies = sprites(read_pieces(design.svg()).map(item => item.at(33_275)), "person")
+  design = Design { old_words: words, new_words: words, conditions, light: :dawn, ending: :hold }
+  bodies = sprites(read_pieces(text(design)).map(item => item.at(33_275)), "person")
   for weaver in [0, 7] { expect bodies[weaver].pose.scale.x.abs().is_near(0.7, 0.01) }
 }
 
@@ -133,8 +133,8 @@ test "the weavers keep their bodies as they turn to leave the bridge" {
 test "no arm is so quick that the saved file strays over 40 from the page" {
   words = phrase.known(each("a", "a|b"))
   conditions = Conditions { wind: 100, slack: 100 }
-  design = Design { old_phrase: words, new_phrase: words, conditions, light: :dawn, ending: :hold }
-  (saved, lettering) = (read_pieces(design.svg()), Lettering(words, words))
+  design = Design { old_words: words, new_words: words, conditions, light: :dawn, ending: :hold }
+  (saved, lettering) = (read_pieces(text(design)), Lettering(words, words))
   for time in 25..story.length by 50 {
     on_page = strokes(poster.frame(lettering, conditions, time), "arm")
     for i, arm in strokes(saved.map(item => item.at(time)), "arm") {
@@ -146,7 +146,7 @@ test "no arm is so quick that the saved file strays over 40 from the page" {
 test "a file's name and its title have one space for the break" {
   words = phrase.known(each("let go", "let|go", "let | go"))
   conditions = Conditions { wind: 0, slack: 0 }
-  design = Design { old_phrase: words, new_phrase: words, conditions, light: :dawn, ending: :hold }
-  expect design.file_name() == "let-go-bridge.svg"
-  expect design.svg().contains("reads “LET GO” with one that reads “LET GO”.</title>")
+  design = Design { old_words: words, new_words: words, conditions, light: :dawn, ending: :hold }
+  expect name(design) == "let-go-bridge.svg"
+  expect text(design).contains("reads “LET GO” with one that reads “LET GO”.</title>")
 }
