@@ -1,6 +1,7 @@
 // The five choices that make up a poster.
 import json { Json }
 import ./rules/bridges { Conditions }
+import ./rules/draft { Draft, DraftText }
 import ./rules/story { Ending }
 import ./scene/light { Light }
 
@@ -19,7 +20,16 @@ Design<Words: Json> is Json {
   new_words as "new_field"
 }
 
-pub fn Design.with_words<Words, Other>(
+// A new page shows this, and it stands in for whatever a link leaves out or gets wrong.
+pub const example: Design<Text> = Design {
+  old_words: "I must do it alone",
+  new_words: "We hold each other",
+  conditions: Conditions { wind: 35, slack: 60 },
+  light: :dawn,
+  ending: :hold,
+}
+
+fn Design.with_words<Words, Other>(
   self,
   take old_words: Other,
   take new_words: Other,
@@ -29,4 +39,11 @@ pub fn Design.with_words<Words, Other>(
 
 pub fn Design.map_words<Words, Other>(self, convert: fn(Words) -> Other) -> Design<Other> {
   @with_words(convert(@old_words), convert(@new_words))
+}
+
+pub fn drafted(written: Design<DraftText>) -> Design<Draft> {
+  written.with_words(
+    written.old_words.draft(example.old_words),
+    written.new_words.draft(example.new_words),
+  )
 }

@@ -3,8 +3,10 @@
 import browser
 import json { Json }
 import router
+import ./address
 import ./design { Design }
 import ./rules/draft { DraftText }
+import ./studio
 
 // `address` is the page's, or none if that has yet to catch up with the design.
 pub data Snapshot { design: Design<DraftText>, address: Text? }
@@ -16,15 +18,38 @@ Snapshot is Json {
 
 const storage_key = "choices"
 
-pub fn store(snapshot: Snapshot) {
+// What the page had stored, if it has just been reloaded.
+pub var restored = restore()
+
+live latest = Snapshot {
+  design: studio.current.map_words(it => it.in_full()),
+  address: if address.update.running { none } else { router.url },
+}
+
+// A reload may have come before the address had followed the last change.
+task catch_up {
+  if @restored is some(snapshot) and snapshot.address != router.url { address.update() }
+}
+
+task store_each_change {
+  restart on @latest
+
+  loop {
+    store(@latest)
+
+    // Back can show this page again, after another in the same tab has stored its own design.
+    _ = await window.next_pageshow()
+  }
+}
+
+fn store(snapshot: Snapshot) {
   if Storage.set(:session, storage_key, json.encode(snapshot)) { return }
 
   // There's no room, and the address is then nearer the truth than what was stored before.
   _ = Storage.set(:session, storage_key, none)
 }
 
-// What the page had stored, if it has just been reloaded.
-pub fn restored() -> Snapshot? {
+fn restore() -> Snapshot? {
   snapshot = try json.try_decode<Snapshot>(try Storage.get(:session, storage_key))
   arrival = try window.performance.get_entries_by_type("navigation").first()
   is_reloaded = match (try arrival.as<PerformanceNavigationTiming>()).type {
