@@ -1,5 +1,7 @@
 // The form beside the poster.
 import icons { Icon }
+import ./download
+import ./editing
 import ./rules/bridges { Percent }
 import ./rules/draft { Draft }
 import ./rules/phrase { Problem, max_letters }
@@ -14,20 +16,20 @@ pub view Controls() {
       low="still"
       high="gale"
       amount={studio.conditions.wind}
-      on.slide={studio.set_wind(value)}
+      on.slide={editing.set_wind(value)}
     />
     <Slider
       label="Slack"
       low="taut"
       high="deep"
       amount={studio.conditions.slack}
-      on.slide={studio.set_slack(value)}
+      on.slide={editing.set_slack(value)}
     />
     <div class="setting">
       <span id="light">"Light"</span>
       <div class="segmented" role="group" aria-labelledby="light">
         for choice in Light.all {
-          <button aria-pressed={choice == studio.daylight} on.click={studio.set_daylight(choice)}>
+          <button aria-pressed={choice == studio.daylight} on.click={editing.set_daylight(choice)}>
             {choice.label}
           </button>
         }
@@ -38,15 +40,15 @@ pub view Controls() {
         type="checkbox"
         role="switch"
         checked={studio.ending == :repeat}
-        on.change={studio.set_ending(if checked { :repeat } else { :hold })}
+        on.change={editing.set_ending(if checked { :repeat } else { :hold })}
       />
       "Repeat the story when it ends"
     </label>
     <button
       class="save"
       disabled={not studio.is_ready}
-      aria-busy={studio.save.running}
-      on.click={studio.save()}
+      aria-busy={download.save.running}
+      on.click={download.save()}
     >
       <Icon name={icons.download}/>"Save the animated poster"
     </button>
@@ -55,17 +57,17 @@ pub view Controls() {
 
 view Phrases() {
   fn weave() {
-    studio.weave()
+    editing.weave()
     Window.scroll_into_view("stage")
   }
 
-  fn start_next_year() {
-    studio.start_next_year()
+  fn let_this_one_go_next() {
+    editing.let_this_one_go_next()
     Window.focus("new-phrase")
   }
 
   fn undo() {
-    studio.undo_next_year()
+    editing.undo()
     Window.focus("new-phrase")
   }
 
@@ -74,25 +76,25 @@ view Phrases() {
       id="old-phrase"
       label="A phrase to let go of"
       entry={studio.old_draft}
-      on.retype={studio.type_old(value)}
+      on.retype={editing.type_old(value)}
     />
     <PhraseField
       id="new-phrase"
       label="A phrase to take its place"
       entry={studio.new_draft}
-      on.retype={studio.type_new(value)}
+      on.retype={editing.type_new(value)}
     />
     <small id="break-hint">
       "A long phrase breaks into two rows. To choose where, type a bar, as in “let | go”."
     </small>
     <div class="actions">
       <button class="primary" disabled={not studio.is_ready}>"Weave it across"</button>
-      if studio.can_undo { <button type="button" on.click={undo()}>"Undo"</button> }
+      if editing.can_undo { <button type="button" on.click={undo()}>"Undo"</button> }
       <button
         type="button"
         class="ghost"
         disabled={studio.new_draft.problem is not none}
-        on.click={start_next_year()}
+        on.click={let_this_one_go_next()}
       >
         "Let this one go next"
       </button>
