@@ -1,8 +1,9 @@
 // The state of the two bridges at each moment of the story.
-import math { pi }
 import ./bands { Rows }
+import ./crossing
 import ./gorge { Along, Curve, Level, span }
-import ./story { Phase, Share, Time, is_returning, part, round_length, whole, work_time }
+import ./story { Phase, Share, Time, is_returning, part, round_length, whole }
+import ./wind { gusts }
 
 pub type Percent = Int where 0 <= it <= 100
 pub data Conditions { wind: Percent, slack: Percent }
@@ -91,18 +92,11 @@ pub proof fn weaving_starts_from_the_banks(time: Time, x: Along) {
     or (every nearer in x..=span { is_woven(nearer, time) })
 }
 
-// The courier starts at the left bank's edge, and stops this far beyond the right bank's.
-pub const courier_margin = 330
-
-pub fn courier_x(time: Time) -> Int {
-  part(span + courier_margin, Phase.crossing.progress(work_time(time)))
-}
-
 // A year has stretched the old cables, so they hang lower than the new ones will.
 pub fn old_curve(conditions: Conditions, time: Time) -> Curve {
   rest = 450 + 6 * conditions.slack
-  (left_gust, right_gust) = gusts(conditions, time)
-  (left_load, right_load) = courier_load(time)
+  (left_gust, right_gust) = blown(conditions, time)
+  (left_load, right_load) = crossing.load(time)
   Curve(rest + left_gust + left_load, rest + right_gust + right_load)
 }
 
@@ -114,7 +108,7 @@ pub fn old_curve_until(moment: Time, conditions: Conditions, time: Time) -> Curv
 pub fn new_curve(conditions: Conditions, time: Time) -> Curve {
   tight = 250 + 3 * conditions.slack
   rest = tight + part(850, whole - hauled(time))
-  (left_gust, right_gust) = gusts(conditions, time)
+  (left_gust, right_gust) = blown(conditions, time)
   (left_jolt, right_jolt) = if time < cut_time { (0, 0) } else { jolt(conditions, time) }
   Curve(rest + left_gust + left_jolt, rest + right_gust + right_jolt)
 }
@@ -148,32 +142,14 @@ pub proof fn phrases_stay_apart_in_the_return(
 }
 
 type Swing = Int where -1_000 <= it <= 1_000
-type Load = Int where 0 <= it <= 1_000
 
 fn swing(amount: F64) -> Swing { amount.to_int_clamped(-1_000, 1_000) }
 
-// A wave that rises and falls `cycles` times while the new words hold, so that phase loops
-// seamlessly. So does a round, which is nine times as long.
-pub fn wave(time: Time, cycles: Int, offset: F64) -> F64 {
-  period = F64(Phase.holding.end - Phase.holding.start)
-  (2.0 * pi * F64(cycles) * F64(time) / period + offset).sin()
-}
-
-// The wind blows from the left, so each gust reaches the right half of a bridge later.
-fn gusts(conditions: Conditions, time: Time) -> (Swing, Swing) {
+// How far the wind swings each half of a bridge.
+fn blown(conditions: Conditions, time: Time) -> (Swing, Swing) {
   strength = F64(conditions.wind) * (1.8 + F64(conditions.slack) / 80.0)
-  (swing(strength * gust(time, 0.0)), swing(strength * gust(time, -1.3)))
-}
-
-// The wind's strength at this moment, from -1 to 1.
-pub fn gust(time: Time, offset: F64) -> F64 {
-  0.72 * wave(time, 2, offset) + 0.28 * wave(time, 5, 2.0 * offset)
-}
-
-fn courier_load(time: Time) -> (Load, Load) {
-  across = (F64(courier_x(time)) / F64(span)).clamp(0.0, 1.0)
-  weight = 420.0 * (pi * across).sin()
-  ((weight * (1.0 - across)).to_int_clamped(0, 1_000), (weight * across).to_int_clamped(0, 1_000))
+  (left, right) = gusts(time)
+  (swing(strength * left), swing(strength * right))
 }
 
 // After the cut, the new bridge dips past its final sag, shudders and comes to rest.

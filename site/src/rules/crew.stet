@@ -1,5 +1,6 @@
 // Who is at work, and where each person stands.
 import ./bridges { Conditions }
+import ./crossing { courier_margin, courier_x }
 import ./gorge { Along, Level, bank_width, span }
 import ./story { Phase, Share, Time, part, whole }
 
@@ -14,7 +15,7 @@ pub table Role   | level: Level | setback: Int {
   first_hauler   | :terrace     | 750
   second_hauler  | :terrace     | 1_160
   third_hauler   | :terrace     | 1_570
-  cutter         | :landing     | bridges.courier_margin
+  cutter         | :landing     | courier_margin
   first_twister  | :landing     | 1_130
   second_twister | :landing     | 1_900
 }
@@ -58,7 +59,7 @@ pub fn ground(level: Level, x: Int, conditions: Conditions, time: Time) -> Int {
 }
 
 fn Person.x(self, time: Time) -> Int {
-  if self == courier { return bridges.courier_x(time) }
+  if self == courier { return courier_x(time) }
   walked = if @role == :weaver {
     part(bridges.reach(time), whole - Phase.leaving.progress(time))
   } else {

@@ -2,11 +2,10 @@
 import ../drawing/geometry { Point, between, ease, mix, noise, rectangle }
 import ../drawing/paint { Patch, rounded }
 import ../drawing/piece { Pen, Piece, Pose, Sprite, Stroke, plain_art }
-import ../rules/bridges {
-  Conditions, courier_margin, cut_time, gust, old_curve, old_curve_until, since,
-}
-import ../rules/gorge { Along, span }
+import ../rules/bridges { Conditions, cut_time, old_curve, old_curve_until, since }
+import ../rules/crossing { courier_arrival }
 import ../rules/story { Phase, Time }
+import ../rules/wind { gust }
 import ./falling { Fall }
 import ./rope { grout, old_grass, on_footway }
 
@@ -17,10 +16,6 @@ pub fn pieces(conditions: Conditions, time: Time) -> List<Piece> {
   var all = List<Piece>()
   for index in 0..strands { all.append(strand(index, conditions, time)) }
   all + List.filled_by(loose_tiles, index => loose_tile(index, conditions, time))
-}
-
-fn courier_arrival(x: Along) -> Time {
-  Phase.crossing.start + x * (Phase.crossing.end - Phase.crossing.start) / (span + courier_margin)
 }
 
 // A strand loops below the footway until it parts, and its two halves then stream in the wind.

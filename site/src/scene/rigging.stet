@@ -7,6 +7,7 @@ import ../rules/bridges { Conditions }
 import ../rules/crew { Person, Role, Side, courier }
 import ../rules/gorge { span }
 import ../rules/story { Phase, Time, fraction_of, work_time }
+import ../rules/wind { gust }
 import ./banks { on_bank }
 import ./people { Figure }
 import ./rope { footway_width, fresh_grass, grout, hang, middle_width, rail_width }
@@ -21,8 +22,7 @@ pub fn golden_cord(course: Course, points: [Point]) -> Shape {
 // tied to its end.
 pub fn cord(pairing: Pairing, conditions: Conditions, time: Time) -> Piece {
   (from, to) = (cable_tips(pairing.terrace, time), cord_end(pairing, conditions, time))
-  pull =
-    (to.x - from.x) / F64(span) * (420.0 + F64(conditions.wind) * 3.0 * bridges.gust(time, -0.6))
+  pull = (to.x - from.x) / F64(span) * (420.0 + F64(conditions.wind) * 3.0 * gust(time, -0.6))
   Piece {
     name: "cord",
     shape: golden_cord(:curved, hang(from, to, pull, pull)),

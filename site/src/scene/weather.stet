@@ -1,14 +1,15 @@
 // What the wind and the water move: grass on the cliffs, chaff in the air and glints on the river.
-// All of it repeats exactly over the story's last phase, and so nine times in a round.
 import colors { Color }
 import math { pi }
 import ../drawing/geometry { Point, noise, rectangle }
 import ../drawing/mosaic { Tile, by_color }
 import ../drawing/paint { Patch, hex }
 import ../drawing/piece { Art, Piece, Pose, Sprite, plain_art }
-import ../rules/bridges { Percent, gust }
+import ../rules/bridges { Percent }
 import ../rules/crew { Side }
-import ../rules/story { Phase, Time }
+import ../rules/looping { cycle }
+import ../rules/story { Time }
+import ../rules/wind { gust }
 import ./banks { on_bank }
 import ./rope { fresh_grass, grout }
 
@@ -16,13 +17,6 @@ pub fn pieces(wind: Percent, time: Time) -> List<Piece> {
   List.filled_by(12, index => glint(index, time))
     + List.filled_by(10, index => tuft(index, wind, time))
     + List.filled_by(wind.ceil_div(4), index => chaff(index, wind, time))
-}
-
-// Runs from 0 to 1 this many times in the story's last phase.
-fn cycle(time: Time, repeats: Int, seed: Int) -> F64 {
-  (F64(time * repeats) / F64(Phase.holding.end - Phase.holding.start) + noise(seed, 10)).floor_mod(
-    1.0
-  )
 }
 
 // It fades in and out, so that its jump back to the start isn't seen.
@@ -34,7 +28,7 @@ fn passing(name: Literal, art: Art, pose: Pose, age: F64) -> Piece {
 const glint_art = plain_art([Patch(rectangle(-80.0, -28.0, 160.0, 56.0), hex("#ffffff"))])
 
 fn glint(index: Int, time: Time) -> Piece {
-  age = cycle(time, 2, index)
+  age = cycle(time, 2, noise(index, 10))
   downstream = F64(index) * 105.0 + age * 380.0
   x = 5_750.0 + (noise(index, 11) - 0.5) * (800.0 + downstream)
   passing("glint", glint_art, Pose { at: Point(x, 8_750.0 + downstream) }, age)
@@ -44,7 +38,7 @@ const chaff_art = plain_art([Patch(rectangle(-70.0, -13.0, 140.0, 26.0), fresh_g
 
 // Chaff blows by below the letters.
 fn chaff(index: Int, wind: Percent, time: Time) -> Piece {
-  age = cycle(time, 2, 100 + index)
+  age = cycle(time, 2, noise(100 + index, 10))
   middle = Point(2_500.0 + 7_000.0 * noise(index, 12), 6_700.0 + 2_600.0 * noise(index, 13))
   swirl = 2.0 * pi * age + F64(index)
   at = middle + Point((age - 0.5) * (600.0 + 48.0 * F64(wind)), 130.0 * swirl.sin())

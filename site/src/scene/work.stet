@@ -2,9 +2,10 @@
 import math { pi }
 import ../drawing/geometry { Point, between, ease, mix }
 import ../rules/bands { Rows }
-import ../rules/bridges { cut_time, heaves, wave }
+import ../rules/bridges { cut_time, heaves }
 import ../rules/crew { Person, Role, Side }
 import ../rules/gorge { span }
+import ../rules/looping { wave }
 import ../rules/story { Phase, Time, phase_at }
 
 type Job =
