@@ -2,7 +2,8 @@
 import ./bands { Rows }
 import ./crossing
 import ./gorge { Along, Curve, Level, span }
-import ./story { Phase, Share, Time, is_returning, part, round_length, whole }
+import ./rewind { old_bridge_time }
+import ./story { Phase, Share, Time, is_returning, part, whole }
 import ./wind { gusts }
 
 pub type Percent = Int where 0 <= it <= 100
@@ -20,11 +21,6 @@ pub fn new_presence(time: Time) -> Share { whole - Phase.clearing.fade(time) }
 // A bridge that's partly faded doesn't count as standing, or as woven.
 pub fn old_bridge_stands(time: Time) -> Bool {
   if is_returning(time) { old_presence(time) == whole } else { time < cut_time }
-}
-
-// The milliseconds since a moment in the old bridge's life. In the return, that's still to come.
-pub fn since(moment: Time, time: Time) -> Int {
-  if is_returning(time) { time - round_length - moment } else { time - moment }
 }
 
 // The teams take in the slack with this many heaves, and rest after each.
@@ -102,7 +98,7 @@ pub fn old_curve(conditions: Conditions, time: Time) -> Curve {
 
 // What comes loose from the old bridge falls from the shape that it had at that moment.
 pub fn old_curve_until(moment: Time, conditions: Conditions, time: Time) -> Curve {
-  old_curve(conditions, if since(moment, time) < 0 { time } else { moment })
+  old_curve(conditions, if old_bridge_time(time) < moment { time } else { moment })
 }
 
 pub fn new_curve(conditions: Conditions, time: Time) -> Curve {

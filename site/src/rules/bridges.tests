@@ -59,7 +59,7 @@ test "neither bridge lurches, at any setting of either slider" {
   for amount in 0..=100 {
     for (wind, slack) in [(amount, 100), (100, amount)] {
       conditions = Conditions { wind, slack }
-      for time in 20..=round_length by 20 {
+      for time in 20..=story.round_length by 20 {
         expect_close(old_curve(conditions, time - 20), old_curve(conditions, time))
         expect_close(new_curve(conditions, time - 20), new_curve(conditions, time))
       }

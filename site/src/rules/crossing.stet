@@ -1,13 +1,14 @@
 // The courier's walk over the old bridge.
 import math { pi }
 import ./gorge { Along, span }
-import ./story { Phase, Time, part, work_time }
+import ./rewind { cord_time }
+import ./story { Phase, Time, part }
 
 // The courier starts at the left bank's edge, and stops this far beyond the right bank's.
 pub const courier_margin = 330
 
 pub fn courier_x(time: Time) -> Int {
-  part(span + courier_margin, Phase.crossing.progress(work_time(time)))
+  part(span + courier_margin, Phase.crossing.progress(cord_time(time)))
 }
 
 pub fn courier_arrival(x: Along) -> Time {

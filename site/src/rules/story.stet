@@ -41,8 +41,8 @@ pub fn phase_at(time: Time) -> Phase {
   Phase.all.first_where(phase => time < phase.end) else :readying
 }
 
-// How much of this phase has passed.
-pub fn Phase.progress(self, time: Time) -> Share {
+// How much of this phase has passed. A time from rewind.stet can be negative.
+pub fn Phase.progress(self, time: Int) -> Share {
   claim if time <= @start { result == 0 }
   claim (result == whole) == (time >= @end)
 
@@ -54,12 +54,7 @@ pub fn Phase.progress(self, time: Time) -> Share {
 // A share as a number from 0 to 1, for drawing.
 pub fn fraction_of(share: Share) -> F64 { F64(share) / F64(whole) }
 
-pub fn Phase.fraction(self, time: Time) -> F64 { fraction_of(@progress(time)) }
-
-// The time that the work has got to. The return's last phase finds all of it still to do.
-pub fn work_time(time: Time) -> Time {
-  if time >= Phase.readying.start { 0 } else { time }
-}
+pub fn Phase.fraction(self, time: Int) -> F64 { fraction_of(@progress(time)) }
 
 // A fade keeps this many milliseconds from each end of its phase. Whatever changes place between
 // phases then does so unseen, even in a saved file, which slides it from one sample to the next.

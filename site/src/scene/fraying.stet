@@ -2,8 +2,9 @@
 import ../drawing/geometry { Point, between, ease, mix, noise, rectangle }
 import ../drawing/paint { Patch, rounded }
 import ../drawing/piece { Pen, Piece, Pose, Sprite, Stroke, plain_art }
-import ../rules/bridges { Conditions, cut_time, old_curve, old_curve_until, since }
+import ../rules/bridges { Conditions, cut_time, old_curve, old_curve_until }
 import ../rules/crossing { courier_arrival }
+import ../rules/rewind { old_bridge_time }
 import ../rules/story { Phase, Time }
 import ../rules/wind { gust }
 import ./falling { Fall }
@@ -26,7 +27,8 @@ fn strand(index: Int, conditions: Conditions, time: Time) -> List<Piece> {
   lowest = on_footway(curve, :landing, middle) + Point(0.0, 130.0 + 130.0 * noise(index, 6))
 
   // Every third one parted long ago.
-  seconds = if index % 3 == 1 { 9.0 } else { F64(since(courier_arrival(middle), time)) / 1_000.0 }
+  since_courier = old_bridge_time(time) - courier_arrival(middle)
+  seconds = if index % 3 == 1 { 9.0 } else { F64(since_courier) / 1_000.0 }
   parted = ease(between(seconds, 0.0, 0.45))
   recoil = 0.5 * (seconds * 7.0).sin() * (1.0 - between(seconds, 0.0, 2.0))
   blown = F64(conditions.wind) / 100.0 * (0.75 + 0.4 * gust(time, -F64(index) * 0.5))
@@ -43,7 +45,7 @@ fn strand(index: Int, conditions: Conditions, time: Time) -> List<Piece> {
         points: [root, bend, bend.toward(tip, 0.5), tip],
         pens: [pen],
       }),
-      opacity: 1.0 - between(F64(since(cut_time, time)), 0.0, 300.0),
+      opacity: 1.0 - between(F64(old_bridge_time(time) - cut_time), 0.0, 300.0),
     }
   })
 }
@@ -61,7 +63,8 @@ fn loose_tile(index: Int, conditions: Conditions, time: Time) -> Piece {
 
   at = on_footway(old_curve_until(loosened, conditions, time), :landing, x)
     + Point(0.0, 60.0 + 50.0 * noise(index, 9))
-  fall = Fall { seconds: F64(since(loosened, time)) / 1_000.0, seed: x, wind: conditions.wind }
+  seconds = F64(old_bridge_time(time) - loosened) / 1_000.0
+  fall = Fall { seconds, seed: x, wind: conditions.wind }
   fall.tumble("loose-tile", Sprite {
     art: tile_shades[index % tile_shades.size],
     pose: Pose { at },

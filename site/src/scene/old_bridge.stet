@@ -2,8 +2,9 @@
 import ../drawing/geometry { Point }
 import ../drawing/piece { Piece, Sprite, faded }
 import ../rules/bands { Rows, middle_height }
-import ../rules/bridges { Conditions, cut_time, since }
+import ../rules/bridges { Conditions, cut_time }
 import ../rules/gorge { span }
+import ../rules/rewind { old_bridge_time }
 import ../rules/story { Time, fraction_of }
 import ./falling { Fall }
 import ./fraying
@@ -12,7 +13,8 @@ import ./rope { cable, footway_width, middle_width, old_grass, rail_width }
 
 pub fn pieces(side: [Panel], rows: Rows, conditions: Conditions, time: Time) -> List<Piece> {
   curve = bridges.old_curve_until(cut_time, conditions, time)
-  fall = Fall { seconds: F64(since(cut_time, time)) / 1_000.0, seed: 0, wind: conditions.wind }
+  seconds = F64(old_bridge_time(time) - cut_time) / 1_000.0
+  fall = Fall { seconds, seed: 0, wind: conditions.wind }
   var all = fraying.pieces(conditions, time)
   rail = cable(curve, :landing, F64(rows.rail_height))
   all.push(worn_cable("old-rail", rail, rail_width, Fall { ..fall, seed: 1 }))

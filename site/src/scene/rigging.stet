@@ -6,7 +6,8 @@ import ../rules/bands { Pairing, Rows, middle_height }
 import ../rules/bridges { Conditions }
 import ../rules/crew { Person, Role, Side, courier }
 import ../rules/gorge { span }
-import ../rules/story { Phase, Time, fraction_of, work_time }
+import ../rules/rewind { cord_time }
+import ../rules/story { Phase, Time, fraction_of }
 import ../rules/wind { gust }
 import ./banks { on_bank }
 import ./people { Figure }
@@ -27,13 +28,13 @@ pub fn cord(pairing: Pairing, conditions: Conditions, time: Time) -> Piece {
     name: "cord",
     shape: golden_cord(:curved, hang(from, to, pull, pull)),
     opacity: fraction_of(courier.presence(time)),
-  }.shown_if(work_time(time) < Phase.drawing.end)
+  }.shown_if(cord_time(time) < Phase.drawing.end)
 }
 
 fn cord_end(pairing: Pairing, conditions: Conditions, time: Time) -> Point {
   giver = Figure(courier, pairing, conditions, time).near_hand
   taker = Figure(Person { role: :weaver, side: :right }, pairing, conditions, time).near_hand
-  handed = Phase.handing_up.fraction(work_time(time))
+  handed = Phase.handing_up.fraction(cord_time(time))
   giver
     .toward(taker, ease(between(handed, 0.3, 0.5)))
     .toward(rail_end(:right, pairing.terrace, time), between(handed, 0.8, 1.0))
@@ -46,16 +47,17 @@ fn cable_tips(rows: Rows, time: Time) -> Point {
     + Point(0.0, 3_000.0 * across * (1.0 - across))
 }
 
-fn drawn(time: Time) -> F64 { ease(Phase.drawing.fraction(work_time(time))) }
+fn drawn(time: Time) -> F64 { ease(Phase.drawing.fraction(cord_time(time))) }
 
-// At the end of the return, the left bank's rope is let back down to hand height.
-fn hauled(time: Time) -> F64 {
+// How far the ropes have been lifted from hand height, from 0 to 1. They rise as they're hauled.
+// The left bank's stays in sight all through the return, so it's let gently down at the end.
+fn rope_lift(time: Time) -> F64 {
   fraction_of(bridges.hauled(time)) * (1.0 - ease(Phase.readying.fraction(time)))
 }
 
 // The cables come over at hand height, and are worked apart as they're hauled.
 fn rail_end(side: Side, rows: Rows, time: Time) -> Point {
-  on_bank(side, :terrace, 0.0, mix(grip_height, F64(rows.rail_height), hauled(time)))
+  on_bank(side, :terrace, 0.0, mix(grip_height, F64(rows.rail_height), rope_lift(time)))
 }
 
 pub fn cables(rows: Rows, conditions: Conditions, time: Time) -> List<Piece> {
@@ -71,7 +73,7 @@ pub fn cables(rows: Rows, conditions: Conditions, time: Time) -> List<Piece> {
   if rows == :two { lines.push(("new-middle", middle_height, middle_width)) }
   lines.push(("new-footway", 0, footway_width))
   lines.map(((name, height, width)) => {
-    drop = Point(0.0, F64(rows.rail_height - height) * max(hauled(time), 0.08))
+    drop = Point(0.0, F64(rows.rail_height - height) * max(rope_lift(time), 0.08))
     shape = rope.tiled(:curved, rail.map(point => point + drop), width, fresh_grass)
     Piece { name, shape }.shown_if(time > Phase.drawing.start)
   })
