@@ -2,14 +2,14 @@
 import ../drawing/geometry { Point }
 import ../drawing/paint { rounded }
 import ../rules/story { Ending }
-import ./recording { Channel }
-import ./track { Keyframe, Track }
+import ./recording { Channel, Motion }
+import ./track { Keyframe }
 
-// Wraps `content` in a group that follows the track. A viewer that can't animate shows the story's
+// Wraps `content` in a group that follows the motion. A viewer that can't animate shows the story's
 // end.
-pub fn group(channel: Channel, motion: Track, ending: Ending, content: Str) -> Text {
-  (moves, value) = (animations(channel, motion, ending), final_value(channel, motion))
-  if transform_name(channel) is some(name) {
+pub fn group(motion: Motion, ending: Ending, content: Str) -> Text {
+  (moves, value) = (animations(motion, ending), final_value(motion))
+  if transform_name(motion.channel) is some(name) {
     return "<g transform='{name}({value})'>{moves}{content}</g>"
   }
 
@@ -21,16 +21,18 @@ pub fn group(channel: Channel, motion: Track, ending: Ending, content: Str) -> T
 }
 
 // The value as the story ends, before any return.
-pub fn final_value(channel: Channel, motion: Track) -> Text {
-  in_story = motion.keyframes.partition_point(it => it.time <= story.length)
-  written(channel, motion.keyframes[in_story - 1].values)
+pub fn final_value(motion: Motion) -> Text {
+  keyframes = motion.track.keyframes
+  in_story = keyframes.partition_point(it => it.time <= story.length)
+  written(motion.channel, keyframes[in_story - 1].values)
 }
 
 // One animation plays the story up to where it resumes, and another repeats the rest forever.
-pub fn animations(channel: Channel, motion: Track, ending: Ending) -> Text {
-  once = motion.keyframes.filter(it => it.time <= ending.resumes_at)
-  repeated = motion.keyframes.filter(it => it.time >= ending.resumes_at)
-  at_rest = final_value(channel, motion)
+pub fn animations(motion: Motion, ending: Ending) -> Text {
+  Motion { channel, track } = motion
+  once = track.keyframes.filter(it => it.time <= ending.resumes_at)
+  repeated = track.keyframes.filter(it => it.time >= ending.resumes_at)
+  at_rest = final_value(motion)
   animation(channel, once, at_rest, "1") + animation(channel, repeated, at_rest, "indefinite")
 }
 

@@ -3,16 +3,15 @@ import markup
 import unicode
 import ../design { Design }
 import ../drawing/paint { Patch }
-import ../drawing/piece { Pen, Sprite, Stroke }
+import ../drawing/piece { Pen }
 import ../rules/gorge { poster_size }
 import ../rules/phrase { Phrase }
 import ../rules/story { Ending }
 import ../scene/caption
 import ../scene/poster { Lettering }
 import ../scene/rope { grout }
-import ./recording { Channel, Recorded, pose_tracks, record }
+import ./recording { Recorded, RecordedSprite, RecordedStroke, record }
 import ./smil
-import ./track { Track }
 
 pub fn name(design: Design<Phrase>) -> Text {
   words = unicode.split_where(
@@ -46,9 +45,13 @@ pub fn text(design: Design<Phrase>) -> Text {
   lines.push("<g id='story'>")
   for index, item in moving { lines.push(element(item, "line{index}", ending)) }
 
+  // The still's pieces are recordings in which nothing moves, since those need no animations. So
+  // one writer does both, and the still can't be drawn differently from the story.
   finished = poster.frame(lettering, conditions, story.length).filter(item => item.opacity > 0.0)
   lines.push("</g><g id='still' display='none'>")
-  for index, item in finished { lines.push(element(Recorded(item), "still{index}", ending)) }
+  for index, item in finished {
+    lines.push(element(Recorded.at_rest(item), "still{index}", ending))
+  }
 
   lines.push("</g></g></svg>\n")
   lines.join("\n")
@@ -68,32 +71,31 @@ fn credit() -> Text {
 }
 
 fn element(item: Recorded, id: Str, ending: Ending) -> Text {
-  shape = match item.first.shape {
-    :sprite(sprite) => moving_sprite(sprite, item.tracks[1..], ending)
-    :stroke(stroke) => moving_stroke(stroke, item.tracks[1], id, ending)
+  shape = match item.shape {
+    :sprite(sprite) => sprite_element(sprite, ending)
+    :stroke(stroke) => stroke_element(stroke, id, ending)
   }
 
-  smil.group(:opacity, item.tracks[0].1, ending, "<g class='{item.first.name}'>{shape}</g>")
+  smil.group(item.opacity, ending, "<g class='{item.name}'>{shape}</g>")
 }
 
-fn moving_sprite(sprite: Sprite, tracks: [(Channel, Track)], ending: Ending) -> Text {
-  var content = ""
-  for i, (channel, motion) in tracks[pose_tracks..] {
-    content.add(smil.group(channel, motion, ending, paths(sprite.art.value[i].patches)))
+fn sprite_element(sprite: RecordedSprite, ending: Ending) -> Text {
+  var layers = ""
+  for i, layer in sprite.art.value {
+    layers.add(smil.group(sprite.layer_opacities[i], ending, paths(layer.patches)))
   }
 
-  for _, (channel, motion) in reverse tracks[..pose_tracks] {
-    content = smil.group(channel, motion, ending, content)
-  }
-
-  content
+  // The innermost group applies first, so this is the order that Pose.transform gives the page.
+  scaled = smil.group(sprite.scale, ending, layers)
+  sheared = smil.group(sprite.shear, ending, scaled)
+  rotated = smil.group(sprite.rotate, ending, sheared)
+  smil.group(sprite.translate, ending, rotated)
 }
 
 // The pens share one animated path.
-fn moving_stroke(stroke: Stroke, path: (Channel, Track), id: Str, ending: Ending) -> Text {
-  (channel, motion) = path
-  "<defs><path id='{id}' d='{smil.final_value(channel, motion)}'>"
-    + "{smil.animations(channel, motion, ending)}</path></defs>"
+fn stroke_element(stroke: RecordedStroke, id: Str, ending: Ending) -> Text {
+  "<defs><path id='{id}' d='{smil.final_value(stroke.path)}'>"
+    + "{smil.animations(stroke.path, ending)}</path></defs>"
     + stroke.pens.map(pen => traced(id, pen)).join("")
 }
 
