@@ -11,6 +11,9 @@ claim before Storage.set(area, _, _) { area == :session }
 claim never uses Storage except [Storage.get, Storage.set]
 
 view Page() {
+  live description =
+    poster.description(studio.current.old_words.phrase, studio.current.new_words.phrase)
+
   <main class="dark">
     <header>
       <h1>"Words Across the Gorge"</h1>
@@ -18,13 +21,11 @@ view Page() {
     </header>
     <section class="stage" id="stage">
       <Zoomable label="The poster" most={4.0}>
-        <div
-          class="poster"
-          role="img"
-          aria-label={poster.description(studio.old_draft.phrase, studio.new_draft.phrase)}
-        >
-          <Backdrop light={studio.daylight}/>
-          <Foreground pieces={poster.frame(studio.lettering, studio.conditions, player.time)}/>
+        <div class="poster" role="img" aria-label={@description}>
+          <Backdrop light={studio.current.light}/>
+          <Foreground
+            pieces={poster.frame(studio.lettering, studio.current.conditions, player.time)}
+          />
         </div>
       </Zoomable>
       <Transport/>

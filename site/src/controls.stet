@@ -15,21 +15,24 @@ pub view Controls() {
       label="Wind"
       low="still"
       high="gale"
-      amount={studio.conditions.wind}
+      amount={studio.current.conditions.wind}
       on.slide={editing.set_wind(value)}
     />
     <Slider
       label="Slack"
       low="taut"
       high="deep"
-      amount={studio.conditions.slack}
+      amount={studio.current.conditions.slack}
       on.slide={editing.set_slack(value)}
     />
     <div class="setting">
       <span id="light">"Light"</span>
       <div class="segmented" role="group" aria-labelledby="light">
         for choice in Light.all {
-          <button aria-pressed={choice == studio.daylight} on.click={editing.set_daylight(choice)}>
+          <button
+            aria-pressed={choice == studio.current.light}
+            on.click={editing.set_light(choice)}
+          >
             {choice.label}
           </button>
         }
@@ -39,7 +42,7 @@ pub view Controls() {
       <input
         type="checkbox"
         role="switch"
-        checked={studio.ending == :repeat}
+        checked={studio.current.ending == :repeat}
         on.change={editing.set_ending(if checked { :repeat } else { :hold })}
       />
       "Repeat the story when it ends"
@@ -75,13 +78,13 @@ view Phrases() {
     <PhraseField
       id="old-phrase"
       label="A phrase to let go of"
-      entry={studio.old_draft}
+      entry={studio.current.old_words}
       on.retype={editing.type_old(value)}
     />
     <PhraseField
       id="new-phrase"
       label="A phrase to take its place"
-      entry={studio.new_draft}
+      entry={studio.current.new_words}
       on.retype={editing.type_new(value)}
     />
     <small id="break-hint">
@@ -93,7 +96,7 @@ view Phrases() {
       <button
         type="button"
         class="ghost"
-        disabled={studio.new_draft.problem is not none}
+        disabled={studio.current.new_words.problem is not none}
         on.click={let_this_one_go_next()}
       >
         "Let this one go next"

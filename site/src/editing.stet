@@ -13,13 +13,13 @@ var drafts_for_undo: (Draft, Draft)? = none
 pub live can_undo = @drafts_for_undo is not none
 
 pub fn type_old(text: Str) {
-  change_to(Design { ..studio.current, old_words: studio.old_draft.retyped(text) })
+  change_to(Design { ..studio.current, old_words: studio.current.old_words.retyped(text) })
   @drafts_for_undo = none
   player.show_old_phrase()
 }
 
 pub fn type_new(text: Str) {
-  change_to(Design { ..studio.current, new_words: studio.new_draft.retyped(text) })
+  change_to(Design { ..studio.current, new_words: studio.current.new_words.retyped(text) })
   player.show_new_phrase()
 }
 
@@ -29,11 +29,11 @@ pub fn weave() {
 }
 
 pub fn let_this_one_go_next() {
-  drafts = (studio.old_draft, studio.new_draft)
+  drafts = (studio.current.old_words, studio.current.new_words)
   type_old(drafts.1.typed)
 
   // `type_new` would move the story on to a phrase that has yet to be typed.
-  change_to(Design { ..studio.current, new_words: studio.new_draft.retyped("") })
+  change_to(Design { ..studio.current, new_words: studio.current.new_words.retyped("") })
   @drafts_for_undo = drafts
 }
 
@@ -42,11 +42,17 @@ pub fn undo() {
   change_to(Design { ..studio.current, old_words, new_words })
 }
 
-pub fn set_wind(wind: Percent) { set_conditions(Conditions { ..studio.conditions, wind }) }
-pub fn set_slack(slack: Percent) { set_conditions(Conditions { ..studio.conditions, slack }) }
+pub fn set_wind(wind: Percent) {
+  set_conditions(Conditions { ..studio.current.conditions, wind })
+}
+
+pub fn set_slack(slack: Percent) {
+  set_conditions(Conditions { ..studio.current.conditions, slack })
+}
+
 fn set_conditions(conditions: Conditions) { change_to(Design { ..studio.current, conditions }) }
 
-pub fn set_daylight(light: Light) { change_to(Design { ..studio.current, light }) }
+pub fn set_light(light: Light) { change_to(Design { ..studio.current, light }) }
 
 pub fn set_ending(ending: Ending) {
   change_to(Design { ..studio.current, ending })

@@ -19,7 +19,7 @@ task play {
     // A hidden tab gets no frames, and the story waits for it.
     elapsed = u16((now - last_frame).to_int_clamped(0, 250))
     last_frame = now
-    @time = advance(@time, elapsed, studio.ending)
+    @time = advance(@time, elapsed, studio.current.ending)
   }
 }
 
@@ -37,11 +37,11 @@ pub fn show_new_phrase() {
   @time = @time.clamp(Phase.holding.start, story.length)
 
   // A story that repeats would play on into the return, where the phrase fades away.
-  if studio.ending == :repeat { @is_playing = false }
+  if studio.current.ending == :repeat { @is_playing = false }
 }
 
 // A poster that no longer repeats has no return to be in.
-pub fn keep_on_timeline() { @time = min(@time, studio.ending.ends_at) }
+pub fn keep_on_timeline() { @time = min(@time, studio.current.ending.ends_at) }
 
 table narration(phase: Phase) -> Str {
   :fraying                             => "The old words hang gray and frayed."
@@ -78,7 +78,7 @@ pub view Transport() {
         aria-label="Moment in the story"
         aria-valuetext="{@time / 1_000} seconds. {@told}"
         min="0"
-        max={studio.ending.ends_at}
+        max={studio.current.ending.ends_at}
         step="100"
         value={edit @time}
         on.input={@is_playing = false}

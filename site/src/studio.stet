@@ -14,12 +14,5 @@ pub fn change_to(take changed: Design<Draft>) {
   address.update()
 }
 
-// Each part is a live value, so that what's drawn from it isn't made again when another changes.
-pub live old_draft = @current.old_words
-pub live new_draft = @current.new_words
-pub live conditions = @current.conditions
-pub live daylight = @current.light
-pub live ending = @current.ending
-
-pub live lettering = Lettering(@old_draft.phrase, @new_draft.phrase)
-pub live is_ready = @old_draft.problem is none and @new_draft.problem is none
+pub live lettering = Lettering(@current.old_words.phrase, @current.new_words.phrase)
+pub live is_ready = @current.old_words.problem is none and @current.new_words.problem is none
