@@ -2,7 +2,7 @@
 // look at nothing but a frame's pieces.
 import ./drawing/geometry { Point }
 import ./drawing/piece { Piece, Pose }
-import ./measuring { depth_below, lines_by_row, placed, sprites, strokes }
+import ./measuring { depth_below, lines_by_row, made_solid, placed, sprites, strokes }
 
 const left_edge = 2_200.0
 const right_edge = 9_800.0
@@ -53,13 +53,7 @@ fn Floor.lies_below(self, point: Point, least: F64, most: F64) -> Bool {
 
 // Someone who's fading is held to the same rules as the rest. A fading bridge carries nobody.
 fn with_solid_people(frame: [Piece]) -> List<Piece> {
-  frame.map(item => {
-    if item.name is "person" | "arm" | "leg" {
-      Piece { ..item, opacity: item.opacity.ceil() }
-    } else {
-      item
-    }
-  })
+  frame.map(item => if item.name is "person" | "arm" | "leg" { made_solid(item) } else { item })
 }
 
 // Only in the return may the courier fade, or be out of sight.

@@ -103,6 +103,22 @@ pub fn sprites(pieces: [Piece], name: Str) -> List<Sprite> {
   })
 }
 
+// Lets those two find a piece that's fading.
+pub fn made_solid(item: Piece, even_if_hidden: Bool = false) -> Piece {
+  Piece { ..item, opacity: if even_if_hidden { 1.0 } else { item.opacity.ceil() } }
+}
+
+// Where someone comes among a frame's bodies. The left bank's seven are drawn first, and each
+// bank's start with its weaver and three haulers. The courier stays to cut on the right bank.
+pub table Body | index: Int {
+  left_weaver  | 0
+  left_cutter  | 4
+  right_weaver | 7
+  courier      | 11
+}
+
+pub fn Body.pose(self, pieces: [Piece]) -> Pose { sprites(pieces, "person")[@index].pose }
+
 // A footway, a middle cord or a handrail, with half of its thickness.
 pub data Line { points: List<Point>, radius: F64 }
 

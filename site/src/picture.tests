@@ -1,5 +1,5 @@
 import test_tabs { css }
-import ./measuring { height_at }
+import ./measuring { Body, height_at }
 import ./reading { expect_bridge, read }
 import ./using { open_page, seek }
 
@@ -86,9 +86,9 @@ test "both teams lean away from the gorge as the cables rise" {
   seek(tab, 17_600)
   expect height_at(read(tab, "new-rail", "d"), 6_000.0) < before - 100.0
 
-  // Each bank has seven people, and its team is the first four.
-  for index in 0..4 {
-    expect read(tab, "person", "transform", index: index)[2] < -20.0
-    expect read(tab, "person", "transform", index: 7 + index)[2] > 20.0
+  // A team is a weaver and the three who come next.
+  for member in 0..4 {
+    expect read(tab, "person", "transform", index: Body.left_weaver.index + member)[2] < -20.0
+    expect read(tab, "person", "transform", index: Body.right_weaver.index + member)[2] > 20.0
   }
 }

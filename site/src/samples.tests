@@ -1,6 +1,23 @@
-// Phrases for tests. Random text is nearly always refused, so these are built from the alphabet.
+// Weather and phrases for tests.
 import unicode
+import ./rules/bands { Pairing, Rows }
+import ./rules/bridges { Conditions }
 import ./rules/phrase { Phrase, known }
+import ./scene/poster { Lettering }
+
+// The bridges sway and sag the most in a gale, and the least in a calm.
+pub const gale = Conditions { wind: 100, slack: 100 }
+pub const calm = Conditions { wind: 0, slack: 0 }
+
+// The same three old letters and eight new ones, in any of the four pairings.
+pub fn lettered(pairing: Pairing) -> Lettering {
+  Lettering(
+    known(if pairing.landing == :one { "Old" } else { "O|ld" }),
+    known(if pairing.terrace == :one { "New words" } else { "New|words" }),
+  )
+}
+
+pub fn both_lettered(rows: Rows) -> Lettering { lettered(Pairing { terrace: rows, landing: rows }) }
 
 // Every character that has tiles, and a letter with each accent.
 pub const alphabet: List<Text> = unicode.graphemes(
@@ -28,7 +45,7 @@ pub fn marked_letters() -> List<(Text, Text)> {
   found
 }
 
-// Each number picks a character, or a space.
+// Random text is nearly always refused, so each number picks from the alphabet, or a space.
 pub type RowKeys = List<u8> where 1 <= it.size <= 24
 pub data Keystrokes { first_row: RowKeys, second_row: RowKeys? }
 

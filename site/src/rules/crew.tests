@@ -1,4 +1,4 @@
-const gale = Conditions { wind: 100, slack: 100 }
+import ../samples { gale }
 
 test "the courier crosses from the left landing to the right one" {
   expect courier.place(gale, 0) == Place { x: 0, y: 6_600 }

@@ -3,9 +3,10 @@ import ../frame_rules {
   expect_no_limb_stretched, expect_nobody_falling,
 }
 import ../drawing/piece { Piece }
-import ../measuring { sprites, strokes }
+import ../measuring { Body, strokes }
 import ../rules/bridges { Conditions, cut_time }
-import ../samples { Keystrokes, full_rows, letter_count, phrase_of }
+import ../samples { Keystrokes, calm, full_rows, gale, letter_count, phrase_of }
+import ../scene/light { Light }
 import ./playback { SavedPiece, read_pieces }
 
 // Each piece is thinned by itself, so two that touch can drift apart by about a pixel.
@@ -14,14 +15,24 @@ const thinning = Leeway { length: 15.0, angle: 0.6 }
 // Thinning can also leave this much opacity to a piece that the page hides.
 const residue = 0.01
 
-const gale = Conditions { wind: 100, slack: 100 }
+fn design_of(
+  old_words: Phrase,
+  new_words: Phrase,
+  conditions: Conditions,
+  ending: Ending = :hold,
+  light: Light = :dawn,
+) -> Design<Phrase> {
+  Design { old_words, new_words, conditions, light, ending }
+}
+
+fn played(saved: [SavedPiece], time: Int) -> List<Piece> { saved.map(item => item.at(time)) }
 
 fn expect_rules_kept(design: Design<Phrase>, times: [Int]) {
   svg = text(design)
   expect svg.size < 5_000_000
   saved = read_pieces(svg)
   for time in times {
-    pieces = saved.map(item => item.at(time))
+    pieces = played(saved, time)
     expect_banks_joined(pieces, letter_count(design.new_words))
     expect_letters_hanging(pieces, letter_count(design.old_words), leeway: thinning)
     is_returning = design.ending == :repeat and time % 54_000 > 50_000
@@ -29,19 +40,14 @@ fn expect_rules_kept(design: Design<Phrase>, times: [Int]) {
     expect_no_limb_stretched(pieces, leeway: thinning)
   }
 
-  around_the_cut = List.filled_by(60, i => saved.map(item => item.at(cut_time - 30 + i)))
+  around_the_cut = List.filled_by(60, i => played(saved, cut_time - 30 + i))
   expect_cut_by_hand(around_the_cut, leeway: thinning)
 }
 
 test "the saved file keeps the rules between its samples, at the cut and as it loops" {
-  design = Design {
-    old_words: phrase.known("I must do it alone"),
-    new_words: phrase.known("We hold each other"),
-    conditions: Conditions { wind: each(0, 100), slack: each(0, 100) },
-    light: :dawn,
-    ending: each(Ending.hold, Ending.repeat),
-  }
-
+  (old_words, new_words) = (phrase.known("I must do it alone"), phrase.known("We hold each other"))
+  conditions = Conditions { wind: each(0, 100), slack: each(0, 100) }
+  design = design_of(old_words, new_words, conditions, ending: each(Ending.hold, Ending.repeat))
   seams = [cut_time, story.Phase.holding.start, story.length, 51_400, 52_800, 54_000]
   every_millisecond = seams.flat_map(seam => List.filled_by(200, i => seam - 100 + i))
   expect_rules_kept(design, List.filled_by(2_500, i => 23 * i) + every_millisecond)
@@ -49,14 +55,8 @@ test "the saved file keeps the rules between its samples, at the cut and as it l
 
 test "so does a file with two full rows on either bridge or both, in under 5 MB" {
   (old_text, new_text) = each((full_rows, "yes"), ("yes", full_rows), (full_rows, full_rows))
-  design = Design {
-    old_words: phrase.known(old_text),
-    new_words: phrase.known(new_text),
-    conditions: Conditions { wind: 100, slack: 100 },
-    light: :dawn,
-    ending: each(Ending.hold, Ending.repeat),
-  }
-
+  ending = each(Ending.hold, Ending.repeat)
+  design = design_of(phrase.known(old_text), phrase.known(new_text), gale, ending: ending)
   expect_rules_kept(design, List.filled_by(600, i => 97 * i))
 }
 
@@ -67,20 +67,18 @@ test "any saved poster keeps the rules" (
   ending: Ending,
   start: u8,
 ) {
-  (old_words, new_words) = (phrase_of(old_keys), phrase_of(new_keys))
-  design = Design { old_words, new_words, conditions, light: :noon, ending }
+  design =
+    design_of(phrase_of(old_keys), phrase_of(new_keys), conditions, ending: ending, light: :noon)
   expect_rules_kept(design, List.filled_by(230, i => Int(start) + 257 * i))
 }
 
 // Saves a poster in a gale, and reads back every piece, down to the tufts, the chaff and the
 // glints.
 fn saved_in_a_gale(words: Phrase, ending: Ending) -> List<SavedPiece> {
-  design = Design { old_words: words, new_words: words, conditions: gale, light: :dawn, ending }
+  design = design_of(words, words, gale, ending: ending)
   names = poster.frame(Lettering(words, words), gale, 0).map(item => item.name)
   read_pieces(text(design), wanted: names)
 }
-
-fn played(saved: [SavedPiece], time: Int) -> List<Piece> { saved.map(item => item.at(time)) }
 
 test "in every round, the file returns as the page does" {
   words = phrase.known(each("We hold each other", full_rows))
@@ -123,21 +121,19 @@ test "a viewer that can't animate shows the finished poster, even of one that re
 
 test "the weavers keep their bodies as they turn to leave the bridge" {
   words = phrase.known("a")
-  conditions = Conditions { wind: 0, slack: 0 }
-  design = Design { old_words: words, new_words: words, conditions, light: :dawn, ending: :hold }
-  bodies = sprites(read_pieces(text(design)).map(item => item.at(33_275)), "person")
-  for weaver in [0, 7] { expect bodies[weaver].pose.scale.x.abs().is_near(0.7, 0.01) }
+  pieces = played(read_pieces(text(design_of(words, words, calm))), 33_275)
+  for weaver in [Body.left_weaver, Body.right_weaver] {
+    expect weaver.pose(pieces).scale.x.abs().is_near(0.7, 0.01)
+  }
 }
 
 // An elbow would flip in an instant if its hand passed through the shoulder.
 test "no arm is so quick that the saved file strays over 40 from the page" {
   words = phrase.known(each("a", "a|b"))
-  conditions = Conditions { wind: 100, slack: 100 }
-  design = Design { old_words: words, new_words: words, conditions, light: :dawn, ending: :hold }
-  (saved, lettering) = (read_pieces(text(design)), Lettering(words, words))
+  (saved, lettering) = (read_pieces(text(design_of(words, words, gale))), Lettering(words, words))
   for time in 25..story.length by 50 {
-    on_page = strokes(poster.frame(lettering, conditions, time), "arm")
-    for i, arm in strokes(saved.map(item => item.at(time)), "arm") {
+    on_page = strokes(poster.frame(lettering, gale, time), "arm")
+    for i, arm in strokes(played(saved, time), "arm") {
       for j, joint in arm { expect (joint - on_page[i][j]).length() <= 40.0 }
     }
   }
@@ -145,8 +141,7 @@ test "no arm is so quick that the saved file strays over 40 from the page" {
 
 test "a file's name and its title have one space for the break" {
   words = phrase.known(each("let go", "let|go", "let | go"))
-  conditions = Conditions { wind: 0, slack: 0 }
-  design = Design { old_words: words, new_words: words, conditions, light: :dawn, ending: :hold }
+  design = design_of(words, words, calm)
   expect name(design) == "let-go-bridge.svg"
   expect text(design).contains("reads “LET GO” with one that reads “LET GO”.</title>")
 }

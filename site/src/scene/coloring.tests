@@ -7,13 +7,13 @@ import ../measuring { Bounds, contrast, middle_of, parts, placed, seen_within, s
 import ../rules/bridges { Conditions, cut_time }
 import ../rules/gorge { Curve, Level, bank_width, max_pull }
 import ../rules/phrase { known }
-import ../samples { alphabet }
+import ../samples { alphabet, calm, gale }
 import ./clothes { skin }
 import ./light { Light }
 import ./poster { Lettering, backdrop, frame }
 
 fn both_bridges(text: Str) -> List<Piece> {
-  frame(Lettering(known(text), known(text)), Conditions { wind: 0, slack: 0 }, cut_time)
+  frame(Lettering(known(text), known(text)), calm, cut_time)
 }
 
 fn every_letter(name: Str) -> List<Sprite> {
@@ -75,7 +75,7 @@ const least_contrast = 3.0
 
 test "at noon, the old words stand out where the courier weighs them down" {
   words = known(each("I must do it alone", "I must do it alone | or not at all, ever"))
-  pieces = frame(Lettering(words, words), Conditions { wind: 100, slack: 100 }, 7_000)
+  pieces = frame(Lettering(words, words), gale, 7_000)
   area = Bounds { left: 2_400.0, top: 5_000.0, right: 9_600.0, bottom: 7_600.0 }
   landscape = seen_within(backdrop(:noon), area, 70)
   for letter in sprites(pieces, "old-letter") {

@@ -5,7 +5,7 @@ import ../measuring { Bounds, art_polygons, middle_of, parts, placed, sprites }
 import ../rules/bridges { Conditions, cut_time }
 import ../rules/phrase { known }
 import ../rules/story { Time }
-import ../samples { Keystrokes, full_rows, phrase_of }
+import ../samples { Keystrokes, calm, full_rows, phrase_of }
 import ./poster { Lettering, frame }
 
 // Points along a stroke, closer together than any pen is wide.
@@ -81,7 +81,7 @@ test "nothing hides any phrase" (keystrokes: Keystrokes, conditions: Conditions,
 
 test "a letter's tiles lie on top of its grout and its ties" (keystrokes: Keystrokes) {
   words = phrase_of(keystrokes)
-  pieces = frame(Lettering(words, words), Conditions { wind: 0, slack: 0 }, 0)
+  pieces = frame(Lettering(words, words), calm, 0)
   for letter in sprites(pieces, "old-letter") {
     shapes = art_polygons(letter.art)
     for tile in parts(letter.art, :tile) {

@@ -1,11 +1,13 @@
 // Each letter is knotted to the line above it and the line below.
 import ../drawing/geometry { Point }
 import ../drawing/piece { Piece, Sprite }
-import ../measuring { Bounds, Line, depth_below, lines_by_row, middle_of, parts, placed, sprites }
+import ../measuring {
+  Body, Bounds, Line, depth_below, lines_by_row, middle_of, parts, placed, sprites,
+}
 import ../rules/bridges { Conditions }
 import ../rules/phrase { Phrase, known }
 import ../rules/story { Phase, Time }
-import ../samples { Keystrokes, alphabet, letter_count, marked_letters, phrase_of }
+import ../samples { Keystrokes, alphabet, calm, gale, letter_count, marked_letters, phrase_of }
 import ./poster { Lettering, frame }
 
 // The middles of the knots that a cord joins to one of the letter's tiles.
@@ -39,7 +41,6 @@ fn expect_knotted(words: Phrase, age: Str, conditions: Conditions, time: Time) {
 }
 
 test "every character is tied to both cables and touches neither, where they sag most" {
-  gale = Conditions { wind: 100, slack: 100 }
   rows = each(1, 2)
   for character in alphabet {
     // Thirteen wide letters in the largest tiles reach the steep ends of a bridge.
@@ -78,7 +79,7 @@ fn lower_ties(pieces: [Piece], age: Str, lower: Line) -> List<F64> {
 
 // A space has no cords. The longest gap across one is 1,146, between the feet of "P 4".
 fn expect_tied_across(words: Phrase, longest_gap: F64 = 1_150.0) {
-  pieces = frame(Lettering(words, words), Conditions { wind: 0, slack: 0 }, Phase.cutting.start)
+  pieces = frame(Lettering(words, words), calm, Phase.cutting.start)
   for age in ["old", "new"] {
     for (lower, _) in lines_by_row(pieces, age) {
       stops = [2_200.0] + lower_ties(pieces, age, lower) + [9_800.0]
@@ -103,9 +104,8 @@ test "the netting has no holes behind the weavers, and doesn't run ahead of them
   (text, row) = each(("!", 0), ("!|!", 0), ("!|!", 1))
   lettering = Lettering(known("!"), known(text))
   for time in Phase.weaving.start..=Phase.weaving.end by 250 {
-    pieces = frame(lettering, Conditions { wind: 0, slack: 0 }, time)
-    bodies = sprites(pieces, "person")
-    (left, right) = (bodies[0].pose.at.x, bodies[7].pose.at.x)
+    pieces = frame(lettering, calm, time)
+    (left, right) = (Body.left_weaver.pose(pieces).at.x, Body.right_weaver.pose(pieces).at.x)
     ties = lower_ties(pieces, "new", lines_by_row(pieces, "new")[row].0)
     expect not ties.any(x => left + 450.0 < x < right - 450.0)
     for x in List.filled_by(153, i => 2_200.0 + 50.0 * F64(i)) {

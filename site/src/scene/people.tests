@@ -1,4 +1,4 @@
-import ../measuring { Bounds, art_polygons, placed, sprites, strokes }
+import ../measuring { Bounds, art_polygons, made_solid, placed, sprites, strokes }
 
 test "a body's tiles stand on its hips, or sit on the ground" (
   person: Person,
@@ -6,8 +6,8 @@ test "a body's tiles stand on its hips, or sit on the ground" (
   conditions: Conditions,
   time: Time,
 ) {
-  // The helpers would pass over a courier who's fading.
-  drawn = pieces(person, pairing, conditions, time).map(it => Piece { ..it, opacity: 1.0 })
+  // The helpers would pass over a courier who's fading, or out of sight.
+  drawn = pieces(person, pairing, conditions, time).map(it => made_solid(it, even_if_hidden: true))
   body = sprites(drawn, "person")[0]
   corners = art_polygons(body.art).flat_map(tile => tile.corners)
   bounds = Bounds(corners.map(corner => placed(corner, body.pose)))

@@ -7,17 +7,9 @@ import ../frame_rules {
 import ../measuring { lines_by_row, sprites, strokes }
 import ../rules/phrase { known }
 import ../rules/story { Phase }
-import ../samples { full_rows }
+import ../samples { both_lettered, calm, full_rows, gale, lettered }
 
-// The same letters, in any of the four pairings.
-fn lettered(pairing: Pairing) -> Lettering {
-  Lettering(
-    known(if pairing.landing == :one { "Old" } else { "O|ld" }),
-    known(if pairing.terrace == :one { "New words" } else { "New|words" }),
-  )
-}
-
-const sample = lettered(Pairing { terrace: :one, landing: :one })
+const sample = both_lettered(:one)
 
 // What a frame shows, as the page would write it.
 fn drawn(conditions: Conditions, time: Time) -> List<Text> {
@@ -58,8 +50,7 @@ test "every frame has the same pieces in the same order" (
 
 test "blades are out only for the cutting, and as the fall starts" {
   for phase in Phase.all {
-    blades =
-      drawn(Conditions { wind: 0, slack: 0 }, phase.start).count(line => line.starts_with("blade"))
+    blades = drawn(calm, phase.start).count(line => line.starts_with("blade"))
     expect blades == if phase is :cutting | :falling { 2 } else { 0 }
   }
 }
@@ -109,8 +100,7 @@ test "in all four pairings, the new bridge is clear of the old from the first kn
 
 test "two full rows are tied from both ends, all before the cut, and fall with their middle cord" {
   (old_text, new_text) = each((full_rows, "yes"), ("yes", full_rows), (full_rows, full_rows))
-  (words, gale) =
-    (Lettering(known(old_text), known(new_text)), Conditions { wind: 100, slack: 100 })
+  words = Lettering(known(old_text), known(new_text))
   if new_text == full_rows {
     halfway = frame(words, gale, 27_500)
     expect lines_by_row(halfway, "new").size == 2

@@ -1,22 +1,19 @@
 // The bridge is made by the people who are drawn making it.
 import ../drawing/piece { Piece }
 import ../frame_rules { expect_no_limb_stretched }
-import ../measuring { depth_below, placed, polygons, sprites, strokes }
+import ../measuring { Body, depth_below, placed, polygons, sprites, strokes }
+import ../rules/bands { Rows }
 import ../rules/bridges { Conditions }
 import ../rules/phrase { known }
+import ../samples { both_lettered }
 import ./poster { Lettering, frame }
-
-const samples = [
-  Lettering(known("Old"), known("New words")),
-  Lettering(known("Old|words"), known("New words|in two rows")),
-]
 
 fn hands_over_the_gorge(pieces: [Piece]) -> List<Point> {
   strokes(pieces, "hand").map(hand => hand[1]).filter(hand => 2_400.0 < hand.x < 9_600.0)
 }
 
 test "the courier holds the cord all the way across" {
-  sample = samples[each(0, 1)]
+  sample = both_lettered(each(:one, :two))
   conditions = Conditions { wind: each(0, 100), slack: each(0, 100) }
   for time in 2_200..=11_500 by 100 {
     pieces = frame(sample, conditions, time)
@@ -26,11 +23,12 @@ test "the courier holds the cord all the way across" {
 }
 
 test "whatever the weavers have passed is tied, and nothing beyond their reach is" {
-  sample = samples[each(0, 1)]
+  // Longer rows have more letters to watch.
+  (old_text, new_text) = each(("Old", "New words"), ("Old|words", "New words|in two rows"))
+  sample = Lettering(known(old_text), known(new_text))
   for time in Phase.weaving.start..Phase.weaving.end by 250 {
     pieces = frame(sample, Conditions { wind: 50, slack: 50 }, time)
-    bodies = sprites(pieces, "person")
-    (left, right) = (bodies[0].pose.at.x, bodies[7].pose.at.x)
+    (left, right) = (Body.left_weaver.pose(pieces).at.x, Body.right_weaver.pose(pieces).at.x)
     for letter in sprites(pieces, "new-letter") {
       for layer in letter.art.value {
         x = placed(polygons(layer.patches)[0].corners[0], letter.pose).x
@@ -42,7 +40,7 @@ test "whatever the weavers have passed is tied, and nothing beyond their reach i
 }
 
 test "each weaver keeps taking the cord from the handrail down to the footway" {
-  sample = samples[each(0, 1)]
+  sample = both_lettered(each(:one, :two))
   (weaver, start, amount) = (each(0, 1), each(22_500, 24_000, 27_000, 30_000), each(0, 100))
   depths = List.filled_by(30, i => {
     pieces = frame(sample, Conditions { wind: amount, slack: amount }, start + 50 * i)
@@ -55,14 +53,14 @@ test "each weaver keeps taking the cord from the handrail down to the footway" {
 
 test "on any slope, the courier keeps a hand on the old rail, and each weaver both on the new lines" {
   (rows, line, count) = each(
-    (1, "old-rail", 1),
-    (2, "old-rail", 1),
-    (1, "new-rail", 4),
-    (2, "new-rail", 2),
-    (2, "new-middle", 2),
+    (Rows.one, "old-rail", 1),
+    (Rows.two, "old-rail", 1),
+    (Rows.one, "new-rail", 4),
+    (Rows.two, "new-rail", 2),
+    (Rows.two, "new-middle", 2),
   )
   (start, end) = if line == "old-rail" { (1_800, 10_800) } else { (33_500, 36_200) }
-  sample = samples[rows - 1]
+  sample = both_lettered(rows)
   conditions = Conditions { wind: each(0, 100), slack: each(0, 100) }
   for time in start..end by 100 {
     pieces = frame(sample, conditions, time)
@@ -72,7 +70,7 @@ test "on any slope, the courier keeps a hand on the old rail, and each weaver bo
 }
 
 test "the cord passes from the courier's hand straight into the weaver's" {
-  sample = samples[each(0, 1)]
+  sample = both_lettered(each(:one, :two))
   for time in 12_950..=13_250 by 50 {
     pieces = frame(sample, Conditions { wind: 50, slack: 50 }, time)
     end = strokes(pieces, "cord")[0][3]
@@ -81,7 +79,7 @@ test "the cord passes from the courier's hand straight into the weaver's" {
 }
 
 test "all four of each team hold a rope that runs to the new cables, as they haul" {
-  sample = samples[each(0, 1)]
+  sample = both_lettered(each(:one, :two))
   for time in Phase.hauling.start..Phase.hauling.end - 500 by 100 {
     pieces = frame(sample, Conditions { wind: 50, slack: 50 }, time)
     (rail, ropes) = (strokes(pieces, "new-rail")[0], strokes(pieces, "tail"))
@@ -94,13 +92,13 @@ test "all four of each team hold a rope that runs to the new cables, as they hau
 
 test "a blade reaches each end of all the old bridge's lines" {
   (rows, cable) = each(
-    (1, "old-rail"),
-    (1, "old-footway"),
-    (2, "old-rail"),
-    (2, "old-middle"),
-    (2, "old-footway"),
+    (Rows.one, "old-rail"),
+    (Rows.one, "old-footway"),
+    (Rows.two, "old-rail"),
+    (Rows.two, "old-middle"),
+    (Rows.two, "old-footway"),
   )
-  (sample, end) = (samples[rows - 1], each(0, 3))
+  (sample, end) = (both_lettered(rows), each(0, 3))
   distances = List.filled_by(40, i => {
     pieces = frame(sample, Conditions { wind: 50, slack: 50 }, Phase.cutting.start + 50 * i)
     anchor = strokes(pieces, cable)[0][end]
@@ -118,10 +116,10 @@ test "both blades are on the old footway a millisecond before it parts" {
 }
 
 test "the cutters kneel until the old bridge has dropped, and then stand with their blades away" {
-  sample = samples[each(0, 1)]
+  sample = both_lettered(each(:one, :two))
   for time in 39_300..=story.length by 100 {
     pieces = frame(sample, Conditions { wind: 35, slack: 60 }, time)
-    hips = [4, 11].map(cutter => 6_600.0 - sprites(pieces, "person")[cutter].pose.at.y)
+    hips = [Body.left_cutter, Body.courier].map(cutter => 6_600.0 - cutter.pose(pieces).at.y)
     blades = pieces.filter(it => it.name == "blade").map(it => it.opacity)
     if time <= 40_300 { expect hips == [150.0, 150.0] and blades == [1.0, 1.0] }
     if time >= 41_300 { expect hips == [820.0, 820.0] and blades == [0.0, 0.0] }
