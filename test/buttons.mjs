@@ -3,6 +3,7 @@
 // when that's pressed.
 import assert from "node:assert/strict";
 import { until } from "./support/chromium.mjs";
+import { press, seekPage, setField } from "./support/controls.mjs";
 import { withPage } from "./support/poster.mjs";
 
 const everyWidth = Array.from({ length: 1601 }, (_, step) => 320 + step);
@@ -18,23 +19,10 @@ const entries = [
   [tallest, "", someWidths],
 ];
 
-// The next four run in the browser. The page is in a frame, which is far quicker to resize than a window.
+// The next two run in the browser. The page is in a frame, which is far quicker to resize than a window.
 function addFrame() {
   // At this height, a second line in a message is enough to give the page a scroll bar.
   document.body.innerHTML = "<iframe src='/' style='height: 725px; border: 0'></iframe>";
-}
-
-function type(selector, value) {
-  const field = frames[0].document.querySelector(selector);
-  field.value = value;
-  for (const name of ["input", "change"]) field.dispatchEvent(new Event(name, { bubbles: true }));
-  return new Promise((resolve) => requestAnimationFrame(() => setTimeout(resolve)));
-}
-
-function press(label) {
-  const buttons = [...frames[0].document.querySelectorAll("button")];
-  buttons.find((button) => button.textContent === label).click();
-  return new Promise((resolve) => requestAnimationFrame(() => setTimeout(resolve)));
 }
 
 // For each width, where the working buttons are on the page.
@@ -81,12 +69,12 @@ await withPage(async ({ browser, page }) => {
     assert.equal(await holder.run(() => frames[0].matchMedia("(pointer: coarse)").matches), device !== "a mouse");
     for (const [i, [oldText, newText, widths]] of entries.entries()) {
       const situation = `with ${device} and entry ${i}`;
-      await holder.run(type, "#old-phrase", oldText);
+      await holder.run(setField, "#old-phrase", oldText);
 
       // The longest narration gives way to the first one.
-      await holder.run(type, ".transport input", 39000);
+      await holder.run(seekPage, 39000);
       await expectClear("Let this one go next", widths, situation);
-      await holder.run(type, "#new-phrase", newText);
+      await holder.run(setField, "#new-phrase", newText);
       await expectClear("Undo", widths, situation);
     }
   }

@@ -3,8 +3,9 @@
 // style, a clip or another layer could hide.
 import assert from "node:assert/strict";
 import { setTimeout as sleep } from "node:timers/promises";
+import { press, seekFile, seekPage, setPhrases, setWindAndSlack, toggleRepeat } from "./support/controls.mjs";
 import { checkLetters, laptop, measure } from "./support/pixels.mjs";
-import { chooseLight, screenshot, seekFile, setField, withPage } from "./support/poster.mjs";
+import { screenshot, withPage } from "./support/poster.mjs";
 
 // The weavers have just met, and both phrases hang.
 const bothPhrases = 33000;
@@ -39,12 +40,11 @@ await withPage(async ({ browser, page, save }) => {
     await sleep(5000);
     assert.ok(await screenshot(browser, still, laptop) === onOpening, "the poster moved");
     await checkPixels(browser, still, "", "WE HOLD EACH OTHER");
-    await page.run(() => document.querySelector("[role=switch]").click());
+    await page.run(toggleRepeat);
   }
 
-  await page.run(setField, "#old-phrase", "Fear");
-  await page.run(setField, "#new-phrase", "Love");
-  await page.run(setField, ".transport input", bothPhrases);
+  await page.run(setPhrases, "Fear", "Love");
+  await page.run(seekPage, bothPhrases);
   await checkPixels(browser, page, "FEAR", "LOVE");
 
   const file = await save("love-bridge.svg");
@@ -53,12 +53,10 @@ await withPage(async ({ browser, page, save }) => {
 
   // Every tile of a tail shows without zooming.
   const tails = "SĄ SA SIĘ SIE ŞU SU";
-  await page.run(setField, "#old-phrase", tails.toLowerCase());
-  await page.run(setField, "#new-phrase", tails.toLowerCase());
-  await page.run(setField, ".transport input", 38800);
+  await page.run(setPhrases, tails.toLowerCase(), tails.toLowerCase());
+  await page.run(seekPage, 38800);
   for (const amount of [0, 100]) {
-    await page.run(setField, "[aria-label=Wind]", amount);
-    await page.run(setField, "[aria-label=Slack]", amount);
+    await page.run(setWindAndSlack, amount);
     const saved = await save("są-sa-się-sie-şu-su-bridge.svg");
     await saved.run(seekFile, 38800);
     for (const tab of [page, saved]) {
@@ -67,9 +65,9 @@ await withPage(async ({ browser, page, save }) => {
   }
 
   // All ten who stand show their trousers, though a hand, a rope or the other leg hides a part.
-  await page.run(setField, ".transport input", 47000);
+  await page.run(seekPage, 47000);
   for (const light of ["Dawn", "Noon", "Dusk"]) {
-    await page.run(chooseLight, light);
+    await page.run(press, light);
     const { legs } = await page.run(measure, await screenshot(browser, page, laptop));
     assert.equal(legs.filter((points) => points >= 5).length, 20, `${legs} at ${light}`);
   }

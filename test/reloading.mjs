@@ -2,7 +2,8 @@
 // In Chromium, what was typed outlasts a reload however it comes about, and gets into no link.
 import assert from "node:assert/strict";
 import { network, until } from "./support/chromium.mjs";
-import { setField, withPage } from "./support/poster.mjs";
+import { setField, setPhrases } from "./support/controls.mjs";
+import { withPage } from "./support/poster.mjs";
 
 const example = "I must do it alone";
 const tooLong = "x".repeat(201);
@@ -13,9 +14,8 @@ function readFields() {
 }
 
 function typeAndLeave(text, way) {
-  const field = document.querySelector("#new-phrase");
-  field.value = text;
-  field.dispatchEvent(new Event("input", { bubbles: true }));
+  // This doesn't wait for the edit to be drawn.
+  setField("#new-phrase", text);
   if (way === "reload") location.reload();
   else location.assign(location.href);
 }
@@ -100,8 +100,7 @@ await withPage(async ({ browser, page }) => {
 
   // These are the largest fields that README.md promises, in the characters that take the most room.
   const largest = ["\u0001".repeat(100_000), '😀"\\橋'.repeat(25_000)];
-  await page.run(setField, "#old-phrase", largest[0]);
-  await page.run(setField, "#new-phrase", largest[1]);
+  await page.run(setPhrases, ...largest);
   await reload();
   await expectFields(...largest);
 

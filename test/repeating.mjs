@@ -1,31 +1,25 @@
 #!/usr/bin/env node
 // In Chromium, a saved poster that repeats returns to its start as the page does, in every round.
 import assert from "node:assert/strict";
+import { seekPage, setPhrases, setWindAndSlack, toggleRepeat } from "./support/controls.mjs";
 import { laptop, measure } from "./support/pixels.mjs";
-import { screenshot, setField, withPage } from "./support/poster.mjs";
+import { fullRows, screenshot, withPage } from "./support/poster.mjs";
 import { compare, compareStill } from "./support/shapes.mjs";
 
 const round = 54000;
-const fullRows = `${"w".repeat(24)} ${"m".repeat(24)}`;
 
 const aroundTheSeams = [49990, 50000, 50010, 53990, round + 10];
 const throughTheFades = [50075, 50700, 51400, 52100, 52775, 52875, 53400];
 
-// The next two run in the browser.
-function toggleRepeat() {
-  document.querySelector("[role=switch]").click();
-}
-
-async function readTimeline() {
-  await new Promise(requestAnimationFrame);
+// Runs in the browser.
+function readTimeline() {
   const { value, max } = document.querySelector(".transport input");
   return `${value} of ${max}`;
 }
 
 await withPage(async ({ browser, page, save }) => {
   await page.run(toggleRepeat);
-  await page.run(setField, "[aria-label=Wind]", 100);
-  await page.run(setField, "[aria-label=Slack]", 100);
+  await page.run(setWindAndSlack, 100);
 
   const example = await save("we-hold-each-other-bridge.svg");
   for (const time of [...aroundTheSeams, ...throughTheFades, 61000, 106100, 115000]) {
@@ -33,15 +27,15 @@ await withPage(async ({ browser, page, save }) => {
   }
 
   // The browser's own slider follows the end of the timeline.
-  await page.run(setField, ".transport input", 53900);
+  await page.run(seekPage, 53900);
   assert.equal(await page.run(readTimeline), "53900 of 54000");
   await page.run(toggleRepeat);
   assert.equal(await page.run(readTimeline), "50000 of 50000");
   await page.run(toggleRepeat);
   assert.equal(await page.run(readTimeline), "50000 of 54000");
 
-  for (const field of ["#old-phrase", "#new-phrase"]) await page.run(setField, field, fullRows);
-  const [fileName, options] = [`${fullRows.replace(" ", "-")}-bridge.svg`, { sizeLimit: 5_000_000 }];
+  await page.run(setPhrases, fullRows, fullRows);
+  const [fileName, options] = [`${fullRows.replace(" ", "-")}-bridge.svg`, { hasTwoRows: true }];
   const largest = await save(fileName, options);
   for (const time of [50700, 52100, 500, 54500]) await compare(page, time % round, largest, time);
   const seen = await largest.run(measure, await screenshot(browser, largest, laptop));

@@ -1,8 +1,9 @@
 #!/usr/bin/env node
 // Reads two rows, with their tails and accents, back from screenshots of the page and the file.
 import assert from "node:assert/strict";
+import { press, seekFile, seekPage, setPhrases, setWindAndSlack } from "./support/controls.mjs";
 import { checkLetters, laptop, measure } from "./support/pixels.mjs";
-import { chooseLight, screenshot, seekFile, setField, withPage } from "./support/poster.mjs";
+import { screenshot, withPage } from "./support/poster.mjs";
 
 const words = "SĄ SA SIĘ ŞU SU ÉL EL ÑO NO Ü U";
 const aSecondBeforeTheFall = 38800;
@@ -22,17 +23,15 @@ function countPeopleOnBanks() {
 }
 
 await withPage(async ({ browser, page, save }) => {
-  for (const field of ["#old-phrase", "#new-phrase"]) {
-    await page.run(setField, field, "są sa się şu su | él el ño no ü u");
-  }
-  await page.run(setField, ".transport input", aSecondBeforeTheFall);
+  const typed = "są sa się şu su | él el ño no ü u";
+  await page.run(setPhrases, typed, typed);
+  await page.run(seekPage, aSecondBeforeTheFall);
 
   for (const amount of [0, 100]) {
-    await page.run(setField, "[aria-label=Wind]", amount);
-    await page.run(setField, "[aria-label=Slack]", amount);
+    await page.run(setWindAndSlack, amount);
     for (const light of ["Dawn", "Noon", "Dusk"]) {
-      await page.run(chooseLight, light);
-      const file = await save("są-sa-się-şu-su-él-el-ño-no-ü-u-bridge.svg", { sizeLimit: 5_000_000 });
+      await page.run(press, light);
+      const file = await save("są-sa-się-şu-su-él-el-ño-no-ü-u-bridge.svg", { hasTwoRows: true });
       await file.run(seekFile, aSecondBeforeTheFall);
       for (const tab of [page, file]) {
         const picture = await screenshot(browser, tab, laptop);

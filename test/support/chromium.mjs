@@ -4,6 +4,7 @@ import { once } from "node:events";
 import { readFile } from "node:fs/promises";
 import { createServer } from "node:http";
 import { extname, join } from "node:path";
+import * as controls from "./controls.mjs";
 
 export const executable = [process.env.CHROME, process.env.CHROME_PATH, "chromium", "google-chrome"]
   .find((name) => name && spawnSync(name, ["--version"]).status === 0);
@@ -56,12 +57,16 @@ export function launch(profile) {
     return result;
   }
 
-  // Opens a window, and waits for an element in it. The result's `run` calls a function there.
+  // Opens a window, and waits for an element in it. The result's `run` calls a function there,
+  // with those of controls.mjs in scope.
   async function open(url, selector, { lessMotion = false } = {}) {
     const { targetId } = await send("Target.createTarget", { url: "about:blank", newWindow: true });
     const { sessionId } = await send("Target.attachToTarget", { targetId, flatten: true });
     const run = async (code, ...values) => {
-      const expression = `(${code})(...${JSON.stringify(values)})`;
+      const expression = `(() => {
+        ${Object.values(controls).join("\n")}
+        return (${code})(...${JSON.stringify(values)});
+      })()`;
       const options = { expression, awaitPromise: true, returnByValue: true };
       return (await send("Runtime.evaluate", options, sessionId)).result.value;
     };

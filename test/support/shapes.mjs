@@ -1,6 +1,6 @@
 // Compares the shapes in a saved file with those on the page.
 import assert from "node:assert/strict";
-import { seekFile, setField } from "./poster.mjs";
+import { seekFile, seekPage } from "./controls.mjs";
 
 // The next three run in the browser.
 export function readBackdrop() {
@@ -55,7 +55,7 @@ function missingFrom(others, shapes, time) {
 }
 
 export async function compare(page, pageTime, file, fileTime) {
-  await page.run(setField, ".transport input", pageTime);
+  await page.run(seekPage, pageTime);
   await file.run(seekFile, fileTime);
   const [onPage, inFile] = [await page.run(readShapes), await file.run(readShapes)];
   assert.ok(onPage.length > 500);
