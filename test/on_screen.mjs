@@ -9,7 +9,9 @@ import { screenshot, withPage } from "./support/poster.mjs";
 
 // The weavers have just met, and both phrases hang.
 const bothPhrases = 33000;
+const aSecondBeforeTheFall = 38800;
 
+const everyLight = ["Dawn", "Noon", "Dusk"];
 const largeWindow = { width: 2000, height: 1600 };
 
 // It takes a large window for the credit's strokes to fill whole pixels.
@@ -27,8 +29,8 @@ async function checkPixels(browser, tab, oldWords, newWords) {
   }
 }
 
-await withPage(async ({ browser, page, save }) => {
-  // The example is saved once holding, and once repeating.
+// The example is saved once holding, and once repeating.
+async function checkLessMotion({ browser, page, save }) {
   for (let saves = 0; saves < 2; saves++) {
     const playing = await save("we-hold-each-other-bridge.svg");
     await playing.run(seekFile, 0);
@@ -42,7 +44,9 @@ await withPage(async ({ browser, page, save }) => {
     await checkPixels(browser, still, "", "WE HOLD EACH OTHER");
     await page.run(toggleRepeat);
   }
+}
 
+async function checkBothPhrases({ browser, page, save }) {
   await page.run(setPhrases, "Fear", "Love");
   await page.run(seekPage, bothPhrases);
   await checkPixels(browser, page, "FEAR", "LOVE");
@@ -50,25 +54,70 @@ await withPage(async ({ browser, page, save }) => {
   const file = await save("love-bridge.svg");
   await file.run(seekFile, bothPhrases);
   await checkPixels(browser, file, "FEAR", "LOVE");
+}
 
-  // Every tile of a tail shows without zooming.
-  const tails = "SĄ SA SIĘ SIE ŞU SU";
-  await page.run(setPhrases, tails.toLowerCase(), tails.toLowerCase());
-  await page.run(seekPage, 38800);
-  for (const amount of [0, 100]) {
-    await page.run(setWindAndSlack, amount);
-    const saved = await save("są-sa-się-sie-şu-su-bridge.svg");
-    await saved.run(seekFile, 38800);
-    for (const tab of [page, saved]) {
-      checkLetters(await tab.run(measure, await screenshot(browser, tab, laptop)), tails, tails);
+const markedPhrases = [
+  {
+    typed: "są sa się sie şu su",
+    woven: "SĄ SA SIĘ SIE ŞU SU",
+    fileName: "są-sa-się-sie-şu-su-bridge.svg",
+    hasTwoRows: false,
+    lights: ["Dawn"],
+    offsets: [0],
+  },
+  {
+    typed: "są sa się şu su | él el ño no ü u",
+    woven: "SĄ SA SIĘ ŞU SU ÉL EL ÑO NO Ü U",
+    fileName: "są-sa-się-şu-su-él-el-ño-no-ü-u-bridge.svg",
+    hasTwoRows: true,
+    lights: everyLight,
+
+    // A tile is under 3 pixels deep here. On a slope, the pixel at its middle can take in some grout,
+    // so the whole pixel of its own color may be the next nearest.
+    offsets: [-0.5, 0.5],
+  },
+];
+
+// Runs in the browser. The file's still has people too, but isn't displayed, so they have no size.
+function countPeopleOnBanks() {
+  const toPoster = document.querySelector(".person").ownerSVGElement.getScreenCTM().inverse();
+  return [...document.querySelectorAll(".person")].filter((person) => {
+    const { x, width } = person.getBoundingClientRect();
+    const middle = new DOMPoint(x + width / 2).matrixTransform(toPoster).x;
+    return width > 0 && (middle < 2200 || middle > 9800);
+  }).length;
+}
+
+// Every tile of a tail or an accent shows without zooming, and nobody is behind the letters.
+async function checkMarks({ browser, page, save }) {
+  for (const { typed, woven, fileName, hasTwoRows, lights, offsets } of markedPhrases) {
+    await page.run(setPhrases, typed, typed);
+    await page.run(seekPage, aSecondBeforeTheFall);
+    for (const amount of [0, 100]) {
+      await page.run(setWindAndSlack, amount);
+      for (const light of lights) {
+        await page.run(press, light);
+        const file = await save(fileName, { hasTwoRows });
+        await file.run(seekFile, aSecondBeforeTheFall);
+        for (const tab of [page, file]) {
+          const picture = await screenshot(browser, tab, laptop);
+          checkLetters(await tab.run(measure, picture, offsets), woven, woven);
+          assert.equal(await tab.run(countPeopleOnBanks), 14);
+        }
+      }
     }
   }
+}
 
-  // All ten who stand show their trousers, though a hand, a rope or the other leg hides a part.
+// All ten who stand show their trousers, though a hand, a rope or the other leg hides a part.
+async function checkTrousers({ browser, page }) {
+  await page.run(setWindAndSlack, 100);
   await page.run(seekPage, 47000);
-  for (const light of ["Dawn", "Noon", "Dusk"]) {
+  for (const light of everyLight) {
     await page.run(press, light);
     const { legs } = await page.run(measure, await screenshot(browser, page, laptop));
     assert.equal(legs.filter((points) => points >= 5).length, 20, `${legs} at ${light}`);
   }
-});
+}
+
+for (const check of [checkLessMotion, checkBothPhrases, checkMarks, checkTrousers]) await withPage(check);
